@@ -1,0 +1,44 @@
+import ./formulas { steps_of }
+import ./recipe { Action, Drop, Length, Offset, Position }
+
+const white: Color = 0xffffff
+const red: Color = 0xff0000
+const blue: Color = 0x0000ff
+
+fn drop(ink: Color, x: Offset, y: Offset, radius: Length) -> Action {
+  :drop(Drop { ink, center: Position { x, y }, radius })
+}
+
+fn color_after(actions: [Action], x: F32, y: F32) -> Color {
+  color_at(steps_of(actions), white, Point { x, y })
+}
+
+expect color_after([], 1.0, 2.0) == white
+
+test "a drop is a disk, from its very center to its rim" {
+  actions = [drop(red, 10.0, 20.0, 5.0)]
+  expect color_after(actions, 10.0, 20.0) == red
+  expect color_after(actions, 13.0, 24.0) == red
+  expect color_after(actions, 13.0, 24.01) == white
+}
+
+test "a drop inside another makes a ring" {
+  actions = [drop(red, 0.0, 0.0, 4.0), drop(blue, 0.0, 0.0, 3.0)]
+  expect color_after(actions, 2.99, 0.0) == blue
+  expect color_after(actions, 3.01, 0.0) == red
+  expect color_after(actions, 0.0, -4.99) == red
+  expect color_after(actions, 0.0, -5.01) == white
+}
+
+test "a drop pushes earlier ink aside, and hides none of it" {
+  steps = steps_of([drop(red, 20.0, 20.0, 8.0), drop(blue, 24.0, 23.0, 9.0)])
+  var red_area = 0.0
+  for row in 0..200 {
+    for column in 0..200 {
+      point = Point { x: F32(column) / 4.0, y: F32(row) / 4.0 }
+      if color_at(steps, white, point) == red { red_area += 1.0 / 16.0 }
+    }
+  }
+
+  expect (red_area - 201.06).abs() < 1.0  // That's pi times 8 squared.
+}
