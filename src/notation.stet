@@ -1,0 +1,103 @@
+// Reads a recipe from text, which has one command on each line.
+import ./recipe { Action, Color, Drop, Length, Offset, Position, Recipe }
+
+// The line is none if the mistake is about the recipe as a whole.
+pub data Mistake { line_number: Int?, message: Text }
+
+// What's wrong with the line that's being read.
+type BadLine { message: Text }
+
+table Command | form: Str {
+  sheet       | "sheet WIDTH HEIGHT"
+  paper       | "paper #RRGGBB"
+  ink         | "ink NAME #RRGGBB"
+  drop        | "drop INK at X Y radius R"
+}
+
+// What the lines so far have said.
+type Draft {
+  size: (Length, Length)? = none,
+  paper: Color? = none,
+  inks: Map<Text, Color> = Map(),
+  actions: List<Action> = [],
+}
+
+const white: Color = 0xffffff
+
+pub fn parse(text: Str) -> Recipe {
+  var draft = Draft {}
+  for index, line in text.trim_prefix("\u{feff}").lines() {
+    (content, _) = line.cut_text("//")
+    draft.add(content.words().list()) catch e {
+      fail Mistake { line_number: index + 1, message: e.message }
+    }
+  }
+
+  (width, height) = draft.size
+    else fail Mistake { line_number: none, message: "there's no line `{Command.sheet.form}`" }
+  Recipe { width, height, paper: draft.paper else white, actions: draft.actions }
+}
+
+fn Draft.add(edit self, words: [Str]) {
+  name = words.first() else return
+  command = Command.from_name(name) else {
+    names = Command.all.map(known => known.name).join(", ")
+    fail BadLine { message: "`{name}` isn't one of the commands: {names}" }
+  }
+
+  match command {
+    :sheet => {
+      [_, width, height] = words else fail command.misused()
+      if @size is not none { fail BadLine { message: "the sheet already has a size" } }
+      @size = (read_length(width), read_length(height))
+    }
+    :paper => {
+      [_, color] = words else fail command.misused()
+      if @paper is not none { fail BadLine { message: "the paper already has a color" } }
+      @paper = read_color(color)
+    }
+    :ink => {
+      [_, ink, color] = words else fail command.misused()
+      if @inks.has(ink) {
+        fail BadLine { message: "there's already an ink named `{ink}`" }
+      }
+
+      @inks[ink] = read_color(color)
+    }
+    :drop => @actions.push(:drop(@read_drop(words)))
+  }
+}
+
+fn Command.misused(self) -> BadLine { BadLine { message: "expected `{@form}`" } }
+
+fn Draft.read_drop(self, words: [Str]) -> Drop {
+  [_, name, "at", x, y, "radius", radius] = words else fail Command.drop.misused()
+  ink = @inks.get(name) else fail BadLine { message: "no ink named `{name}` is above this line" }
+  Drop { ink, center: read_position(x, y), radius: read_length(radius) }
+}
+
+fn read_color(word: Str) -> Color {
+  if word.strip_prefix("#") is some(hex) and hex.size == 6 and hex.parse_digits(16) is some(rgb) {
+    return Color(rgb)
+  }
+
+  fail BadLine { message: "`{word}` isn't a color such as #1f3a5f" }
+}
+
+fn read_number(word: Str) -> F64 {
+  word.to_float() else fail BadLine { message: "`{word}` isn't a number" }
+}
+
+fn out_of_range(word: Str, range: Str) -> BadLine {
+  BadLine { message: "`{word}` has to be from {range}" }
+}
+
+fn read_length(word: Str) -> Length {
+  Length.of(read_number(word)) else fail out_of_range(word, "0.01 to 10000 mm")
+}
+
+fn read_offset(word: Str) -> Offset {
+  Offset.of(read_number(word)) else fail out_of_range(word, "-10000 to 10000 mm")
+}
+
+fn read_position(x: Str, y: Str) -> Position { Position { x: read_offset(x), y: read_offset(y) } }

@@ -1,0 +1,66 @@
+test "reads a recipe with comments, blank lines and Windows line ends" {
+  text = "\u{feff}// Two drops\r\nsheet 210 148.5\r\n\r\npaper #F3ead3\nink red #aa0000 // madder\n"
+    + "  drop red at 1 -2.5 radius 3\ndrop\tred at 4 5 radius 6"
+  expect parse(text) == Recipe {
+    width: 210.0,
+    height: 148.5,
+    paper: 0xf3ead3,
+    actions: [
+      :drop(Drop { ink: 0xaa0000, center: Position { x: 1.0, y: -2.5 }, radius: 3.0 }),
+      :drop(Drop { ink: 0xaa0000, center: Position { x: 4.0, y: 5.0 }, radius: 6.0 }),
+    ],
+  }
+}
+
+expect parse("sheet 1 1").paper == 0xffffff
+
+expect parse("") fails Mistake {
+  line_number: none,
+  message: "there's no line `sheet WIDTH HEIGHT`",
+}
+
+// Returns the complaint about this line, when it comes after a sheet, its paper and a red ink.
+fn complaint(line: Str) -> Text {
+  _ = parse("sheet 9 9\npaper #ffffff\nink red #ff0000\n{line}") catch mistake {
+    return if mistake.line_number == 4 { mistake.message } else { "the wrong line was named" }
+  }
+
+  "accepted"
+}
+
+test "says what's wrong, and on which line" {
+  expect complaint("splash").starts_with("`splash` isn't one of the commands: sheet, paper, ink")
+  expect complaint("sheet 9") == "expected `sheet WIDTH HEIGHT`"
+  expect complaint("sheet 9 9") == "the sheet already has a size"
+  expect complaint("paper #000000") == "the paper already has a color"
+  expect complaint("ink red #ee0000") == "there's already an ink named `red`"
+  expect complaint("drop blue at 1 1 radius 1") == "no ink named `blue` is above this line"
+  expect complaint("drop red at 1 1 radius 1 more") == "expected `drop INK at X Y radius R`"
+  expect complaint("drop red at 1 one radius 1") == "`one` isn't a number"
+  expect complaint("drop red at 1 1 radius 0") == "`0` has to be from 0.01 to 10000 mm"
+  expect complaint("drop red at 10001 1 radius 1") == "`10001` has to be from -10000 to 10000 mm"
+  expect complaint("drop red at -10000 10000 radius 0.01") == "accepted"
+}
+
+test "a color has six hex digits" {
+  color = each("ff0000", "#f00", "#ff00000", "#ff00zz", "#-f0000", "#")
+  expect complaint("ink blue {color}") == "`{color}` isn't a color such as #1f3a5f"
+}
+
+test "a number is finite" {
+  expect complaint("drop red at {each("nan", "inf", "-inf", "1e999")} 1 radius 1") != "accepted"
+}
+
+const every_command = """
+  sheet 210 148
+  paper #f3ead3
+  ink red #aa0000
+  drop red at 1 -2.5 radius 3
+  """
+
+test "a damaged recipe is read or refused, and never panics" (position: u16, new_byte: u8?) {
+  var bytes = copy every_command.bytes
+  index = Int(position) % bytes.size
+  if new_byte is some(byte) { bytes[index] = byte } else { bytes.truncate(index) }
+  _ = parse(bytes.utf8_lossy()) catch mistake { expect not mistake.message.is_empty() }
+}
