@@ -1,6 +1,18 @@
 // The plain version, which traces each point alone. It defines what a sheet looks like.
 import ./formulas { Point, Step }
 import ./recipe { Color }
+import ./scene { Scene, cell_center }
+
+// Returns the pixels of `count` rows, starting at row `top`.
+pub fn rows(scene: Scene, top: Size, count: Size) -> List<Color> {
+  require top + count <= scene.height
+
+  List.filled_by(count * scene.width, i => pixel(scene, i % scene.width, top + i / scene.width))
+}
+
+fn pixel(scene: Scene, column: Size, row: Size) -> Color {
+  color_at(scene.steps, scene.paper, cell_center(i32(column), i32(row), scene.pitch()))
+}
 
 // Runs a point backward through the steps, until it lands in a drop or reaches bare paper.
 pub fn color_at(steps: [Step], paper: Color, start: Point) -> Color {
