@@ -1,21 +1,25 @@
 // The formulas that undo each displacement: given where some color is after a step, they say where
 // it was before. They don't branch or call the math library, so that they also run in vector lanes.
-import ./recipe { Action, Color, Position }
+import ./recipe { Action, Color, Drop, Length, Position, Stroke }
 
 pub data Point { x: F32, y: F32 }
 
 // One displacement, with all that's the same for every pixel worked out ahead.
-pub type Step = spread(Spread)
+pub type Step = spread(Spread) | stylus(Stylus) | comb(Comb)
 
 // Returns the steps that these actions make, in the same order.
-pub fn steps_of(actions: [Action]) -> List<Step> {
-  actions.map(action => match action {
-    :drop(drop) => Step.spread(Spread {
-      ink: drop.ink,
-      center: point_at(drop.center),
-      radius_squared: F32(drop.radius * drop.radius),
-    })
-  })
+pub fn steps_of(actions: [Action]) -> List<Step> { actions.flat_map(action => steps_for(action)) }
+
+// A stroke of no distance makes no step, so not even rounding can change the sheet.
+fn steps_for(action: Action) -> List<Step> {
+  match action {
+    :drop(drop) => [:spread(Spread.of(drop))]
+    :stroke(stroke) => if stroke.distance == 0.0 { [] } else { stroke_steps(stroke) }
+  }
+}
+
+fn stroke_steps(stroke: Stroke) -> List<Step> {
+  if stroke.gap is some(gap) { [:comb(Comb.of(stroke, gap))] } else { [:stylus(Stylus.of(stroke))] }
 }
 
 fn point_at(position: Position) -> Point { Point { x: F32(position.x), y: F32(position.y) } }
@@ -25,9 +29,44 @@ inline fn Point.distance_squared(self, other: Point) -> F32 {
   dx.mul_add(dx, dy * dy)
 }
 
+inline fn Point.moved(self, by: Point, times: F32) -> Point {
+  Point { x: by.x.mul_add(times, @x), y: by.y.mul_add(times, @y) }
+}
+
+// Returns the vector that points at this angle and is this long.
+fn vector(angle: F64, length: F64) -> Point {
+  radians = angle.to_radians()
+  Point { x: F32(radians.cos() * length), y: F32(radians.sin() * length) }
+}
+
+// Measures how far a point lies in some direction.
+data Ruler { per_x: F32, per_y: F32, at_origin: F32 }
+
+// Returns a ruler that reads `reading` at `mark`, and one more for each `unit` along the angle.
+fn Ruler.of(mark: Position, angle: F64, unit: Length, reading: F64 = 0.0) -> Ruler {
+  (per_x, per_y) = (angle.to_radians().cos() / unit, angle.to_radians().sin() / unit)
+  at_origin = reading - per_x * mark.x - per_y * mark.y
+  Ruler { per_x: F32(per_x), per_y: F32(per_y), at_origin: F32(at_origin) }
+}
+
+inline fn Ruler.measure(self, point: Point) -> F32 {
+  point.x.mul_add(@per_x, point.y.mul_add(@per_y, @at_origin))
+}
+
+// Returns how far a number is above the nearest whole one, from -0.5 to 0.5.
+inline fn off_whole(number: F32) -> F32 { number - number.round_half_even() }
+
 // A drop spreading out. Each ring around it keeps its area, so a point at distance d from the
 // center moves out to sqrt(d² + r²).
 pub data Spread { ink: Color, center: Point, radius_squared: F32 }
+
+fn Spread.of(drop: Drop) -> Spread {
+  Spread {
+    ink: drop.ink,
+    center: point_at(drop.center),
+    radius_squared: F32(drop.radius * drop.radius),
+  }
+}
 
 pub inline fn Spread.covers(self, point: Point) -> Bool {
   point.distance_squared(@center) <= @radius_squared
@@ -40,4 +79,40 @@ pub inline fn Spread.undo(self, point: Point) -> Point {
     x: (point.x - @center.x).mul_add(scale, @center.x),
     y: (point.y - @center.y).mul_add(scale, @center.y),
   }
+}
+
+// A stroke slides each line that's parallel to it, by an amount that depends only on which line it
+// is. A point stays on its line, so sliding it back by that amount undoes the stroke.
+//
+// A lone tine carries a point that's s widths to its side by distance / (1 + s).
+pub data Stylus { widths_aside: Ruler, back: Point }
+
+fn Stylus.of(stroke: Stroke) -> Stylus {
+  Stylus {
+    widths_aside: Ruler.of(stroke.through, stroke.angle + 90.0, stroke.width),
+    back: vector(stroke.angle, -stroke.distance),
+  }
+}
+
+pub inline fn Stylus.undo(self, point: Point) -> Point {
+  point.moved(@back, 1.0 / (1.0 + @widths_aside.measure(point).abs()))
+}
+
+// A comb pulls a sharp point at each tine, and leaves a round arch between them. If a point is g
+// gaps from the nearest midline between tines, it's carried by distance * 4g² / (1 + s), where
+// s = (1/4 - g²) * gap / width. Close to a tine, that s is the stylus's.
+pub data Comb { gaps_aside: Ruler, widths_per_gap: F32, back_times_4: Point }
+
+fn Comb.of(stroke: Stroke, gap: Length) -> Comb {
+  Comb {
+    gaps_aside: Ruler.of(stroke.through, stroke.angle + 90.0, gap, reading: 0.5),
+    widths_per_gap: F32(gap / stroke.width),
+    back_times_4: vector(stroke.angle, -4.0 * stroke.distance),
+  }
+}
+
+pub inline fn Comb.undo(self, point: Point) -> Point {
+  gaps = off_whole(@gaps_aside.measure(point))
+  squared = gaps * gaps
+  point.moved(@back_times_4, squared / (0.25 - squared).mul_add(@widths_per_gap, 1.0))
 }

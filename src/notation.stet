@@ -1,5 +1,5 @@
 // Reads a recipe from text, which has one command on each line.
-import ./recipe { Action, Color, Drop, Length, Offset, Position, Recipe }
+import ./recipe { Action, Color, Degrees, Drop, Length, Offset, Position, Recipe, Stroke }
 
 // The line is none if the mistake is about the recipe as a whole.
 pub data Mistake { line_number: Int?, message: Text }
@@ -12,6 +12,8 @@ table Command | form: Str {
   paper       | "paper #RRGGBB"
   ink         | "ink NAME #RRGGBB"
   drop        | "drop INK at X Y radius R"
+  stylus      | "stylus at X Y angle A distance D width W"
+  comb        | "comb at X Y angle A distance D width W gap G"
 }
 
 // What the lines so far have said.
@@ -65,6 +67,7 @@ fn Draft.add(edit self, words: [Str]) {
       @inks[ink] = read_color(color)
     }
     :drop => @actions.push(:drop(@read_drop(words)))
+    :stylus | :comb => @actions.push(:stroke(read_stroke(command, words)))
   }
 }
 
@@ -74,6 +77,24 @@ fn Draft.read_drop(self, words: [Str]) -> Drop {
   [_, name, "at", x, y, "radius", radius] = words else fail Command.drop.misused()
   ink = @inks.get(name) else fail BadLine { message: "no ink named `{name}` is above this line" }
   Drop { ink, center: read_position(x, y), radius: read_length(radius) }
+}
+
+fn read_stroke(command: Command, words: [Str]) -> Stroke {
+  [_, "at", x, y, "angle", angle, "distance", distance, "width", width, ..] =
+    words else fail command.misused()
+  gap: Length? = match (command, words[10..]) {
+    (:stylus, []) => none
+    (:comb, ["gap", size]) => read_length(size)
+    else => fail command.misused()
+  }
+
+  Stroke {
+    through: read_position(x, y),
+    angle: Degrees.of(read_number(angle)) else fail out_of_range(angle, "-360 to 360 degrees"),
+    distance: read_offset(distance),
+    width: read_length(width),
+    gap,
+  }
 }
 
 fn read_color(word: Str) -> Color {

@@ -56,7 +56,30 @@ const every_command = """
   paper #f3ead3
   ink red #aa0000
   drop red at 1 -2.5 radius 3
+  stylus at 1 2 angle 3 distance -4 width 5
+  comb at 1 2 angle 3 distance -4 width 5 gap 6
   """
+
+test "reads strokes" {
+  stylus = Stroke {
+    through: Position { x: 1.0, y: 2.0 },
+    angle: 3.0,
+    distance: -4.0,
+    width: 5.0,
+    gap: none,
+  }
+
+  expect parse(every_command).actions[1..]
+    == [:stroke(stylus), :stroke(Stroke { ..stylus, gap: 6.0 })]
+}
+
+test "a comb has a gap, and a stylus has none" {
+  expect complaint("comb at 0 0 angle 0 distance 1 width 1") == "expected `{Command.comb.form}`"
+  expect complaint("stylus at 0 0 angle 0 distance 1 width 1 gap 1")
+    == "expected `{Command.stylus.form}`"
+  expect complaint("comb at 0 0 angle 361 distance 1 width 1 gap 1")
+    == "`361` has to be from -360 to 360 degrees"
+}
 
 test "a damaged recipe is read or refused, and never panics" (position: u16, new_byte: u8?) {
   var bytes = copy every_command.bytes

@@ -23,6 +23,8 @@ pub fn color_at(steps: [Step], paper: Color, start: Point) -> Color {
         if spread.covers(point) { return spread.ink }
         point = spread.undo(point)
       }
+      :stylus(stylus) => point = stylus.undo(point)
+      :comb(comb) => point = comb.undo(point)
     }
   }
 

@@ -1,5 +1,5 @@
 import ./formulas { steps_of }
-import ./recipe { Action, Drop, Length, Offset, Position }
+import ./recipe { Action, Drop, Length, Offset, Position, Stroke }
 
 const white: Color = 0xffffff
 const red: Color = 0xff0000
@@ -41,4 +41,20 @@ test "a drop pushes earlier ink aside, and hides none of it" {
   }
 
   expect (red_area - 201.06).abs() < 1.0  // That's pi times 8 squared.
+}
+
+test "a stylus draws a drop out into a point" {
+  downward = Stroke {
+    through: Position { x: 0.0, y: 0.0 },
+    angle: 90.0,
+    distance: 20.0,
+    width: 1.0,
+    gap: none,
+  }
+
+  actions = [drop(red, 0.0, 0.0, 5.0), :stroke(downward)]
+  expect color_after(actions, 0.0, 24.9) == red
+  expect color_after(actions, 0.0, 14.9) == white
+  expect color_after(actions, 1.0, 14.8) == red
+  expect color_after(actions, 1.0, 15.0) == white
 }

@@ -8,6 +8,9 @@ const reach = 10_000.0
 pub type Offset = F64 where -reach <= it <= reach
 pub type Length = F64 where 0.01 <= it <= reach
 
+// A direction, clockwise from rightward.
+pub type Degrees = F64 where -360.0 <= it <= 360.0
+
 // A color in sRGB, as 0xRRGGBB.
 pub type Color = u32 where it <= 0xff_ffff
 
@@ -16,7 +19,16 @@ pub data Position { x: Offset, y: Offset }
 // A disk of ink that pushes aside all that's already on the bath.
 pub data Drop { ink: Color, center: Position, radius: Length }
 
-pub type Action = drop(Drop)
+// A stylus, or a comb that spans the bath, dragged in a straight line.
+pub data Stroke {
+  through: Position,  // One tine's track passes through here.
+  angle: Degrees,
+  distance: Offset,  // This is how far the ink on a tine's track is carried.
+  width: Length,     // Ink this far to the side of a lone tine is carried half as far.
+  gap: Length?,      // This is the distance between a comb's tines. A stylus has only one.
+}
+
+pub type Action = drop(Drop) | stroke(Stroke)
 
 // The actions are in the order that the marbler does them.
 pub data Recipe { width: Length, height: Length, paper: Color, actions: List<Action> }

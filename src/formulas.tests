@@ -1,0 +1,92 @@
+// These tests run each action forward, in 64-bit floats and with none of the code's helpers, and
+// check that the formulas bring the point back.
+import ./recipe { Offset }
+
+fn dropped(drop: Drop, x: F64, y: F64) -> (F64, F64) {
+  (dx, dy) = (x - drop.center.x, y - drop.center.y)
+  growth = dx.hypot(dy).hypot(drop.radius) / dx.hypot(dy)
+  (drop.center.x + dx * growth, drop.center.y + dy * growth)
+}
+
+// Returns the share of a stroke's distance that ink moves, this far to the side of a tine.
+fn share_carried(stroke: Stroke, aside: F64) -> F64 {
+  gap = stroke.gap else return stroke.width / (stroke.width + aside.abs())
+  (left, right) = (aside.floor_mod(gap), gap - aside.floor_mod(gap))
+  ((left - right) / gap).powi(2) * stroke.width / (stroke.width + left * right / gap)
+}
+
+fn stroked(stroke: Stroke, x: F64, y: F64) -> (F64, F64) {
+  (cos, sin) = (stroke.angle.to_radians().cos(), stroke.angle.to_radians().sin())
+  (dx, dy) = (x - stroke.through.x, y - stroke.through.y)
+  aside = dy * cos - dx * sin
+  along = dx * cos + dy * sin + stroke.distance * share_carried(stroke, aside)
+  (stroke.through.x + along * cos - aside * sin, stroke.through.y + along * sin + aside * cos)
+}
+
+fn done(action: Action, x: F64, y: F64) -> (F64, F64) {
+  match action {
+    :drop(drop) => dropped(drop, x, y)
+    :stroke(stroke) => stroked(stroke, x, y)
+  }
+}
+
+fn undone(steps: [Step], end: Point) -> Point {
+  var point = end
+  for step in reverse steps {
+    point = match step {
+      :spread(spread) => spread.undo(point)
+      :stylus(stylus) => stylus.undo(point)
+      :comb(comb) => comb.undo(point)
+    }
+  }
+
+  point
+}
+
+// Rounding grows with lengths and with how steeply a stroke shears. So these tests keep to sizes
+// that a marbler would use, and allow a quarter of a pixel at 300 dpi.
+type Place = Int where -200 <= it <= 200
+type Span = Int where 2 <= it <= 50
+type Pull = Int where -60 <= it <= 60
+type Heading = Int where -360 <= it <= 360
+
+fn position(x: Place, y: Place) -> Position { Position { x: F64(x), y: F64(y) } }
+
+fn expect_undone(action: Action, start: (Place, Place)) {
+  (x, y) = (F64(start.0) + 0.37, F64(start.1) + 0.61)
+  (end_x, end_y) = done(action, x, y)
+  back = undone(steps_of([action]), Point { x: F32(end_x), y: F32(end_y) })
+  expect (F64(back.x) - x).hypot(F64(back.y) - y) < 0.02
+}
+
+test "a drop is undone" (x: Place, y: Place, radius: Span, start: (Place, Place)) {
+  expect_undone(:drop(Drop { ink: 0, center: position(x, y), radius: F64(radius) }), start)
+}
+
+data Drag { x: Place, y: Place, angle: Heading, distance: Pull, width: Span, gap: Span? }
+
+fn Drag.stroke(self) -> Stroke {
+  Stroke {
+    through: position(@x, @y),
+    angle: F64(@angle),
+    distance: F64(@distance),
+    width: F64(@width),
+    gap: if @gap is some(gap) { Length(F64(gap)) } else { none },
+  }
+}
+
+test "a stroke is undone" (drag: Drag, start: (Place, Place)) {
+  expect_undone(:stroke(drag.stroke()), start)
+}
+
+test "a comb carries the ink at each tine all the way, and midway between tines not at all" {
+  comb = Drag { x: 0, y: 3, angle: 0, distance: 20, width: 2, gap: 8 }.stroke()
+  tine = F32(each(-13, -5, 3, 11, 83))
+  steps = steps_of([:stroke(comb)])
+  expect undone(steps, Point { x: 50.0, y: tine }) == Point { x: 30.0, y: tine }
+  expect undone(steps, Point { x: 50.0, y: tine + 4.0 }) == Point { x: 50.0, y: tine + 4.0 }
+}
+
+test "a stroke of no distance makes no step" (stroke: Stroke) {
+  expect steps_of([:stroke(Stroke { ..stroke, distance: Offset(each(0.0, -0.0)) })]).is_empty()
+}
