@@ -1,11 +1,12 @@
 // The formulas that undo each displacement: given where some color is after a step, they say where
 // it was before. They don't branch or call the math library, so that they also run in vector lanes.
-import ./recipe { Action, Color, Drop, Length, Position, Stroke }
+import math { tau }
+import ./recipe { Action, Color, Drop, Length, Position, Stroke, Wave }
 
 pub data Point { x: F32, y: F32 }
 
 // One displacement, with all that's the same for every pixel worked out ahead.
-pub type Step = spread(Spread) | stylus(Stylus) | comb(Comb)
+pub type Step = spread(Spread) | stylus(Stylus) | comb(Comb) | sway(Sway)
 
 // Returns the steps that these actions make, in the same order.
 pub fn steps_of(actions: [Action]) -> List<Step> { actions.flat_map(action => steps_for(action)) }
@@ -18,8 +19,16 @@ fn steps_for(action: Action) -> List<Step> {
   }
 }
 
+// A wavy stroke is a straight one in a bath that's first bent to straighten the tracks.
 fn stroke_steps(stroke: Stroke) -> List<Step> {
-  if stroke.gap is some(gap) { [:comb(Comb.of(stroke, gap))] } else { [:stylus(Stylus.of(stroke))] }
+  drag: Step = if stroke.gap is some(gap) {
+    :comb(Comb.of(stroke, gap))
+  } else {
+    :stylus(Stylus.of(stroke))
+  }
+
+  wave = stroke.wave else return [drag]
+  [:sway(Sway.of(stroke, wave, -1.0)), drag, :sway(Sway.of(stroke, wave, 1.0))]
 }
 
 fn point_at(position: Position) -> Point { Point { x: F32(position.x), y: F32(position.y) } }
@@ -55,6 +64,26 @@ inline fn Ruler.measure(self, point: Point) -> F32 {
 
 // Returns how far a number is above the nearest whole one, from -0.5 to 0.5.
 inline fn off_whole(number: F32) -> F32 { number - number.round_half_even() }
+
+// The factors of t, t³, t⁵ and so on, in the Taylor series of sin(tau * t).
+const sine_terms: [F32; 6] = [
+  F32(tau),
+  F32(-tau.powi(3) / 6.0),
+  F32(tau.powi(5) / 120.0),
+  F32(-tau.powi(7) / 5040.0),
+  F32(tau.powi(9) / 362_880.0),
+  F32(-tau.powi(11) / 39_916_800.0),
+]
+
+// Returns the cosine of an angle that's given in whole turns.
+inline fn cosine(turns: F32) -> F32 {
+  t = 0.25 - off_whole(turns).abs()  // Its sine is the same, and the series is exact enough there.
+  var sum = sine_terms[5]
+  for power in reverse 0..5 { sum = sum.mul_add(t * t, sine_terms[power]) }
+  sum * t
+}
+
+inline fn sine(turns: F32) -> F32 { cosine(turns - 0.25) }
 
 // A drop spreading out. Each ring around it keeps its area, so a point at distance d from the
 // center moves out to sqrt(d² + r²).
@@ -115,4 +144,18 @@ pub inline fn Comb.undo(self, point: Point) -> Point {
   gaps = off_whole(@gaps_aside.measure(point))
   squared = gaps * gaps
   point.moved(@back_times_4, squared / (0.25 - squared).mul_add(@widths_per_gap, 1.0))
+}
+
+// Slides each line that crosses a stroke at right angles, by the wave's swing at that line.
+pub data Sway { waves_along: Ruler, back: Point }
+
+fn Sway.of(stroke: Stroke, wave: Wave, sign: F64) -> Sway {
+  Sway {
+    waves_along: Ruler.of(stroke.through, stroke.angle, wave.length),
+    back: vector(stroke.angle + 90.0, -sign * wave.swing),
+  }
+}
+
+pub inline fn Sway.undo(self, point: Point) -> Point {
+  point.moved(@back, sine(@waves_along.measure(point)))
 }

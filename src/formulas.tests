@@ -15,11 +15,19 @@ fn share_carried(stroke: Stroke, aside: F64) -> F64 {
   ((left - right) / gap).powi(2) * stroke.width / (stroke.width + left * right / gap)
 }
 
+// Returns how far a tine has swung to the side, this far along its stroke.
+fn track(stroke: Stroke, along: F64) -> F64 {
+  wave = stroke.wave else return 0.0
+  wave.swing * (360.0 * along / wave.length).to_radians().sin()
+}
+
 fn stroked(stroke: Stroke, x: F64, y: F64) -> (F64, F64) {
   (cos, sin) = (stroke.angle.to_radians().cos(), stroke.angle.to_radians().sin())
   (dx, dy) = (x - stroke.through.x, y - stroke.through.y)
-  aside = dy * cos - dx * sin
-  along = dx * cos + dy * sin + stroke.distance * share_carried(stroke, aside)
+  start = dx * cos + dy * sin
+  off_track = dy * cos - dx * sin - track(stroke, start)
+  along = start + stroke.distance * share_carried(stroke, off_track)
+  aside = track(stroke, along) + off_track
   (stroke.through.x + along * cos - aside * sin, stroke.through.y + along * sin + aside * cos)
 }
 
@@ -37,6 +45,7 @@ fn undone(steps: [Step], end: Point) -> Point {
       :spread(spread) => spread.undo(point)
       :stylus(stylus) => stylus.undo(point)
       :comb(comb) => comb.undo(point)
+      :sway(sway) => sway.undo(point)
     }
   }
 
@@ -77,6 +86,27 @@ fn Drag.stroke(self) -> Stroke {
 
 test "a stroke is undone" (drag: Drag, start: (Place, Place)) {
   expect_undone(:stroke(drag.stroke()), start)
+}
+
+type Swing = Int where -15 <= it <= 15
+type Wavelength = Int where 30 <= it <= 200
+
+test "a wavy stroke is undone" (
+  drag: Drag,
+  swing: Swing,
+  length: Wavelength,
+  start: (Place, Place),
+) {
+  wave = Wave { swing: F64(swing), length: F64(length) }
+  expect_undone(:stroke(Stroke { ..drag.stroke(), wave }), start)
+}
+
+test "the sine and cosine agree with the library's" {
+  for i in -3000..=3000 {
+    turns = F32(i) / 1024.0
+    expect (F64(cosine(turns)) - (F64(turns) * tau).cos()).abs() < 3e-7
+    expect (F64(sine(turns)) - (F64(turns) * tau).sin()).abs() < 3e-7
+  }
 }
 
 test "a comb carries the ink at each tine all the way, and midway between tines not at all" {

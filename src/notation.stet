@@ -1,5 +1,5 @@
 // Reads a recipe from text, which has one command on each line.
-import ./recipe { Action, Color, Degrees, Drop, Length, Offset, Position, Recipe, Stroke }
+import ./recipe { Action, Color, Degrees, Drop, Length, Offset, Position, Recipe, Stroke, Wave }
 
 // The line is none if the mistake is about the recipe as a whole.
 pub data Mistake { line_number: Int?, message: Text }
@@ -12,8 +12,8 @@ table Command | form: Str {
   paper       | "paper #RRGGBB"
   ink         | "ink NAME #RRGGBB"
   drop        | "drop INK at X Y radius R"
-  stylus      | "stylus at X Y angle A distance D width W"
-  comb        | "comb at X Y angle A distance D width W gap G"
+  stylus      | "stylus at X Y angle A distance D width W [wave S every L]"
+  comb        | "comb at X Y angle A distance D width W gap G [wave S every L]"
 }
 
 // What the lines so far have said.
@@ -82,9 +82,19 @@ fn Draft.read_drop(self, words: [Str]) -> Drop {
 fn read_stroke(command: Command, words: [Str]) -> Stroke {
   [_, "at", x, y, "angle", angle, "distance", distance, "width", width, ..] =
     words else fail command.misused()
-  gap: Length? = match (command, words[10..]) {
-    (:stylus, []) => none
-    (:comb, ["gap", size]) => read_length(size)
+  var rest = words[10..], gap: Length? = none
+  if command is :comb {
+    ["gap", size, ..] = rest else fail command.misused()
+    gap = read_length(size)
+    rest = rest[2..]
+  }
+
+  wave: Wave? = match rest {
+    [] => none
+    ["wave", swing, "every", length] => Wave {
+      swing: read_offset(swing),
+      length: read_length(length),
+    }
     else => fail command.misused()
   }
 
@@ -94,6 +104,7 @@ fn read_stroke(command: Command, words: [Str]) -> Stroke {
     distance: read_offset(distance),
     width: read_length(width),
     gap,
+    wave,
   }
 }
 

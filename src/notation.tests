@@ -58,6 +58,8 @@ const every_command = """
   drop red at 1 -2.5 radius 3
   stylus at 1 2 angle 3 distance -4 width 5
   comb at 1 2 angle 3 distance -4 width 5 gap 6
+  stylus at 1 2 angle 3 distance -4 width 5 wave -7 every 8
+  comb at 1 2 angle 3 distance -4 width 5 gap 6 wave -7 every 8
   """
 
 test "reads strokes" {
@@ -69,8 +71,14 @@ test "reads strokes" {
     gap: none,
   }
 
-  expect parse(every_command).actions[1..]
-    == [:stroke(stylus), :stroke(Stroke { ..stylus, gap: 6.0 })]
+  comb = Stroke { ..stylus, gap: 6.0 }
+  wave = Wave { swing: -7.0, length: 8.0 }
+  expect parse(every_command).actions[1..5] == [
+    :stroke(stylus),
+    :stroke(comb),
+    :stroke(Stroke { ..stylus, wave }),
+    :stroke(Stroke { ..comb, wave }),
+  ]
 }
 
 test "a comb has a gap, and a stylus has none" {

@@ -19,13 +19,18 @@ pub data Position { x: Offset, y: Offset }
 // A disk of ink that pushes aside all that's already on the bath.
 pub data Drop { ink: Color, center: Position, radius: Length }
 
-// A stylus, or a comb that spans the bath, dragged in a straight line.
+// A track that winds like a sine wave. It first swings to the stroke's right, if `swing` is
+// positive.
+pub data Wave { swing: Offset, length: Length }
+
+// A stylus, or a comb that spans the bath, dragged through the ink.
 pub data Stroke {
   through: Position,  // One tine's track passes through here.
   angle: Degrees,
   distance: Offset,  // This is how far the ink on a tine's track is carried.
   width: Length,     // Ink this far to the side of a lone tine is carried half as far.
   gap: Length?,      // This is the distance between a comb's tines. A stylus has only one.
+  wave: Wave? = none,
 }
 
 pub type Action = drop(Drop) | stroke(Stroke)
