@@ -1,12 +1,12 @@
 // The formulas that undo each displacement: given where some color is after a step, they say where
 // it was before. They don't branch or call the math library, so that they also run in vector lanes.
 import math { tau }
-import ./recipe { Action, Color, Drop, Length, Position, Stroke, Wave }
+import ./recipe { Action, Color, Drop, Length, Position, Stroke, Swirl, Wave }
 
 pub data Point { x: F32, y: F32 }
 
 // One displacement, with all that's the same for every pixel worked out ahead.
-pub type Step = spread(Spread) | stylus(Stylus) | comb(Comb) | sway(Sway)
+pub type Step = spread(Spread) | stylus(Stylus) | comb(Comb) | sway(Sway) | twist(Twist)
 
 // Returns the steps that these actions make, in the same order.
 pub fn steps_of(actions: [Action]) -> List<Step> { actions.flat_map(action => steps_for(action)) }
@@ -16,6 +16,7 @@ fn steps_for(action: Action) -> List<Step> {
   match action {
     :drop(drop) => [:spread(Spread.of(drop))]
     :stroke(stroke) => if stroke.distance == 0.0 { [] } else { stroke_steps(stroke) }
+    :swirl(swirl) => if swirl.turns == 0.0 { [] } else { [:twist(Twist.of(swirl))] }
   }
 }
 
@@ -158,4 +159,24 @@ fn Sway.of(stroke: Stroke, wave: Wave, sign: F64) -> Sway {
 
 pub inline fn Sway.undo(self, point: Point) -> Point {
   point.moved(@back, sine(@waves_along.measure(point)))
+}
+
+// Turns each circle around the center, which keeps a point on its circle. One that's s widths from
+// the stylus's circle turns by turns / (1 + s²), so that ink far away hardly moves.
+pub data Twist { center: Point, radius: F32, per_width: F32, turns_back: F32 }
+
+fn Twist.of(swirl: Swirl) -> Twist {
+  Twist {
+    center: point_at(swirl.center),
+    radius: F32(swirl.radius),
+    per_width: F32(1.0 / swirl.width),
+    turns_back: F32(-swirl.turns),
+  }
+}
+
+pub inline fn Twist.undo(self, point: Point) -> Point {
+  widths = (point.distance_squared(@center).sqrt() - @radius) * @per_width
+  turns = @turns_back / widths.mul_add(widths, 1.0)
+  (dx, dy) = (point.x - @center.x, point.y - @center.y)
+  @center.moved(Point { x: dx, y: dy }, cosine(turns)).moved(Point { x: -dy, y: dx }, sine(turns))
 }

@@ -31,10 +31,19 @@ fn stroked(stroke: Stroke, x: F64, y: F64) -> (F64, F64) {
   (stroke.through.x + along * cos - aside * sin, stroke.through.y + along * sin + aside * cos)
 }
 
+fn swirled(swirl: Swirl, x: F64, y: F64) -> (F64, F64) {
+  (dx, dy) = (x - swirl.center.x, y - swirl.center.y)
+  radius = dx.hypot(dy)
+  share = 1.0 / (1.0 + ((radius - swirl.radius) / swirl.width).powi(2))
+  angle = dy.atan2(dx) + (360.0 * swirl.turns * share).to_radians()
+  (swirl.center.x + radius * angle.cos(), swirl.center.y + radius * angle.sin())
+}
+
 fn done(action: Action, x: F64, y: F64) -> (F64, F64) {
   match action {
     :drop(drop) => dropped(drop, x, y)
     :stroke(stroke) => stroked(stroke, x, y)
+    :swirl(swirl) => swirled(swirl, x, y)
   }
 }
 
@@ -46,6 +55,7 @@ fn undone(steps: [Step], end: Point) -> Point {
       :stylus(stylus) => stylus.undo(point)
       :comb(comb) => comb.undo(point)
       :sway(sway) => sway.undo(point)
+      :twist(twist) => twist.undo(point)
     }
   }
 
@@ -101,6 +111,26 @@ test "a wavy stroke is undone" (
   expect_undone(:stroke(Stroke { ..drag.stroke(), wave }), start)
 }
 
+type QuarterTurns = Int where -12 <= it <= 12
+
+test "a swirl is undone" (
+  x: Place,
+  y: Place,
+  radius: Span,
+  quarters: QuarterTurns,
+  width: Span,
+  start: (Place, Place),
+) {
+  swirl = Swirl {
+    center: position(x, y),
+    radius: F64(radius),
+    turns: F64(quarters) / 4.0,
+    width: F64(width),
+  }
+
+  expect_undone(:swirl(swirl), start)
+}
+
 test "the sine and cosine agree with the library's" {
   for i in -3000..=3000 {
     turns = F32(i) / 1024.0
@@ -119,4 +149,8 @@ test "a comb carries the ink at each tine all the way, and midway between tines 
 
 test "a stroke of no distance makes no step" (stroke: Stroke) {
   expect steps_of([:stroke(Stroke { ..stroke, distance: Offset(each(0.0, -0.0)) })]).is_empty()
+}
+
+test "a swirl of no turns makes no step" (swirl: Swirl) {
+  expect steps_of([:swirl(Swirl { ..swirl, turns: 0.0 })]).is_empty()
 }

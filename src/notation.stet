@@ -1,5 +1,7 @@
 // Reads a recipe from text, which has one command on each line.
-import ./recipe { Action, Color, Degrees, Drop, Length, Offset, Position, Recipe, Stroke, Wave }
+import ./recipe {
+  Action, Color, Degrees, Drop, Length, Offset, Position, Recipe, Stroke, Swirl, Turns, Wave,
+}
 
 // The line is none if the mistake is about the recipe as a whole.
 pub data Mistake { line_number: Int?, message: Text }
@@ -14,6 +16,7 @@ table Command | form: Str {
   drop        | "drop INK at X Y radius R"
   stylus      | "stylus at X Y angle A distance D width W [wave S every L]"
   comb        | "comb at X Y angle A distance D width W gap G [wave S every L]"
+  swirl       | "swirl at X Y radius R turns T width W"
 }
 
 // What the lines so far have said.
@@ -68,6 +71,7 @@ fn Draft.add(edit self, words: [Str]) {
     }
     :drop => @actions.push(:drop(@read_drop(words)))
     :stylus | :comb => @actions.push(:stroke(read_stroke(command, words)))
+    :swirl => @actions.push(:swirl(read_swirl(words)))
   }
 }
 
@@ -105,6 +109,17 @@ fn read_stroke(command: Command, words: [Str]) -> Stroke {
     width: read_length(width),
     gap,
     wave,
+  }
+}
+
+fn read_swirl(words: [Str]) -> Swirl {
+  [_, "at", x, y, "radius", radius, "turns", turns, "width", width] =
+    words else fail Command.swirl.misused()
+  Swirl {
+    center: read_position(x, y),
+    radius: read_length(radius),
+    turns: Turns.of(read_number(turns)) else fail out_of_range(turns, "-100 to 100 turns"),
+    width: read_length(width),
   }
 }
 

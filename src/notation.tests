@@ -60,6 +60,7 @@ const every_command = """
   comb at 1 2 angle 3 distance -4 width 5 gap 6
   stylus at 1 2 angle 3 distance -4 width 5 wave -7 every 8
   comb at 1 2 angle 3 distance -4 width 5 gap 6 wave -7 every 8
+  swirl at 1 2 radius 3 turns -0.5 width 5
   """
 
 test "reads strokes" {
@@ -87,6 +88,14 @@ test "a comb has a gap, and a stylus has none" {
     == "expected `{Command.stylus.form}`"
   expect complaint("comb at 0 0 angle 361 distance 1 width 1 gap 1")
     == "`361` has to be from -360 to 360 degrees"
+}
+
+test "reads a swirl" {
+  expect parse(every_command).actions[5]
+    == :swirl(Swirl { center: Position { x: 1.0, y: 2.0 }, radius: 3.0, turns: -0.5, width: 5.0 })
+  expect complaint("swirl at 0 0 radius 1") == "expected `{Command.swirl.form}`"
+  expect complaint("swirl at 0 0 radius 1 turns 101 width 1")
+    == "`101` has to be from -100 to 100 turns"
 }
 
 test "a damaged recipe is read or refused, and never panics" (position: u16, new_byte: u8?) {

@@ -26,6 +26,7 @@ pub fn color_at(steps: [Step], paper: Color, start: Point) -> Color {
       :stylus(stylus) => point = stylus.undo(point)
       :comb(comb) => point = comb.undo(point)
       :sway(sway) => point = sway.undo(point)
+      :twist(twist) => point = twist.undo(point)
     }
   }
 

@@ -11,6 +11,9 @@ pub type Length = F64 where 0.01 <= it <= reach
 // A direction, clockwise from rightward.
 pub type Degrees = F64 where -360.0 <= it <= 360.0
 
+// Full circles, clockwise.
+pub type Turns = F64 where -100.0 <= it <= 100.0
+
 // A color in sRGB, as 0xRRGGBB.
 pub type Color = u32 where it <= 0xff_ffff
 
@@ -33,7 +36,10 @@ pub data Stroke {
   wave: Wave? = none,
 }
 
-pub type Action = drop(Drop) | stroke(Stroke)
+// A stylus drawn round and round a circle. Its width is like a stroke's.
+pub data Swirl { center: Position, radius: Length, turns: Turns, width: Length }
+
+pub type Action = drop(Drop) | stroke(Stroke) | swirl(Swirl)
 
 // The actions are in the order that the marbler does them.
 pub data Recipe { width: Length, height: Length, paper: Color, actions: List<Action> }
