@@ -6,15 +6,16 @@ import ./notation
 import ./plain
 import ./png
 import ./recipe { Recipe }
-import ./scene { Dpi, Scene }
+import ./scene { Dpi, Scene, Smoothing }
 
 // Makes marbled endpapers from recipes of ink drops and comb strokes.
 type Command =
   | render(recipe: cli.FileOrDash, Render)  // turn a recipe into a PNG (- is standard input)
 
 data Render {
-  out: cli.FileOrDash,  // the image to write (- is standard output)
-  dpi: Dpi = 300,       // pixels per inch
+  out: cli.FileOrDash,    // the image to write (- is standard output)
+  dpi: Dpi = 300,         // pixels per inch
+  smooth: Smoothing = 3,  // average N by N points in each pixel, or 1 for hard edges
 }
 
 Command is cli.Cli
@@ -47,7 +48,7 @@ fn refuse_to_overwrite(recipe_path: Path?, out: Path?) {
 fn render(recipe_path: Path?, options: Render) {
   recipe = read_recipe(recipe_path)
   refuse_to_overwrite(recipe_path, options.out.path())
-  scene = Scene.of(recipe, options.dpi)
+  scene = Scene.of(recipe, options.dpi, options.smooth)
     else fail Failure.bad_request("the sheet is narrower than a pixel at {options.dpi} dpi")
 
   strip_rows = strip_pixels.ceil_div(scene.width)

@@ -26,8 +26,8 @@ fn refusal(exit_code: u8, message: Str) -> CommandResult {
 
 test "renders a recipe from a file or from standard input" with scenarios {
   with_tool(() => {
-    expect run_command("render corner -o a.png --dpi 254") == CommandResult {}
-    expect run_command("render - -o b.png --dpi 254", input: corner) == CommandResult {}
+    expect run_command("render corner -o a.png --dpi 254 --smooth 1") == CommandResult {}
+    expect run_command("render - -o b.png --dpi 254 --smooth 1", input: corner) == CommandResult {}
 
     (r, p) = (u32(0xaa0000), u32(0xeeeeee))
     expect saved_image("a.png") == Image {
@@ -38,6 +38,16 @@ test "renders a recipe from a file or from standard input" with scenarios {
     }
 
     expect saved_image("b.png") == saved_image("a.png")
+  })
+}
+
+test "edges are smoothed unless that's turned off" with scenarios {
+  with_tool(() => {
+    expect run_command("render corner -o a.png --dpi 254") == CommandResult {}
+
+    // 8 of 9 points are red.
+    expect saved_image("a.png").pixels[..3] == [0xaa0000, 0xb21a1a, 0xeeeeee]
+    expect run_command("render corner -o a.png --smooth {each(0, 5)}").exit_code == 2
   })
 }
 

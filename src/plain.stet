@@ -11,8 +11,24 @@ pub fn rows(scene: Scene, top: Size, count: Size) -> List<Color> {
 }
 
 fn pixel(scene: Scene, column: Size, row: Size) -> Color {
-  color_at(scene.steps, scene.paper, cell_center(i32(column), i32(row), scene.pitch()))
+  side = scene.smoothing
+  var red = 0, green = 0, blue = 0
+  for down in 0..side {
+    for across in 0..side {
+      point = cell_center(i32(column * side + across), i32(row * side + down), scene.pitch())
+      color = Int(color_at(scene.steps, scene.paper, point))
+      red += color / 0x1_0000
+      green += color / 0x100 % 0x100
+      blue += color % 0x100
+    }
+  }
+
+  count = side * side
+  Color(mean(red, count) * 0x1_0000 + mean(green, count) * 0x100 + mean(blue, count))
 }
+
+// Rounds to the nearest whole number.
+fn mean(total: Int, count: Int) -> Int { (total + count / 2) / count }
 
 // Runs a point backward through the steps, until it lands in a drop or reaches bare paper.
 pub fn color_at(steps: [Step], paper: Color, start: Point) -> Color {

@@ -1,5 +1,6 @@
 import ./formulas { steps_of }
-import ./recipe { Action, Drop, Length, Offset, Position, Stroke }
+import ./recipe { Action, Drop, Length, Offset, Position, Recipe, Stroke }
+import ./scene { Smoothing }
 
 const white: Color = 0xffffff
 const red: Color = 0xff0000
@@ -57,4 +58,23 @@ test "a stylus draws a drop out into a point" {
   expect color_after(actions, 0.0, 14.9) == white
   expect color_after(actions, 1.0, 14.8) == red
   expect color_after(actions, 1.0, 15.0) == white
+}
+
+// Three pixels in a row, each 0.1 mm across, with a huge drop's rim 40% into the second.
+fn edge(smoothing: Smoothing) -> List<Color> {
+  recipe = Recipe {
+    width: 0.3,
+    height: 0.1,
+    paper: 0x0010ff,
+    actions: [drop(0xff2000, -99.86, 0.05, 100.0)],
+  }
+
+  rows(Scene.of(recipe, 254, smoothing) else panic("the sheet has pixels"), 0, 1)
+}
+
+test "smoothing blends only the pixels that an edge crosses" {
+  expect edge(1) == [0xff2000, 0x0010ff, 0x0010ff]
+  expect edge(2) == [0xff2000, 0x801880, 0x0010ff]
+  expect edge(3) == [0xff2000, 0x5515aa, 0x0010ff]
+  expect edge(4) == [0xff2000, 0x801880, 0x0010ff]
 }

@@ -2,24 +2,37 @@
 import ./formulas { Point, Step }
 import ./recipe { Color, Length, Recipe }
 
-// At the finest resolution, neighboring points are still well apart as 32-bit floats.
+// At the finest resolution, neighboring points are still apart as 32-bit floats.
 pub type Dpi = u16 where 1 <= it <= 2400, "has to be from 1 to 2400"
 
 // The longest sheet at the finest resolution has 944,882 pixels along it.
 pub type Pixels = Int where 1 <= it <= 1_000_000
 
+// A pixel is the average of a square of points, with this many on each side. With 1, it's one
+// point.
+pub type Smoothing = Int where 1 <= it <= max_smoothing, "has to be from 1 to 4"
+pub const max_smoothing = 4
+
 const mm_per_inch = 25.4
 
-pub data Scene { steps: List<Step>, paper: Color, width: Pixels, height: Pixels, dpi: Dpi }
+pub data Scene {
+  steps: List<Step>,
+  paper: Color,
+  width: Pixels,
+  height: Pixels,
+  dpi: Dpi,
+  smoothing: Smoothing,
+}
 
 // Returns none if the sheet has no pixels at this resolution.
-pub fn Scene.of(recipe: Recipe, dpi: Dpi) -> Scene? {
+pub fn Scene.of(recipe: Recipe, dpi: Dpi, smoothing: Smoothing) -> Scene? {
   Scene {
     steps: formulas.steps_of(recipe.actions),
     paper: recipe.paper,
     width: try pixels_along(recipe.width, dpi),
     height: try pixels_along(recipe.height, dpi),
     dpi,
+    smoothing,
   }
 }
 
@@ -29,7 +42,7 @@ fn pixels_along(length: Length, dpi: Dpi) -> Pixels? {
 }
 
 // The distance between neighboring points that are traced, in millimeters.
-pub fn Scene.pitch(self) -> F32 { F32(mm_per_inch / F64(@dpi)) }
+pub fn Scene.pitch(self) -> F32 { F32(mm_per_inch / F64(Int(@dpi) * @smoothing)) }
 
 // Returns the middle of a cell, in a grid whose cells are `pitch` across.
 pub inline fn cell_center(column: i32, row: i32, pitch: F32) -> Point {

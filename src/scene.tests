@@ -1,5 +1,5 @@
 fn size_of(width: Length, height: Length, dpi: Dpi) -> (Int, Int)? {
-  scene = try Scene.of(Recipe { width, height, paper: 0, actions: [] }, dpi)
+  scene = try Scene.of(Recipe { width, height, paper: 0, actions: [] }, dpi, 1)
   (scene.width, scene.height)
 }
 
