@@ -3,14 +3,17 @@ import cli
 import io
 import system
 import ./notation
+import ./palettes { Palette }
 import ./plain
 import ./png
 import ./recipe { Recipe }
+import ./samples { Millimeters, Pattern }
 import ./scene { Dpi, Scene, Smoothing }
 
 // Makes marbled endpapers from recipes of ink drops and comb strokes.
 type Command =
   | render(recipe: cli.FileOrDash, Render)  // turn a recipe into a PNG (- is standard input)
+  | sample(seed: Int, Sample)               // make up a recipe, and print it
 
 data Render {
   out: cli.FileOrDash,    // the image to write (- is standard output)
@@ -18,7 +21,19 @@ data Render {
   smooth: Smoothing = 3,  // average N by N points in each pixel, or 1 for hard edges
 }
 
+data Sample {
+  pattern: Pattern?,          // by default, the seed chooses
+  palette: Palette?,          // by default, the seed chooses
+  width: Millimeters = 210,   // the sheet's width
+  height: Millimeters = 148,  // the sheet's height
+}
+
 Command is cli.Cli
+
+Sample is cli.Cli {
+  pattern as "--pattern", palette as "--palette", width as "--width MM", height as "--height MM"
+}
+
 Render is cli.Cli { out as "-o --out IMAGE" }
 
 // Each case holds the message for the user.
@@ -66,9 +81,16 @@ fn render(recipe_path: Path?, options: Render) {
   }
 }
 
+fn sample(seed: Int, options: Sample) {
+  Sample { pattern, palette, width, height } = options
+  text = samples.recipe_text(samples.Request { seed, pattern, palette, width, height })
+  io.write_stdout(text) catch e { fail Failure.write_failed("couldn't write the recipe: {e}") }
+}
+
 fn run(command: Command) {
   match command {
     :render(recipe, options) => render(recipe.path(), options)
+    :sample(seed, options) => sample(seed, options)
   }
 }
 

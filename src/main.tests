@@ -51,6 +51,16 @@ test "edges are smoothed unless that's turned off" with scenarios {
   })
 }
 
+test "a sample renders as it's printed" with scenarios {
+  with_tool(() => {
+    printed = run_command("sample 7 --pattern curl --palette forest --width 100 --height 50").stdout
+    expect printed.starts_with("// Seed 7: the curl pattern, in the forest palette.\n")
+    expect run_command("render - -o a.png --dpi 5", input: printed) == CommandResult {}
+    image = saved_image("a.png")
+    expect (image.width, image.height) == (20, 10)
+  })
+}
+
 test "a refused request says why, and leaves every file alone" with scenarios {
   with_tool(() => {
     write_file("binary", [u8(0xff)])
