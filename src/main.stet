@@ -2,11 +2,12 @@
 import cli
 import io
 import system
+import ./fast
 import ./notation
 import ./palettes { Palette }
 import ./plain
 import ./png
-import ./recipe { Recipe }
+import ./recipe { Color, Recipe }
 import ./samples { Millimeters, Pattern }
 import ./scene { Dpi, Scene, Smoothing }
 
@@ -19,6 +20,7 @@ data Render {
   out: cli.FileOrDash,    // the image to write (- is standard output)
   dpi: Dpi = 300,         // pixels per inch
   smooth: Smoothing = 3,  // average N by N points in each pixel, or 1 for hard edges
+  plain: Bool,            // trace each pixel alone, which is slow and gives the same image
 }
 
 data Sample {
@@ -60,20 +62,24 @@ fn refuse_to_overwrite(recipe_path: Path?, out: Path?) {
   }
 }
 
+fn strip(scene: Scene, top: Size, is_plain: Bool) -> List<Color> {
+  count = min(strip_pixels.ceil_div(scene.width).round_up(fast.block_height), scene.height - top)
+  if is_plain { plain.rows(scene, top, count) } else { fast.rows(scene, top, count) }
+}
+
 fn render(recipe_path: Path?, options: Render) {
   recipe = read_recipe(recipe_path)
   refuse_to_overwrite(recipe_path, options.out.path())
   scene = Scene.of(recipe, options.dpi, options.smooth)
     else fail Failure.bad_request("the sheet is narrower than a pixel at {options.dpi} dpi")
 
-  strip_rows = strip_pixels.ceil_div(scene.width)
   io.save_or_print(
     options.out.path(),
     add => png.write(
       scene.width,
       scene.height,
       scene.dpi,
-      top => plain.rows(scene, top, min(strip_rows, scene.height - top)),
+      top => strip(scene, top, options.plain),
       add,
     ),
   ) catch e {

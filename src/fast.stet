@@ -1,0 +1,127 @@
+// The vector version, which carries a block of points through each step together, on every core.
+// Each lane does the plain version's operations in the same order, so it rounds the same way.
+import ./formulas { Point, Spread, Step }
+import ./plain
+import ./recipe { Color }
+import ./scene { Scene, Smoothing, cell_center, max_smoothing }
+
+// A block is a small patch of the sheet, so that its points tend to land in the same few drops. It
+// fills several vectors, which keeps the processor busy while each one waits for a division.
+const block_width = 16
+pub const block_height = 8
+const lanes = block_width * block_height
+
+// A tile has a block's shape, in pixels. With smoothing, it takes a square of blocks to trace it.
+const tile_stride = block_width * max_smoothing
+type TilePoints = [u32; tile_stride * block_height * max_smoothing]
+
+// The mark of a point that hasn't landed in a drop. No color has its top bits set.
+const afloat: u32 = 0xffff_ffff
+
+type Block { xs: [F32; lanes], ys: [F32; lanes], inks: [u32; lanes] }
+
+// Returns the pixels of `count` rows, starting at row `top`.
+pub fn rows(scene: Scene, top: Size, count: Size) -> List<Color> {
+  require top + count <= scene.height
+  tested claim same as plain.rows
+
+  var pixels = List.filled(count * scene.width, scene.paper)
+  pixels.parallel_chunks(block_height * scene.width, (start, edit band) => {
+    paint_band(scene, top + start / scene.width, edit band)
+  })
+
+  pixels
+}
+
+// Paints one row of tiles. Those at the edges are traced whole, and then cropped.
+fn paint_band(scene: Scene, top: Size, edit band: [Color]) {
+  var points: TilePoints = [0; tile_stride * block_height * max_smoothing]
+  for left in 0..scene.width by block_width {
+    trace_tile(scene, left, top, edit points)
+    for row in 0..band.size / scene.width {
+      for column in 0..min(block_width, scene.width - left) {
+        band[row * scene.width + left + column] = blend(points, column, row, scene.smoothing)
+      }
+    }
+  }
+}
+
+fn trace_tile(scene: Scene, left: Size, top: Size, edit points: TilePoints) {
+  side = scene.smoothing
+  for down in 0..side * block_height by block_height {
+    for across in 0..side * block_width by block_width {
+      colors = trace_block(scene, i32(left * side + across), i32(top * side + down))
+      for row in 0..block_height {
+        at = (down + row) * tile_stride + across
+        points[at..at + block_width].copy_from(colors[row * block_width..(row + 1) * block_width])
+      }
+    }
+  }
+}
+
+// Averages one pixel's points. The sums of red and of blue share a word, 16 bits apart.
+inline fn blend(points: TilePoints, column: Size, row: Size, side: Smoothing) -> Color {
+  count = u32(side * side)
+  var red_blue = count / 2 * 0x1_0001, green = count / 2
+  for down in 0..side {
+    for across in 0..side {
+      color = points[(row * side + down) * tile_stride + column * side + across]
+      red_blue += color & 0xff_00ff
+      green += (color >> 8) & 0xff
+    }
+  }
+
+  Color((red_blue >> 16) / count * 0x1_0000 + green / count * 0x100 + (red_blue & 0xffff) / count)
+}
+
+// Returns the colors of a block of points, row by row. `left` and `top` count points, not pixels.
+simd fn trace_block(scene: Scene, left: i32, top: i32) -> [u32; lanes] {
+  require 0 <= left < 1 << 24, 0 <= top < 1 << 24
+
+  pitch = scene.pitch()
+  var block = Block { xs: [0.0; lanes], ys: [0.0; lanes], inks: [afloat; lanes] }
+  for k in 0..lanes {
+    block.put(k, cell_center(left + i32(k % block_width), top + i32(k / block_width), pitch))
+  }
+
+  for step in reverse scene.steps {
+    match step {
+      :spread(spread) => if block.lift(spread) { break }
+      :stylus(stylus) => block.carry(point => stylus.undo(point))
+      :comb(comb) => block.carry(point => comb.undo(point))
+      :sway(sway) => block.carry(point => sway.undo(point))
+      :twist(twist) => block.carry(point => twist.undo(point))
+    }
+  }
+
+  for k in 0..lanes {
+    block.inks[k] = if block.inks[k] == afloat { scene.paper } else { block.inks[k] }
+  }
+
+  block.inks
+}
+
+inline fn Block.point(self, k: Size) -> Point { Point { x: @xs[k], y: @ys[k] } }
+
+inline fn Block.put(edit self, k: Size, point: Point) {
+  @xs[k] = point.x
+  @ys[k] = point.y
+}
+
+inline fn Block.carry(edit self, undo: fn(Point) -> Point) {
+  for k in 0..lanes { @put(k, undo(@point(k))) }
+}
+
+// Takes a drop off the bath, and returns whether every point has now landed. Points that have
+// landed are carried along with the rest, but their positions no longer matter.
+inline fn Block.lift(edit self, spread: Spread) -> Bool {
+  var all_bits: u32 = 0
+  for k in 0..lanes {
+    point = @point(k)
+    @inks[k] = if spread.covers(point) & (@inks[k] == afloat) { spread.ink } else { @inks[k] }
+    all_bits |= @inks[k]
+    @put(k, spread.undo(point))
+  }
+
+  all_bits != afloat
+}

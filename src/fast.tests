@@ -1,0 +1,83 @@
+import ./notation
+import ./recipe { Action, Drop, Position, Recipe }
+import ./samples { Pattern, Request }
+import ./scene { Dpi }
+
+fn scene_of(recipe: Recipe, dpi: Dpi, smoothing: Smoothing) -> Scene {
+  Scene.of(recipe, dpi, smoothing) else panic("the sheet has pixels")
+}
+
+fn whole(scene: Scene) -> List<Color> { rows(scene, 0, scene.height) }
+
+fn sample(seed: Int, pattern: Pattern) -> Recipe {
+  notation.parse(samples.recipe_text(Request {
+    seed,
+    pattern,
+    palette: none,
+    width: 210,
+    height: 148,
+  }))
+}
+
+// At 254 dpi, a pixel is 0.1 mm.
+fn small_sheet(columns: Int, row_count: Int, paper: Color, actions: List<Action>) -> Recipe {
+  Recipe { width: F64(columns) / 10.0, height: F64(row_count) / 10.0, paper, actions }
+}
+
+// These cross the edge of a tile.
+type Columns = Int where 1 <= it <= block_width + 2
+type Rows = Int where 1 <= it <= block_height + 2
+
+// Random drops would mostly miss a small sheet. These fall on it, often right on a traced point.
+data Splash { ink: Color, column: Columns, row: Rows, radius: Rows }
+type Move = splash(Splash) | any_action(Action)
+
+fn Move.action(self) -> Action {
+  match self {
+    :splash(splash) => :drop(Drop {
+      ink: splash.ink,
+      center: Position { x: F64(splash.column) / 10.0 - 0.05, y: F64(splash.row) / 10.0 - 0.05 },
+      radius: F64(splash.radius) / 10.0,
+    })
+    :any_action(action) => action
+  }
+}
+
+fn actions_of(moves: [Move]) -> List<Action> { moves.map(move => move.action()) }
+
+test "every pattern is identical to the plain version's" {
+  scene = scene_of(sample(3, each(Pattern.all)), 2, each(1, 2))
+  expect whole(scene) == plain.rows(scene, 0, scene.height)
+}
+
+test "any rows of any recipe are identical to the plain version's" (
+  moves: List<Move>,
+  paper: Color,
+  columns: Columns,
+  skipped: Rows,
+  count: Rows,
+  smoothing: Smoothing,
+) {
+  top = skipped - 1
+  scene = scene_of(small_sheet(columns, top + count, paper, actions_of(moves)), 254, smoothing)
+  expect rows(scene, top, count) == plain.rows(scene, top, count)
+}
+
+test "without smoothing, every pixel is an ink or the paper" (moves: List<Move>, paper: Color) {
+  actions = actions_of(moves)
+  for color in whole(scene_of(small_sheet(18, 10, paper, actions), 254, 1)) {
+    expect color == paper or actions.any(action => action is :drop(drop) and drop.ink == color)
+  }
+}
+
+test "strokes of no distance change no pixel, wherever they come" {
+  still = notation.parse("""
+    sheet 1 1
+    stylus at 9 70 angle 33 distance 0 width 4
+    comb at 9 70 angle 33 distance -0 width 0.01 gap 3 wave 9000 every 0.7
+    swirl at 90 70 radius 5 turns 0 width 30
+    """).actions
+  recipe = sample(5, :bouquet)
+  padded = Recipe { ..recipe, actions: still + recipe.actions.flat_map(action => [action] + still) }
+  expect whole(scene_of(padded, 4, 1)) == whole(scene_of(recipe, 4, 1))
+}
