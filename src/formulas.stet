@@ -9,7 +9,30 @@ pub data Point { x: F32, y: F32 }
 pub type Step = spread(Spread) | stylus(Stylus) | comb(Comb) | sway(Sway) | twist(Twist)
 
 // Returns the steps that these actions make, in the same order.
-pub fn steps_of(actions: [Action]) -> List<Step> { actions.flat_map(action => steps_for(action)) }
+pub fn steps_of(actions: [Action]) -> List<Step> {
+  // The steps bring no ink of their own.
+  claim every step in result {
+    if step is :spread(spread) { has_ink(actions, spread.ink) }
+  }
+
+  actions.flat_map(action => steps_for(action))
+}
+
+spec fn has_ink(actions: [Action], color: Color) -> Bool {
+  any action in actions { action is :drop(drop) and drop.ink == color }
+}
+
+spec fn moves_no_distance(action: Action) -> Bool {
+  (action is :stroke(stroke) and stroke.distance == 0.0)
+    or (action is :swirl(swirl) and swirl.turns == 0.0)
+}
+
+// Wherever it comes in a recipe, a stroke that moves no distance leaves the same steps to trace.
+pub proof fn still_stroke_changes_nothing(without: [Action], with_stroke: [Action], at: Size) {
+  require at < with_stroke.size, moves_no_distance(with_stroke[at])
+  require identical(without, with_stroke[..at] + with_stroke[at + 1..])
+  claim identical(steps_of(with_stroke), steps_of(without))
+}
 
 // A stroke of no distance makes no step, so not even rounding can change the sheet.
 fn steps_for(action: Action) -> List<Step> {

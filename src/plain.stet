@@ -6,11 +6,17 @@ import ./scene { Scene, cell_center }
 // Returns the pixels of `count` rows, starting at row `top`.
 pub fn rows(scene: Scene, top: Size, count: Size) -> List<Color> {
   require top + count <= scene.height
+  claim result.size == count * scene.width
+  claim if scene.smoothing == 1 {
+    every color in result { is_ink_or_paper(scene.steps, scene.paper, color) }
+  }
 
   List.filled_by(count * scene.width, i => pixel(scene, i % scene.width, top + i / scene.width))
 }
 
 fn pixel(scene: Scene, column: Size, row: Size) -> Color {
+  claim if scene.smoothing == 1 { is_ink_or_paper(scene.steps, scene.paper, result) }
+
   side = scene.smoothing
   var red = 0, green = 0, blue = 0
   for down in 0..side {
@@ -32,6 +38,8 @@ fn mean(total: Int, count: Int) -> Int { (total + count / 2) / count }
 
 // Runs a point backward through the steps, until it lands in a drop or reaches bare paper.
 pub fn color_at(steps: [Step], paper: Color, start: Point) -> Color {
+  claim is_ink_or_paper(steps, paper, result)
+
   var point = start
   for step in reverse steps {
     match step {
@@ -47,4 +55,8 @@ pub fn color_at(steps: [Step], paper: Color, start: Point) -> Color {
   }
 
   paper
+}
+
+pub spec fn is_ink_or_paper(steps: [Step], paper: Color, color: Color) -> Bool {
+  color == paper or any step in steps { step is :spread(spread) and spread.ink == color }
 }

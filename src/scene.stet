@@ -26,6 +26,12 @@ pub data Scene {
 
 // Returns none if the sheet has no pixels at this resolution.
 pub fn Scene.of(recipe: Recipe, dpi: Dpi, smoothing: Smoothing) -> Scene? {
+  claim if result is some(scene) {
+    identical(scene.steps, formulas.steps_of(recipe.actions))
+      and scene.paper == recipe.paper
+      and scene.smoothing == smoothing
+  }
+
   Scene {
     steps: formulas.steps_of(recipe.actions),
     paper: recipe.paper,
