@@ -53,15 +53,12 @@ fn paint_band(scene: Scene, top: Size, edit band: [Color]) {
   var points: TilePoints = [u32(scene.paper); tile_stride * block_height * max_smoothing]
   for left in 0..scene.width by block_width {
     invariant is_all_inks(scene, points)
-    invariant if is_pure { has_only_inks(scene, band) }
 
     trace_tile(scene, left, top, edit points)
     for row in 0..band.size / scene.width {
       invariant if is_pure { has_only_inks(scene, band) }
 
       for column in 0..min(block_width, scene.width - left) {
-        invariant if is_pure { has_only_inks(scene, band) }
-
         band[row * scene.width + left + column] = blend(points, column, row, scene.smoothing)
       }
     }
