@@ -44,21 +44,26 @@ type Failure = bad_recipe(Text) | bad_request(Text) | write_failed(Text)
 // The image is traced and written in strips of about this many pixels, which bounds the memory.
 const strip_pixels = 1 << 21
 
-fn read_recipe(path: Path?) -> Recipe {
-  bytes = io.reader_or_stdin(path).read_all() catch e { fail Failure.bad_request("{e}") }
+// Refuses a recipe that's in the file that the image will replace, even if it's redirected from
+// there.
+fn read_source(path: Path?, out: Path?) -> List<u8> {
+  redirected = if path is none { io.open_stdin() } else { none }
+  source = if path is some(named) { io.stat(named) } else { redirected?.stat() }
+  if source is some(recipe)
+      and out is some(target)
+      and io.stat(target) is some(image)
+      and recipe.is_same_file(image) {
+    fail Failure.bad_request("the image would replace its own recipe")
+  }
+
+  if redirected is some(file) { file.read_all() } else { io.reader_or_stdin(path).read_all() }
+}
+
+fn parse_recipe(bytes: [u8]) -> Recipe {
   text = bytes.utf8() else fail Failure.bad_recipe("the recipe isn't UTF-8 text")
   notation.parse(text) catch mistake {
     place = if mistake.line_number is some(number) { "line {number}: " } else { "" }
     fail Failure.bad_recipe("{place}{mistake.message}")
-  }
-}
-
-fn refuse_to_overwrite(recipe_path: Path?, out: Path?) {
-  if recipe_path is some(source) and out is some(target) {
-    is_same = io.is_same_file(source, target) catch e { fail Failure.bad_request("{e}") }
-    if is_same {
-      fail Failure.bad_request("the image would replace its own recipe")
-    }
   }
 }
 
@@ -68,8 +73,11 @@ fn strip(scene: Scene, top: Size, is_plain: Bool) -> List<Color> {
 }
 
 fn render(recipe_path: Path?, options: Render) {
-  recipe = read_recipe(recipe_path)
-  refuse_to_overwrite(recipe_path, options.out.path())
+  source = read_source(recipe_path, options.out.path()) catch io.Error(e) {
+    fail Failure.bad_request("{e}")
+  }
+
+  recipe = parse_recipe(source)
   scene = Scene.of(recipe, options.dpi, options.smooth)
     else fail Failure.bad_request("the sheet is narrower than a pixel at {options.dpi} dpi")
 

@@ -12,4 +12,10 @@ code=0
 test "$code" = 3
 grep -q "couldn't write the image" err
 
+code=0
+"$PROGRAM" render - -o recipe < recipe 2> err || code=$?
+test "$code" = 2
+grep -q 'would replace its own recipe' err
+grep -q '^sheet' recipe
+
 "$PROGRAM" --help | grep -q usage
