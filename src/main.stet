@@ -17,7 +17,7 @@ type Command =
   | sample(seed: Int, Sample)               // make up a recipe, and print it
 
 data Render {
-  out: cli.FileOrDash,    // the image to write (- is standard output)
+  out: cli.FileOrDash,    // the PNG to write
   dpi: Dpi = 300,         // pixels per inch
   smooth: Smoothing = 3,  // average N by N points in each pixel, or 1 for hard edges
   plain: Bool,            // trace each pixel alone, which is slow and gives the same image
@@ -86,7 +86,7 @@ fn render(recipe_path: Path?, options: Render) {
     add => png.write(
       scene.width,
       scene.height,
-      scene.dpi,
+      u16(scene.dpi),
       top => strip(scene, top, options.plain),
       add,
     ),

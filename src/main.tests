@@ -72,7 +72,8 @@ test "a refused request says why, and leaves every file alone" with scenarios {
     expect run_command("render x -o old.png") == refusal(2, "\"x\": no such file or folder")
     expect run_command("render corner -o old.png --dpi 1")
       == refusal(2, "the sheet is narrower than a pixel at 1 dpi")
-    expect run_command("render corner -o old.png --dpi 2401").exit_code == 2
+    expect run_command("render corner -o old.png --dpi {each(0, 2401, 70_000)}")
+      == refusal(2, "--dpi: has to be from 1 to 2400 (see --help)")
     expect run_command("render corner -o ./corner")
       == refusal(2, "the image would replace its own recipe")
     expect run_command("render corner -o nowhere/a.png")

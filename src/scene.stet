@@ -3,7 +3,7 @@ import ./formulas { Point, Step }
 import ./recipe { Color, Length, Recipe }
 
 // At the finest resolution, neighboring points are still apart as 32-bit floats.
-pub type Dpi = u16 where 1 <= it <= 2400, "has to be from 1 to 2400"
+pub type Dpi = Int where 1 <= it <= 2400, "has to be from 1 to 2400"
 
 // The longest sheet at the finest resolution has 944,882 pixels along it.
 pub type Pixels = Int where 1 <= it <= 1_000_000
@@ -48,7 +48,7 @@ fn pixels_along(length: Length, dpi: Dpi) -> Pixels? {
 }
 
 // The distance between neighboring points that are traced, in millimeters.
-pub fn Scene.pitch(self) -> F32 { F32(mm_per_inch / F64(Int(@dpi) * @smoothing)) }
+pub fn Scene.pitch(self) -> F32 { F32(mm_per_inch / F64(@dpi * @smoothing)) }
 
 // Returns the middle of a cell, in a grid whose cells are `pitch` across.
 pub inline fn cell_center(column: i32, row: i32, pitch: F32) -> Point {
