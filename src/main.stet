@@ -44,6 +44,9 @@ type Failure = bad_recipe(Text) | bad_request(Text) | write_failed(Text)
 // The image is traced and written in strips of about this many pixels, which bounds the memory.
 const strip_pixels = 1 << 21
 
+// Each core takes one band of a strip at a time, so even the widest strip has several.
+const min_strip_rows = 8 * fast.block_height
+
 // Refuses a recipe that's in the file that the image will replace, even if it's redirected from
 // there.
 fn read_source(path: Path?, out: Path?) -> List<u8> {
@@ -68,7 +71,8 @@ fn parse_recipe(bytes: [u8]) -> Recipe {
 }
 
 fn strip(scene: Scene, top: Size, is_plain: Bool) -> List<Color> {
-  count = min(strip_pixels.ceil_div(scene.width).round_up(fast.block_height), scene.height - top)
+  full_count = strip_pixels.ceil_div(scene.width).round_up(min_strip_rows)
+  count = min(full_count, scene.height - top)
   if is_plain { plain.rows(scene, top, count) } else { fast.rows(scene, top, count) }
 }
 
