@@ -10,3 +10,18 @@ None so far.
 4. Ink ends up where my drops and strokes would have carried it: tracing backward undoes each one.
 5. The same seed always gives me the same sample recipe, and I can always render it.
 6. I get a whole image that prints at my sheet's size, or I'm told why not and lose no file.
+
+## Other rules
+- The bath has no walls. Drops and strokes may lie off the sheet, and strokes can pull in ink or bare
+  paper from beyond its edges.
+- A stroke runs right across the bath. Its distance is how far it carries the ink, and not a length
+  of track with two ends.
+- A point exactly on a drop's rim has that drop's ink.
+- Each side is rounded to the nearest whole pixel, and a sheet is refused if that leaves none.
+- Smoothing averages the sRGB values as they're stored, and not in linear light.
+- The limits on lengths and resolution aren't from SPEC.md. They keep points apart as 32-bit floats.
+- The words on a recipe's line come in a fixed order. A second `sheet` or `paper`, or a second ink
+  of the same name, is a mistake. Only the first mistake is reported.
+- A sample's pattern grows with its sheet, and keeps about a hundred drops and strokes. Stone, which
+  isn't combed, has about three hundred drops.
+- An image replaces any file of its name, apart from the recipe that it's made from.

@@ -47,8 +47,7 @@ const strip_pixels = 1 << 21
 // Each core takes one band of a strip at a time, so even the widest strip has several.
 const min_strip_rows = 8 * fast.block_height
 
-// Refuses a recipe that's in the file that the image will replace, even if it's redirected from
-// there.
+// Refuses to read the file that the image will replace, even through standard input.
 fn read_source(path: Path?, out: Path?) -> List<u8> {
   redirected = if path is none { io.open_stdin() } else { none }
   source = if path is some(named) { io.stat(named) } else { redirected?.stat() }

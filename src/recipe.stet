@@ -22,8 +22,7 @@ pub data Position { x: Offset, y: Offset }
 // A disk of ink that pushes aside all that's already on the bath.
 pub data Drop { ink: Color, center: Position, radius: Length }
 
-// A track that winds like a sine wave. It first swings to the stroke's right, if `swing` is
-// positive.
+// A track that winds like a sine wave. A positive swing goes first to the stroke's right.
 pub data Wave { swing: Offset, length: Length }
 
 // A stylus, or a comb that spans the bath, dragged through the ink.

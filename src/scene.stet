@@ -8,8 +8,7 @@ pub type Dpi = Int where 1 <= it <= 2400, "has to be from 1 to 2400"
 // The longest sheet at the finest resolution has 944,882 pixels along it.
 pub type Pixels = Int where 1 <= it <= 1_000_000
 
-// A pixel is the average of a square of points, with this many on each side. With 1, it's one
-// point.
+// A pixel is the average of a square of points, with this many on each side.
 pub type Smoothing = Int where 1 <= it <= max_smoothing, "has to be from 1 to 4"
 pub const max_smoothing = 4
 
