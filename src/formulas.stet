@@ -5,6 +5,9 @@ import ./recipe { Action, Color, Drop, Length, Position, Stroke, Swirl, Wave }
 
 pub data Point { x: F32, y: F32 }
 
+// Rounding to an F32 changes a number by at most this share of it.
+pub const roundoff: F32 = 1.0 / 16_777_216.0
+
 // One displacement, with all that's the same for every pixel worked out ahead.
 pub type Step = spread(Spread) | stylus(Stylus) | comb(Comb) | sway(Sway) | twist(Twist)
 
@@ -57,12 +60,22 @@ fn stroke_steps(stroke: Stroke) -> List<Step> {
 
 fn point_at(position: Position) -> Point { Point { x: F32(position.x), y: F32(position.y) } }
 
-inline fn Point.distance_squared(self, other: Point) -> F32 {
-  (dx, dy) = (@x - other.x, @y - other.y)
-  dx.mul_add(dx, dy * dy)
+pub inline fn Point.minus(self, other: Point) -> Point { Point { x: @x - other.x, y: @y - other.y } }
+pub inline fn Point.scaled(self, times: F32) -> Point { Point { x: @x * times, y: @y * times } }
+pub inline fn Point.dot(self, other: Point) -> F32 { @x.mul_add(other.x, @y * other.y) }
+pub inline fn Point.length_squared(self) -> F32 { @dot(self) }
+pub inline fn Point.distance_squared(self, other: Point) -> F32 { @minus(other).length_squared() }
+
+// Returns this vector after a quarter turn clockwise.
+pub inline fn Point.turned(self) -> Point { Point { x: -@y, y: @x } }
+
+// Returns at least the length, and at most 9% more.
+pub inline fn Point.rough_length(self) -> F32 {
+  (x, y) = (@x.abs(), @y.abs())
+  if x > y { y.mul_add(0.4143, x) } else { x.mul_add(0.4143, y) }
 }
 
-inline fn Point.moved(self, by: Point, times: F32) -> Point {
+pub inline fn Point.moved(self, by: Point, times: F32) -> Point {
   Point { x: by.x.mul_add(times, @x), y: by.y.mul_add(times, @y) }
 }
 

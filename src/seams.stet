@@ -1,0 +1,232 @@
+// Finds the seams between colors in a bath that has only had drops, as thin rectangles.
+//
+// Away from the rectangles, neighboring points trace back to the same color, rounding and all.
+// That's so before the first drop, and each drop keeps it so: its rim gets rectangles, and those
+// that were there are pushed aside as the ink is. Each then grows by as much as the push could have
+// bent it, and by as much as rounding could move a point that's traced back through the drop.
+import hint
+import masks
+import math { pi }
+import parallel
+import cpu/simd512
+import ./formulas { Point, Spread, roundoff }
+
+// A rectangle. `along` goes from its center to the middle of one end. `area` is a quarter of the
+// whole, and is kept in place of a width because a drop leaves areas as they are.
+pub data Seam { center: Point, along: Point, area: F32 }
+
+pub fn Seam.half_length(self) -> F32 { @along.length_squared().sqrt() }
+pub fn Seam.half_width(self) -> F32 { @area / @half_length() }
+
+// The rims are dealt out into this many groups, which the cores share.
+const group_count = 8
+
+// Bounds the memory. A bath with more seams than this is all but covered by them.
+const max_group_size = 1 << 17
+
+// Returns the seams in several lists, or none if that takes more than `budget` pushes of one seam
+// by one drop. A seam strays about `tolerance` from the curve that it covers.
+pub fn find(drops: [Spread], tolerance: F32, budget: Int) -> List<List<Seam>>? {
+  groups = parallel.filled_by(group_count, group => {
+    follow_rims(drops, group, tolerance, budget / group_count)
+  })
+
+  var found = List<List<Seam>>()
+  for group in take groups { found.push(try group) }
+  found
+}
+
+fn follow_rims(drops: [Spread], group: Int, tolerance: F32, budget: Int) -> List<Seam>? {
+  var seams = Seams { budget }
+  for index, drop in drops {
+    splash = Splash.of(drop, tolerance)
+    seams.push_aside(splash)
+    if index % group_count == group { seams.add_rim(splash) }
+    if seams.is_spent() { return none }
+  }
+
+  List.filled_by(seams.count, i => seams.get(i))
+}
+
+// A drop tears the ink at its center open into a ring. So a seam that's wholly within `core` of the
+// center is dropped, and the rim's own seams are made wide enough to cover where it goes.
+type Splash { center: Point, radius_squared: F32, radius: F32, core: F32, tolerance: F32 }
+
+// Rounding has to be under 1% of the core, and dividing a seam can't make it finer than rounding.
+fn Splash.of(drop: Spread, wanted_tolerance: F32) -> Splash {
+  radius = drop.radius_squared.sqrt()
+  tolerance = max(wanted_tolerance, 32.0 * roundoff * drop.center.rough_length())
+  Splash {
+    center: drop.center,
+    radius_squared: drop.radius_squared,
+    radius,
+    core: max((2.0 * radius * tolerance).sqrt(), 8.0 * tolerance),
+    tolerance,
+  }
+}
+
+const lanes = 16
+type Row = [F32; lanes]
+type Bundle { xs: Row, ys: Row, along_xs: Row, along_ys: Row, areas: Row }
+
+const blank: Row = [1.0; lanes]
+const blank_bundle = Bundle { xs: blank, ys: blank, along_xs: blank, along_ys: blank, areas: blank }
+
+inline fn Bundle.get(self, k: Size) -> Seam {
+  Seam {
+    center: Point { x: @xs[k], y: @ys[k] },
+    along: Point { x: @along_xs[k], y: @along_ys[k] },
+    area: @areas[k],
+  }
+}
+
+inline fn Bundle.put(edit self, k: Size, seam: Seam) {
+  @xs[k] = seam.center.x
+  @ys[k] = seam.center.y
+  @along_xs[k] = seam.along.x
+  @along_ys[k] = seam.along.y
+  @areas[k] = seam.area
+}
+
+type Seams { bundles: List<Bundle> = [], count: Size = 0, budget: Int }
+
+fn Seams.is_spent(self) -> Bool { @budget < 0 or @count > max_group_size }
+fn Seams.get(self, i: Size) -> Seam { @bundles[i / lanes].get(i % lanes) }
+fn Seams.put(edit self, i: Size, seam: Seam) { @bundles[i / lanes].put(i % lanes, seam) }
+
+fn Seams.add(edit self, seam: Seam) {
+  if @count == @bundles.size * lanes { @bundles.push(blank_bundle) }
+  @put(@count, seam)
+  @count += 1
+}
+
+// Covers the ring from the rim out to where the core's edge goes, a sector at a time.
+fn Seams.add_rim(edit self, splash: Splash) {
+  radius = F64(splash.radius)
+  slop = F64(roundoff) * (20.0 * radius + 4.0 * F64(splash.center.rough_length() + splash.core))
+  sectors = (pi * (radius / F64(2.0 * splash.tolerance)).sqrt()).to_int_clamped(8, max_group_size)
+  (half_cos, half_sin) = ((pi / F64(sectors)).cos(), (pi / F64(sectors)).sin())
+  (turn_cos, turn_sin) = (1.0 - 2.0 * half_sin * half_sin, 2.0 * half_sin * half_cos)
+  (inner, outer) = (radius * half_cos - slop, radius.hypot(F64(splash.core)) + slop)
+  (middle, half_length) = ((inner + outer) / 2.0, outer * half_sin + slop)
+
+  var cos = 1.0, sin = 0.0
+  for _ in 0..sectors {
+    @add(Seam {
+      center: Point {
+        x: F32(F64(splash.center.x) + middle * cos),
+        y: F32(F64(splash.center.y) + middle * sin),
+      },
+      along: Point { x: F32(-half_length * sin), y: F32(half_length * cos) },
+      area: F32(half_length * (outer - middle)),
+    })
+
+    (cos, sin) = (cos * turn_cos - sin * turn_sin, sin * turn_cos + cos * turn_sin)
+  }
+
+  @budget -= sectors
+}
+
+// Pushes every seam, first dividing those that the drop would bend too far.
+simd fn Seams.push_aside(edit self, splash: Splash) {
+  simd512.enable()
+  var first: Size = 0
+  while first < @count and not @is_spent() {
+    before = @bundles[first / lanes]
+    var after = blank_bundle, misfits = [u32(0); lanes]
+    for k in 0..lanes {
+      (seam, fits) = before.get(k).pushed(splash)
+      after.put(k, seam)
+      misfits[k] = if fits { 0 } else { 1 }
+    }
+
+    in_use = (u64(1) << min(@count - first, lanes)) - 1
+    to_divide = u64(masks.bitmask_x16(k => misfits[k] != 0)) & in_use
+    @budget -= lanes
+    if to_divide == 0 {
+      @bundles[first / lanes] = after
+      first += lanes
+    } else {
+      @divide(first, to_divide, splash)
+    }
+  }
+}
+
+// The new seams go at the end, where they're still to be pushed.
+fn Seams.divide(edit self, first: Size, mask: u64, splash: Splash) {
+  hint.no_inline()
+  var left = mask
+  while left != 0 {
+    lane = left.bit_width() - 1  // Going downward, a removal can't move one that's still to do.
+    left ^= u64(1) << lane
+    seam = @get(first + lane)
+    (length, width) = (seam.half_length(), seam.half_width())
+    slop = roundoff * (seam.center.rough_length() + 16.0 * (length + width))
+    if seam.center.distance_squared(splash.center).sqrt() + length + width <= 0.9 * splash.core {
+      @count -= 1
+      @put(first + lane, @get(@count))
+    } else if width > 1.5 * length {
+      along = seam.along.turned().scaled((width + slop) / length)
+      @put(first + lane, Seam { ..seam, along, area: (width + slop) * (length + slop) })
+    } else {
+      along = seam.along.scaled(0.5 + slop / length)
+      area = (0.5 * length + slop) * (width + slop)
+      @put(first + lane, Seam { center: seam.center.moved(seam.along, -0.5), along, area })
+      @add(Seam { center: seam.center.moved(seam.along, 0.5), along, area })
+    }
+  }
+}
+
+// Returns a seam that covers where the drop pushes this one, and whether it's fit to use.
+//
+// The drop moves a point from distance d out to f = sqrt(d² + r²). That stretches the ink by f / d
+// around the center, and squeezes it by as much toward the center.
+inline fn Seam.pushed(self, splash: Splash) -> (Seam, Bool) {
+  offset = @center.minus(splash.center)
+  d_squared = offset.length_squared()
+  f_squared = d_squared + splash.radius_squared
+  per_d_f = 1.0 / (d_squared * f_squared).sqrt()
+  (stretch, squeeze) = (f_squared * per_d_f, d_squared * per_d_f)
+  (per_d_squared, per_d) = (stretch * per_d_f, rough_inverse_root(d_squared))
+  difference = splash.radius_squared * per_d_f  // This is stretch - squeeze.
+
+  // A step of Newton's method restores the digits that stretch - 1 loses far from the drop.
+  guess = stretch - 1.0
+  excess = guess.mul_add(guess + 2.0, -splash.radius_squared * per_d_squared)
+  center = @center.moved(offset, excess.mul_add(-0.5 * squeeze, guess))
+
+  // To first order, the rectangle becomes a parallelogram whose ends lean by `lean` of its length.
+  outward = offset.dot(@along) * per_d_squared * difference
+  along = @along.scaled(stretch).moved(offset, -outward)
+  (old_squared, new_squared) = (@along.length_squared(), along.length_squared())
+  (per_old, per_new) = (rough_inverse_root(old_squared), rough_inverse_root(new_squared))
+  (old_width, new_width) = (@area * per_old, @area * per_new)
+  skew = (outward * offset.dot(@along.turned())).abs() * (stretch + squeeze)
+  lean = skew * old_width * per_old * per_new * per_new
+
+  // The push's second derivative is at most 1.155 r² / (f d²). `nearer` allows for that and the
+  // stretch being greater at the seam's near end, which is at least d / 2 from the center.
+  reach_squared = old_width.mul_add(old_width, old_squared)
+  nearness = reach_squared * per_d_squared
+  nearer = nearness.mul_add(40.0, 1.1)
+  bend = 0.58 * difference * per_d * reach_squared * nearer
+
+  // Undoing the drop rounds the offset, the scale and the result, and this function rounds too.
+  sizes = (d_squared * per_d).mul_add(2.25, 2.0 * @center.rough_length())
+  own_size = (stretch * new_width).mul_add(32.0, 20.0 * old_squared.mul_add(per_old, old_width))
+  slop = ((sizes + own_size) * stretch).mul_add(nearer, 20.0 * splash.radius)
+
+  margin = slop.mul_add(roundoff, bend)
+  longer = margin.mul_add(per_new, lean + 1.000_001)
+  area = (margin * new_squared).mul_add(per_new, @area) * longer
+  fits = (bend <= (0.25 * new_width).max_ignoring_nan(splash.tolerance))
+    & (nearness <= 0.25)
+    & (d_squared >= 0.25 * splash.core * splash.core)
+    & (@area <= 2.0 * old_squared)
+  (Seam { center, along: along.scaled(longer), area }, fits)
+}
+
+// Returns at least 1 / sqrt(number), and at most 8% more.
+inline fn rough_inverse_root(number: F32) -> F32 {
+  F32.from_bits(0x5f37_59df -% (number.bits() >> 1)) * 1.036
+}

@@ -1,0 +1,96 @@
+import ./formulas { Step }
+import ./plain { color_at }
+
+// These drops crowd one another, and often share a center or have one on another's rim.
+type Spot = Int where 0 <= it <= 12
+type Radius = Int where 1 <= it <= 6
+data Blob { x: Spot, y: Spot, radius: Radius }
+type Blobs = List<Blob> where it.size <= 6
+
+// Each drop has an ink of its own. Far from the origin, rounding is what widens the seams.
+fn drops_of(blobs: [Blob], origin: F32) -> List<Spread> {
+  List.filled_by(blobs.size, i => Spread {
+    ink: u32(i + 1),
+    center: Point { x: origin + F32(blobs[i].x), y: origin + F32(blobs[i].y) },
+    radius_squared: F32(blobs[i].radius * blobs[i].radius),
+  })
+}
+
+fn Seam.covers(self, point: Point) -> Bool {
+  (dx, dy) = (F64(point.x) - F64(@center.x), F64(point.y) - F64(@center.y))
+  (x, y) = (F64(@along.x), F64(@along.y))
+  (dx * x + dy * y).abs() <= x * x + y * y and (dy * x - dx * y).abs() <= F64(@area)
+}
+
+// Returns two neighboring floats of different colors, between two points of a row that differ.
+fn change_between(steps: [Step], y: F32, from: F32, to: F32) -> (F32, F32) {
+  first = color_at(steps, 0, Point { x: from, y })
+  var left = from, right = to
+  for _ in 0..40 {
+    x = (left + right) / 2.0
+    if color_at(steps, 0, Point { x, y }) == first { left = x } else { right = x }
+  }
+
+  (left, right)
+}
+
+test "wherever the traced color changes, there's a seam" (blobs: Blobs, row: u8, is_far: Bool) {
+  origin: F32 = if is_far { 9000.0 } else { 0.0 }
+  drops = drops_of(blobs, origin)
+  steps = drops.map(drop => Step.spread(drop))
+  seams = (find(drops, 0.02, 1 << 30) else panic("the budget is ample")).flatten()
+  y = origin + F32(row) / 16.0 - 2.0
+  for column in -16..28 {
+    (from, to) = (origin + F32(column), origin + F32(column + 1))
+    if color_at(steps, 0, Point { x: from, y }) != color_at(steps, 0, Point { x: to, y }) {
+      (left, right) = change_between(steps, y, from, to)
+      expect seams.any(seam => seam.covers(Point { x: left, y }))
+      expect seams.any(seam => seam.covers(Point { x: right, y }))
+    }
+  }
+}
+
+type Eighths = Int where -8 <= it <= 8
+type Near = Int where -200 <= it <= 200
+
+test "a pushed seam covers where each of its points goes" (
+  x: Near,
+  y: Near,
+  along: (Eighths, Eighths),
+  width: Radius,
+  radius: Radius,
+) {
+  drop = Spread { ink: 0, center: Point { x: 0.0, y: 0.0 }, radius_squared: F32(radius * radius) }
+  center = Point { x: F32(x) / 32.0, y: F32(y) / 32.0 }
+  half = Point { x: F32(along.0) / 16.0 + 0.01, y: F32(along.1) / 16.0 }
+  share = F32(width * width) / 32.0
+  seam = Seam { center, along: half, area: half.length_squared() * share }
+
+  // With so great a tolerance, even a sharp bend has to be covered.
+  (pushed, fits) = seam.pushed(Splash { ..Splash.of(drop, 0.0001), tolerance: 100.0 })
+  if not fits { return }
+  for lengthwise in -4..=4 {
+    for sideways in -2..=2 {
+      point =
+        center.moved(half, F32(lengthwise) / 4.0).moved(half.turned(), share * F32(sideways) / 2.0)
+      distance = F64(point.x).hypot(F64(point.y))
+      expect pushed.covers(point.scaled(F32(distance.hypot(F64(radius)) / distance)))
+    }
+  }
+}
+
+const crowd = [Blob { x: 0, y: 0, radius: 5 }, Blob { x: 5, y: 0, radius: 4 }]
+
+test "seams are thin" {
+  seams = (find(drops_of(crowd, 0.0), 0.005, 1 << 30) else panic("the budget is ample")).flatten()
+  expect seams.sum(seam => 4.0 * F64(seam.area)) < 1.2  // The rims are about 80 mm long.
+}
+
+expect find(drops_of(crowd, 0.0), 0.005, 100) is none
+
+test "the rough inverse root is never too low" {
+  for i in 0..3000 {
+    number = 1.0 + F32(i) / 1000.0  // Its error repeats with each factor of 4.
+    expect 1.0 < rough_inverse_root(number) * number.sqrt() < 1.08
+  }
+}
