@@ -1,24 +1,16 @@
 // The vector version, which carries a block of points through each step together, on every core.
-// Each lane does the plain version's operations in the same order, so it rounds the same way.
-import ./formulas { Point, Spread, Step }
+import ./block { Block, afloat, lanes }
 import ./plain { is_ink_or_paper }
 import ./recipe { Color }
 import ./scene { Scene, Smoothing, cell_center, max_smoothing }
 
-// A block is a small patch of the sheet, so that its points tend to land in the same few drops. It
-// fills several vectors, which keeps the processor busy while each one waits for a division.
+// A block is a small patch of the sheet, so that its points tend to land in the same few drops.
 const block_width = 8
 pub const block_height = 8
-const lanes = block_width * block_height
 
 // A tile has a block's shape, in pixels. With smoothing, it takes a square of blocks to trace it.
 const tile_stride = block_width * max_smoothing
 type TilePoints = [u32; tile_stride * block_height * max_smoothing]
-
-// The mark of a point that hasn't landed in a drop. No color has its top bits set.
-const afloat: u32 = 0xffff_ffff
-
-type Block { xs: [F32; lanes], ys: [F32; lanes], inks: [u32; lanes] }
 
 // Returns the pixels of `count` rows, starting at row `top`.
 pub fn rows(scene: Scene, top: Size, count: Size) -> List<Color> {
@@ -105,49 +97,15 @@ simd fn trace_block(scene: Scene, left: i32, top: i32) -> [u32; lanes] {
   claim is_all_inks(scene, result)
 
   pitch = scene.pitch()
-  var block = Block { xs: [0.0; lanes], ys: [0.0; lanes], inks: [afloat; lanes] }
+  var block = Block {}
   for k in 0..lanes {
     block.put(k, cell_center(left + i32(k % block_width), top + i32(k / block_width), pitch))
   }
 
-  for step in reverse scene.steps {
-    match step {
-      :spread(spread) => if block.lift(spread) { break }
-      :stylus(stylus) => block.carry(point => stylus.undo(point))
-      :comb(comb) => block.carry(point => comb.undo(point))
-      :sway(sway) => block.carry(point => sway.undo(point))
-      :twist(twist) => block.carry(point => twist.undo(point))
-    }
-  }
-
+  block.undo(scene.steps)
   for k in 0..lanes {
     block.inks[k] = if block.inks[k] == afloat { scene.paper } else { block.inks[k] }
   }
 
   block.inks
-}
-
-inline fn Block.point(self, k: Size) -> Point { Point { x: @xs[k], y: @ys[k] } }
-
-inline fn Block.put(edit self, k: Size, point: Point) {
-  @xs[k] = point.x
-  @ys[k] = point.y
-}
-
-inline fn Block.carry(edit self, undo: fn(Point) -> Point) {
-  for k in 0..lanes { @put(k, undo(@point(k))) }
-}
-
-// Takes a drop off the bath, and returns whether every point has now landed. Points that have
-// landed are carried along with the rest, but their positions no longer matter.
-inline fn Block.lift(edit self, spread: Spread) -> Bool {
-  var all_bits: u32 = 0
-  for k in 0..lanes {
-    point = @point(k)
-    @inks[k] = if spread.covers(point) & (@inks[k] == afloat) { spread.ink } else { @inks[k] }
-    all_bits |= @inks[k]
-    @put(k, spread.undo(point))
-  }
-
-  all_bits != afloat
 }

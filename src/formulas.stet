@@ -60,7 +60,10 @@ fn stroke_steps(stroke: Stroke) -> List<Step> {
 
 fn point_at(position: Position) -> Point { Point { x: F32(position.x), y: F32(position.y) } }
 
-pub inline fn Point.minus(self, other: Point) -> Point { Point { x: @x - other.x, y: @y - other.y } }
+pub inline fn Point.minus(self, other: Point) -> Point {
+  Point { x: @x - other.x, y: @y - other.y }
+}
+
 pub inline fn Point.scaled(self, times: F32) -> Point { Point { x: @x * times, y: @y * times } }
 pub inline fn Point.dot(self, other: Point) -> F32 { @x.mul_add(other.x, @y * other.y) }
 pub inline fn Point.length_squared(self) -> F32 { @dot(self) }

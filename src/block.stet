@@ -1,0 +1,74 @@
+// Carries a block of points backward through each step together, in vector lanes. Each lane does
+// the plain version's operations in the same order, so it rounds the same way.
+import cpu/simd512
+import ./formulas { Point, Spread, Step }
+import ./recipe { Color }
+
+// A block fills several vectors, which keeps the processor busy while each waits for a division.
+pub const lanes = 64
+
+// The mark of a point that hasn't landed in a drop. No color has its top bits set.
+pub const afloat: u32 = 0xffff_ffff
+
+pub data Block {
+  xs: [F32; lanes] = [0.0; lanes],
+  ys: [F32; lanes] = [0.0; lanes],
+  inks: [u32; lanes] = [afloat; lanes],
+}
+
+pub inline fn Block.point(self, k: Size) -> Point { Point { x: @xs[k], y: @ys[k] } }
+
+pub inline fn Block.put(edit self, k: Size, point: Point) {
+  @xs[k] = point.x
+  @ys[k] = point.y
+}
+
+// Undoes the steps, last first, and stops early if every point has landed.
+pub inline fn Block.undo(edit self, steps: [Step]) {
+  for step in reverse steps {
+    match step {
+      :spread(spread) => if @lift(spread) { break }
+      :stylus(stylus) => @carry(point => stylus.undo(point))
+      :comb(comb) => @carry(point => comb.undo(point))
+      :sway(sway) => @carry(point => sway.undo(point))
+      :twist(twist) => @carry(point => twist.undo(point))
+    }
+  }
+}
+
+inline fn Block.carry(edit self, undo: fn(Point) -> Point) {
+  for k in 0..lanes { @put(k, undo(@point(k))) }
+}
+
+// Takes a drop off the bath, and returns whether every point has now landed. Points that have
+// landed are carried along with the rest, but their positions no longer matter.
+inline fn Block.lift(edit self, spread: Spread) -> Bool {
+  var all_bits: u32 = 0
+  for k in 0..lanes {
+    point = @point(k)
+    @inks[k] = if spread.covers(point) & (@inks[k] == afloat) { spread.ink } else { @inks[k] }
+    all_bits |= @inks[k]
+    @put(k, spread.undo(point))
+  }
+
+  all_bits != afloat
+}
+
+// Returns the color of each point.
+pub simd fn colors_at(steps: [Step], paper: Color, points: [Point]) -> List<u32> {
+  simd512.enable()
+  var colors = List<u32>(), start = Block {}
+  for batch in points.chunks(lanes) {
+    for k in 0..lanes { start.put(k, batch[min(k, batch.size - 1)]) }
+
+    var block = copy start
+    block.undo(steps)
+    for k in 0..lanes {
+      block.inks[k] = if block.inks[k] == afloat { paper } else { block.inks[k] }
+    }
+
+    colors.extend(block.inks[..batch.size])
+  }
+
+  colors
+}
