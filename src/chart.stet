@@ -1,0 +1,268 @@
+// Remembers where the drops that open a recipe lead, so that most points needn't be traced through
+// them. The bath is divided into squares of 8 by 8 cells. Cells that no seam touches, and that
+// touch one another, have one color, so one point is traced back for all of them. A point in any
+// other cell is in doubt, and has to be traced itself.
+import parallel
+import cpu/simd
+import ./block { Block, afloat, colors_at, lanes }
+import ./formulas { Point, Step, roundoff }
+import ./recipe { Color }
+import ./seams { Seam }
+import ./stencil { Mark, all_cells, left_cells, side, top_cells }
+
+// A cell holds a code of four bits, which is an index into the chart's inks. The last code is for
+// doubt, and for any colors that the others didn't have room for.
+const code_count = 16
+const doubt = code_count - 1
+
+// The codes of a square's cells, with a word for each row.
+type Detail = [u32; side]
+
+// A cell's number fits in 16 bits, so that an F32 gives its position to 1/256 of a cell.
+type Squares = Int where 3 <= it <= 8192
+
+// Says where the cells are: a position times `cells_per_mm`, plus `shift`, counts cells.
+pub data Grid { cells_per_mm: F32, shift: Point, columns: Squares, rows: Squares }
+
+pub type Chart {
+  pub readonly grid: Grid,
+  inks: [u32; code_count],
+  details: List<u32>,  // The first ones are for squares of a single code, in order.
+  squares: List<u32>,  // Each is the number of a detail.
+}
+
+// Returns a grid of about `size` squares that covers the box, inside a border of one square.
+pub fn Grid.over(low: Point, high: Point, size: Int) -> Grid {
+  (width, height) = (high.x - low.x, high.y - low.y)
+
+  // Every cell has to hold several floats across, so that there's a point in it to trace.
+  finest = 256.0 * roundoff * max(low.rough_length(), high.rough_length())
+  longest = max(width, height) / min(F32(size), 8000.0)
+  square = max(max((width * height / F32(size)).sqrt(), longest), max(finest, 0.001))
+  Grid {
+    cells_per_mm: F32(side) / square,
+    shift: Point { x: F32(side), y: F32(side) }.moved(low, -F32(side) / square),
+    columns: (width / square).to_int_clamped(0, 8000) + 3,
+    rows: (height / square).to_int_clamped(0, 8000) + 3,
+  }
+}
+
+inline fn Grid.in_cells(self, point: Point) -> Point { @shift.moved(point, @cells_per_mm) }
+
+fn Grid.cell_center(self, column: Int, row: Int) -> Point {
+  Point { x: F32(column) + 0.5, y: F32(row) + 0.5 }.minus(@shift).scaled(1.0 / @cells_per_mm)
+}
+
+// The cores chart this many rows of squares at a time.
+const band_rows = 32
+
+// How far a seam may stray from its curve, in cells. Finer seams take longer to find.
+const tolerance_in_cells: F32 = 0.15
+
+// Returns none unless every step is a drop, and their seams can be found within the budget.
+pub fn Chart.of(steps: [Step], paper: Color, grid: Grid, budget: Int) -> Chart? {
+  drops = steps.filter_map(step => if step is :spread(drop) { drop } else { none })
+  if drops.size < steps.size { return none }
+  groups = try seams.find(drops, tolerance_in_cells / grid.cells_per_mm, budget)
+  marks = parallel.map(take groups, group => marks_by_band(group, grid))
+
+  var inks = [afloat; code_count], used = 1
+  inks[0] = paper
+  for drop in reverse drops {
+    if used < doubt and not inks.has(drop.ink) {
+      inks[used] = drop.ink
+      used += 1
+    }
+  }
+
+  var squares = List.filled(grid.columns * grid.rows, u32(0))
+  bounds = List.filled_by(grid.band_count() + 1, i => min(i * band_rows, grid.rows) * grid.columns)
+  band_details = parallel.map_parts(edit squares, bounds, (number, edit band) => {
+    var survey = Survey { grid, top: number * band_rows }
+    for group in marks { survey.stamp(group[number], edit band) }
+    survey.find_regions(edit band)
+    codes = colors_at(steps, paper, survey.probes).map(color => u32(inks.find(color) else doubt))
+    survey.fill(codes, edit band)
+  })
+
+  var details = List.filled_by(code_count * side, i => repeated(u32(i / side)))
+  var offsets = List<u32>()
+  details.reserve(band_details.sum(more => more.size))
+  for more in take band_details {
+    offsets.push(u32(details.size / side - code_count))
+    details.extend(more)
+  }
+
+  parallel.parts(edit squares, bounds, (number, edit band) => renumber(edit band, offsets[number]))
+  Chart { grid, inks, details, squares }
+}
+
+fn Grid.band_count(self) -> Int { @rows.ceil_div(band_rows) }
+
+fn repeated(code: u32) -> u32 { code * 0x1111_1111 }
+
+// Each band numbers its own details as if it came first.
+simd fn renumber(edit squares: [u32], offset: u32) {
+  for edit square in squares {
+    square += if square < code_count { 0 } else { offset }
+  }
+}
+
+fn marks_by_band(group: [Seam], grid: Grid) -> List<List<Mark>> {
+  var bands = List.filled(grid.band_count(), List<Mark>())
+  for seam in group {
+    mark = Mark.of(seam, grid.in_cells(seam.center), grid.cells_per_mm)
+    (top, bottom) = mark.rows(grid.rows)
+    (left, right) = mark.columns(grid.columns)
+    if top < bottom and left < right {
+      for band in top / band_rows..bottom.ceil_div(band_rows) { bands[band].push(mark) }
+    }
+  }
+
+  bands
+}
+
+// Cells of one square that touch one another, and the number of the probe that has their color.
+type Region { cells: u64, probe: u32 }
+
+// A square that has seams in it. Its regions are a range of the survey's.
+type Crossed { in_doubt: u64, first: u32 = 0, end: u32 = 0 }
+
+// The work on one band. Until it's filled, a square of the band holds its probe's number, or this
+// bit and its place in `crossed`.
+const crossed_bit: u32 = 1 << 31
+
+type Survey {
+  grid: Grid,
+  top: Size,
+  crossed: List<Crossed> = [Crossed { in_doubt: all_cells }],  // The border shares the first.
+  regions: List<Region> = [],
+  probes: List<Point> = [],
+}
+
+simd fn Survey.stamp(edit self, marks: [Mark], edit band: [u32]) {
+  (columns, bottom) = (@grid.columns, @top + band.size / @grid.columns)
+  for mark in marks {
+    mark.each_square(columns, @top, bottom, (column, row, cells) => {
+      edit square = band[(row - @top) * columns + column]
+      if square == 0 {
+        square = crossed_bit | u32(@crossed.size)
+        @crossed.push(Crossed { in_doubt: 0 })
+      }
+
+      @crossed[square & ~crossed_bit].in_doubt |= cells
+    })
+  }
+}
+
+// A region shares the probe of one that it touches to its left or above, if there is one.
+fn Survey.find_regions(edit self, edit band: [u32]) {
+  columns = @grid.columns
+  for row in 0..band.size / columns {
+    (start, end) = (row * columns, (row + 1) * columns)
+    if @top + row == 0 or @top + row == @grid.rows - 1 { band[start..end].fill(crossed_bit) }
+    band[start] = crossed_bit
+    band[end - 1] = crossed_bit
+
+    var at = start + 1
+    while at < end - 1 {
+      (left, above) = (band[at - 1], if row == 0 { crossed_bit } else { band[at - columns] })
+      if band[at] == 0 {
+        probe = @probe_for(all_cells, left, above, at - start, row)
+        while band[at] == 0 {
+          band[at] = probe
+          at += 1
+        }
+      } else {
+        place = band[at] & ~crossed_bit
+        @crossed[place].first = u32(@regions.size)
+        stencil.each_region(~@crossed[place].in_doubt, cells => {
+          probe = @probe_for(cells, left, above, at - start, row)
+          @regions.push(Region { cells, probe })
+        })
+
+        @crossed[place].end = u32(@regions.size)
+        at += 1
+      }
+    }
+  }
+}
+
+inline fn Survey.probe_for(
+  edit self,
+  cells: u64,
+  left: u32,
+  above: u32,
+  column: Int,
+  row: Int,
+) -> u32 {
+  if @probe_in(above, (cells & top_cells) << (side * (side - 1))) is some(probe) { return probe }
+  if @probe_in(left, (cells & left_cells) << (side - 1)) is some(probe) { return probe }
+  cell = cells.trailing_zeros()
+  @probes.push(@grid.cell_center(column * side + cell % side, (@top + row) * side + cell / side))
+  u32(@probes.size - 1)
+}
+
+// Returns the probe of any of these cells, in a square that's been surveyed.
+inline fn Survey.probe_in(self, square: u32, cells: u64) -> u32? {
+  if cells == 0 { return none }
+  if square < crossed_bit { return square }
+  crossed = @crossed[square & ~crossed_bit]
+  for region in @regions[crossed.first..crossed.end] {
+    if region.cells & cells != 0 { return region.probe }
+  }
+
+  none
+}
+
+// Gives each square the number of its detail, and returns the new details.
+simd fn Survey.fill(self, codes: [u32], edit band: [u32]) -> List<u32> {
+  var details = List<u32>()
+  details.reserve(@crossed.size * side)
+  for edit square in band {
+    if square < crossed_bit {
+      square = codes[square]
+      continue
+    }
+
+    crossed = @crossed[square & ~crossed_bit]
+    if crossed.in_doubt == all_cells {
+      square = doubt
+      continue
+    }
+
+    var detail: Detail = [repeated(doubt); side]
+    for region in @regions[crossed.first..crossed.end] {
+      stencil.toggle_codes(edit detail, region.cells, codes[region.probe] ^ doubt)
+    }
+
+    square = u32(code_count + details.size / side)
+    details.extend(detail)
+  }
+
+  details
+}
+
+// Gives each point that's still afloat the color of its cell. Those in doubt stay afloat.
+pub inline fn Chart.land(self, edit block: Block) {
+  simd.enable_gathers()
+  grid = @grid
+  (last_x, last_y) = (F32(grid.columns * side - 1), F32(grid.rows * side - 1))
+  var xs = [u32(0); lanes], ys = [u32(0); lanes], words = [u32(0); lanes]
+  for k in 0..lanes {
+    // A point that's off the chart goes to the border.
+    cell = grid.in_cells(block.point(k))
+    xs[k] = u32((if cell.x < last_x { cell.x } else { last_x }).to_int_clamped(0, 0xffff))
+    ys[k] = u32((if cell.y < last_y { cell.y } else { last_y }).to_int_clamped(0, 0xffff))
+  }
+
+  for k in 0..lanes {
+    words[k] = @squares[(ys[k] >> 3) * u32(grid.columns) + (xs[k] >> 3)]
+  }
+
+  for k in 0..lanes { words[k] = @details[words[k] * side + (ys[k] & 7)] }
+  for k in 0..lanes {
+    ink = @inks[(words[k] >> Int((xs[k] & 7) * 4)) & 15]
+    block.inks[k] = if block.inks[k] == afloat { ink } else { block.inks[k] }
+  }
+}

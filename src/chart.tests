@@ -1,0 +1,51 @@
+import ./formulas { Spread }
+import ./plain { color_at }
+
+type Spot = Int where 0 <= it <= 12
+type Radius = Int where 1 <= it <= 5
+data Blob { x: Spot, y: Spot, radius: Radius }
+type Blobs = List<Blob> where it.size <= 5
+
+fn steps_of(blobs: [Blob], origin: F32) -> List<Step> {
+  List.filled_by(blobs.size, i => Step.spread(Spread {
+    ink: u32(i + 1),
+    center: Point { x: origin + F32(blobs[i].x), y: origin + F32(blobs[i].y) },
+    radius_squared: F32(blobs[i].radius * blobs[i].radius),
+  }))
+}
+
+// Checks lines of points that run on past the chart, and returns the share that were in doubt.
+fn check_chart(steps: [Step], origin: F32, size: Int) -> F64 {
+  low = Point { x: origin, y: origin }
+  grid = Grid.over(low, Point { x: origin + 8.0, y: origin + 14.0 }, size)
+  chart = Chart.of(steps, 0, grid, 1 << 30) else panic("the budget is ample")
+  var doubts = 0
+  for line in 0..16 {
+    var block = Block {}
+    for k in 0..lanes {
+      block.put(k, low.moved(Point { x: F32(line) - 2.0 + F32(k) / 61.0, y: F32(k) / 4.1 }, 1.0))
+    }
+
+    chart.land(edit block)
+    for k, ink in block.inks {
+      if ink == afloat { doubts += 1 } else { expect ink == color_at(steps, 0, block.point(k)) }
+    }
+  }
+
+  F64(doubts) / F64(16 * lanes)
+}
+
+test "a chart gives a point its traced color, or none" (blobs: Blobs, size: u8, is_far: Bool) {
+  origin: F32 = if is_far { -9000.0 } else { 0.0 }
+  _ = check_chart(steps_of(blobs, origin), origin, size + 1)
+}
+
+test "a chart of several bands has few doubts, apart from the half of the points that are off it" {
+  blobs = [Blob { x: 4, y: 4, radius: 3 }, Blob { x: 5, y: 9, radius: 3 }]
+  expect check_chart(steps_of(blobs, 0.0), 0.0, 3000) < 0.58
+}
+
+test "a recipe may have more inks than a chart has codes" {
+  blobs = List.filled_by(24, i => Blob { x: i % 4 * 2, y: i / 4 * 2, radius: 1 })
+  expect check_chart(steps_of(blobs, 0.0), 0.0, 200) < 0.9
+}
