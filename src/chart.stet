@@ -97,6 +97,11 @@ pub fn Chart.of(steps: [Step], paper: Color, grid: Grid, budget: Int) -> Chart? 
   Chart { grid, inks, details, squares }
 }
 
+// Returns the chart of a bath with no drops.
+pub fn Chart.bare(paper: Color, low: Point, high: Point) -> Chart {
+  Chart.of([], paper, Grid.over(low, high, 1), budget: 0) else panic("there are no seams to find")
+}
+
 fn Grid.band_count(self) -> Int { @rows.ceil_div(band_rows) }
 
 fn repeated(code: u32) -> u32 { code * 0x1111_1111 }
@@ -260,7 +265,10 @@ pub inline fn Chart.land(self, edit block: Block) {
     words[k] = @squares[(ys[k] >> 3) * u32(grid.columns) + (xs[k] >> 3)]
   }
 
-  for k in 0..lanes { words[k] = @details[words[k] * side + (ys[k] & 7)] }
+  for k in 0..lanes {
+    words[k] = @details[(words[k] & 0xff_ffff) * side + (ys[k] & 7)]
+  }
+
   for k in 0..lanes {
     ink = @inks[(words[k] >> Int((xs[k] & 7) * 4)) & 15]
     block.inks[k] = if block.inks[k] == afloat { ink } else { block.inks[k] }

@@ -1,111 +1,196 @@
-// The vector version, which carries a block of points through each step together, on every core.
-import ./block { Block, afloat, lanes }
+// The vector version. It carries blocks of points back through the strokes, as far as the drops
+// that open the recipe. A chart of those has most points' colors, and the rest are traced on.
+import masks
+import cpu/simd512
+import ./block { Block, afloat, colors_at, lanes }
+import ./chart { Chart, Grid }
+import ./formulas { Point, Step }
 import ./plain { is_ink_or_paper }
 import ./recipe { Color }
-import ./scene { Scene, Smoothing, cell_center, max_smoothing }
+import ./scene { Scene, cell_center }
 
-// A block is a small patch of the sheet, so that its points tend to land in the same few drops.
-const block_width = 8
-pub const block_height = 8
+// The chart stands for `drops`, which come before the `strokes`. Those may include more drops.
+pub type Painter { scene: Scene, drops: List<Step>, strokes: List<Step>, chart: Chart }
 
-// A tile has a block's shape, in pixels. With smoothing, it takes a square of blocks to trace it.
-const tile_stride = block_width * max_smoothing
-type TilePoints = [u32; tile_stride * block_height * max_smoothing]
-
-// Returns the pixels of `count` rows, starting at row `top`.
-pub fn rows(scene: Scene, top: Size, count: Size) -> List<Color> {
+// Returns the pixels of `count` rows, starting at row `top`. They're the same however many points
+// the painter is prepared for.
+pub fn rows(scene: Scene, top: Size, count: Size, planned_points: u32) -> List<Color> {
   require top + count <= scene.height
   tested claim same as plain.rows
-  claim result.size == count * scene.width
-  claim if scene.smoothing == 1 { has_only_inks(scene, result) }
+  tested claim if scene.smoothing == 1 {
+    every color in result { is_ink_or_paper(scene.steps, scene.paper, color) }
+  }
 
-  var pixels = List.filled(count * scene.width, scene.paper)
-  pixels.parallel_chunks(block_height * scene.width, (start, edit band) => {
-    paint_band(scene, top + start / scene.width, edit band)
+  Painter.prepared_for(scene, planned_points).rows(top, count)
+}
+
+pub fn Painter.of(scene: Scene) -> Painter {
+  Painter.prepared_for(scene, scene.width * scene.height * scene.smoothing * scene.smoothing)
+}
+
+// Bounds the memory that the chart takes.
+const max_chart_squares = 1 << 21
+
+// The more points there are to trace, the more a fine chart repays. The time to make one goes with
+// its squares, and the time for its doubts with the points times the size of a cell.
+fn Painter.prepared_for(scene: Scene, points: Int) -> Painter {
+  (low, high) = reach_of(scene)
+  size = (4.0 * F64(points).cbrt().powi(2)).to_int_clamped(1, max_chart_squares)
+  drop_count = scene.steps.find_where(step => step is not :spread(_)) else scene.steps.size
+  (drops, strokes) = (scene.steps[..drop_count], scene.steps[drop_count..])
+
+  // If the seams would take a good part of the time that they could save, nothing is charted.
+  budget = points / 16 * drop_count
+  if Chart.of(drops, scene.paper, Grid.over(low, high, size), budget) is some(chart) {
+    return Painter { scene, drops, strokes, chart }
+  }
+
+  Painter { scene, drops: [], strokes: scene.steps, chart: Chart.bare(scene.paper, low, high) }
+}
+
+// Returns the corners of a box that holds nearly every point, once its strokes have been undone.
+// It's only a guess from a few of them, since the chart leaves any others in doubt.
+simd fn reach_of(scene: Scene) -> (Point, Point) {
+  strokes = scene.steps.filter(step => step is not :spread(_))
+  pitch = scene.pitch() * F32(scene.smoothing)
+  (width, height) = (F32(scene.width) * pitch, F32(scene.height) * pitch)
+  var low = Point { x: 0.0, y: 0.0 }, high = Point { x: width, y: height }
+  for edge in [0.0, 1.0] {
+    for is_upright in [false, true] {
+      var block = Block {}
+      for k in 0..lanes {
+        share = F32(k) / F32(lanes - 1)
+        (x, y) = if is_upright { (F32(edge), share) } else { (share, F32(edge)) }
+        block.put(k, Point { x: x * width, y: y * height })
+      }
+
+      block.undo(strokes)
+      for k in 0..lanes {
+        point = block.point(k)
+        if point.rough_length() < 1e6 {
+          low = Point { x: min(low.x, point.x), y: min(low.y, point.y) }
+          high = Point { x: max(high.x, point.x), y: max(high.y, point.y) }
+        }
+      }
+    }
+  }
+
+  span = high.minus(low)
+  (low.moved(span, -0.02), high.moved(span, 0.02))
+}
+
+pub fn Painter.rows(self, top: Size, count: Size) -> List<Color> {
+  width = @scene.width
+  var pixels = List.filled(count * width, @scene.paper)
+  pixels.parallel_chunks(band_rows * width, (start, edit band) => {
+    @paint(top + start / width, band.size / width, (row, left, colors) => {
+      for k, color in colors { band[row * width + left + k] = Color(color) }
+    })
   })
 
   pixels
 }
 
-spec fn has_only_inks(scene: Scene, pixels: [Color]) -> Bool {
-  every color in pixels { is_ink_or_paper(scene.steps, scene.paper, color) }
-}
+pub const band_rows = 16
 
-spec fn is_all_inks(scene: Scene, points: [u32]) -> Bool {
-  every color in points {
-    color <= 0xff_ffff and is_ink_or_paper(scene.steps, scene.paper, color)
+// A band is painted in panels of at most this many columns, which fit in a core's cache.
+const panel_columns = 4096
+
+// Paints up to `band_rows` rows. It passes `put` each piece of a row, after the piece's row in the
+// band and its first column.
+pub fn Painter.paint(self, top: Size, count: Size, put: fn(Size, Size, [u32])) {
+  require count <= band_rows
+
+  for left in 0..@scene.width by panel_columns {
+    width = min(panel_columns, @scene.width - left)
+    var panel = Panel { left, top, width, pixels: List.filled(count * width, 0) }
+    var spots = List<Spot>()
+    for row in 0..count {
+      for column in 0..width { spots.push(u32((row << 16) | column)) }
+    }
+
+    @trace_pixels(spots, edit panel)
+    for row in 0..count { put(row, left, panel.pixels.chunk(row, width)) }
   }
 }
 
-// Paints one row of tiles. Those at the edges are traced whole, and then cropped.
-fn paint_band(scene: Scene, top: Size, edit band: [Color]) {
-  claim if scene.smoothing == 1 and has_only_inks(scene, old band) { has_only_inks(scene, band) }
+type Panel { left: Size, top: Size, width: Size, pixels: List<u32> }
 
-  spec is_pure = scene.smoothing == 1 and has_only_inks(scene, band)
-  var points: TilePoints = [u32(scene.paper); tile_stride * block_height * max_smoothing]
-  for left in 0..scene.width by block_width {
-    invariant is_all_inks(scene, points)
+// A pixel of a panel: its row in the high half of the word, and its column in the low half.
+type Spot = u32
 
-    trace_tile(scene, left, top, edit points)
-    for row in 0..band.size / scene.width {
-      invariant if is_pure { has_only_inks(scene, band) }
+inline fn Panel.index_of(self, spot: Spot) -> Int { Int(spot >> 16) * @width + Int(spot & 0xffff) }
 
-      for column in 0..min(block_width, scene.width - left) {
-        band[row * scene.width + left + column] = blend(points, column, row, scene.smoothing)
+// The sums of some points' colors. Red and blue share a word, 16 bits apart.
+type Sums { red_blues: [u32; lanes] = [0; lanes], greens: [u32; lanes] = [0; lanes] }
+
+inline fn Sums.add(edit self, k: Size, color: u32) {
+  @red_blues[k] += color & 0xff_00ff
+  @greens[k] += (color >> 8) & 0xff
+}
+
+// Traces every point of these pixels, with a pixel in each lane.
+simd fn Painter.trace_pixels(self, spots: [Spot], edit panel: Panel) {
+  simd512.enable()
+  (side, pitch) = (@scene.smoothing, @scene.pitch())
+  var all_sums = List<Sums>(), doubts = List<Point>(), doubters = List<u32>()
+  var batch = [Spot(0); lanes]
+  all_sums.reserve(spots.size.ceil_div(lanes))
+  for first in 0..spots.size by lanes {
+    count = min(lanes, spots.size - first)
+    batch[..count].copy_from(spots[first..first + count])
+    var sums = Sums {}
+    for down in 0..side {
+      for across in 0..side {
+        (left, top) = (i32(panel.left * side + across), i32(panel.top * side + down))
+        var block = Block {}
+        for k in 0..lanes {
+          (column, row) = (i32(batch[k] & 0xffff), i32(batch[k] >> 16))
+          block.put(k, cell_center(left + column * i32(side), top + row * i32(side), pitch))
+        }
+
+        block.undo(@strokes)
+        @chart.land(edit block)
+        for k in 0..lanes {
+          sums.add(k, if block.inks[k] == afloat { 0 } else { block.inks[k] })
+        }
+
+        var in_doubt = masks.bitmask_x64(k => block.inks[k] == afloat)
+        while in_doubt != 0 {
+          k = masks.first_set_bit(in_doubt)
+          in_doubt = masks.clear_first_set_bit(in_doubt)
+          doubts.push(block.point(k))
+          doubters.push(u32(first + k))
+        }
       }
     }
+
+    all_sums.push(sums)
   }
-}
 
-fn trace_tile(scene: Scene, left: Size, top: Size, edit points: TilePoints) {
-  claim if is_all_inks(scene, old points) { is_all_inks(scene, points) }
+  for i, color in colors_at(@drops, @scene.paper, doubts) {
+    all_sums[doubters[i] / lanes].add(doubters[i] % lanes, color)
+  }
 
-  side = scene.smoothing
-  for down in 0..side * block_height by block_height {
-    for across in 0..side * block_width by block_width {
-      colors = trace_block(scene, i32(left * side + across), i32(top * side + down))
-      for row in 0..block_height {
-        at = (down + row) * tile_stride + across
-        points[at..at + block_width].copy_from(colors[row * block_width..(row + 1) * block_width])
-      }
+  for number, sums in all_sums {
+    colors = sums.means(u32(side * side))
+    for k, spot in spots.chunk_up_to(number, lanes) {
+      panel.pixels[panel.index_of(spot)] = colors[k]
     }
   }
 }
 
-// Averages one pixel's points. The sums of red and of blue share a word, 16 bits apart.
-inline fn blend(points: TilePoints, column: Size, row: Size, side: Smoothing) -> Color {
-  claim if side == 1 and points[row * tile_stride + column] <= 0xff_ffff {
-    result == points[row * tile_stride + column]
-  }
+// Divides by multiplying, which is exact for the sum of up to 16 bytes.
+inline fn Sums.means(self, count: u32) -> [u32; lanes] {
+  require 1 <= count <= 16
 
-  count = u32(side * side)
-  var red_blue = count / 2 * 0x1_0001, green = count / 2
-  for down in 0..side {
-    for across in 0..side {
-      color = points[(row * side + down) * tile_stride + column * side + across]
-      red_blue += color & 0xff_00ff
-      green += (color >> 8) & 0xff
-    }
-  }
-
-  Color((red_blue >> 16) / count * 0x1_0000 + green / count * 0x100 + (red_blue & 0xffff) / count)
-}
-
-// Returns the colors of a block of points, row by row. `left` and `top` count points, not pixels.
-simd fn trace_block(scene: Scene, left: i32, top: i32) -> [u32; lanes] {
-  require 0 <= left < 1 << 24, 0 <= top < 1 << 24
-  claim is_all_inks(scene, result)
-
-  pitch = scene.pitch()
-  var block = Block {}
+  (half, inverse) = (count / 2, (0xffff + count) / count)
+  var colors = [u32(0); lanes]
   for k in 0..lanes {
-    block.put(k, cell_center(left + i32(k % block_width), top + i32(k / block_width), pitch))
+    red = (((@red_blues[k] >> 16) + half) * inverse) & 0xff_0000
+    green = (((@greens[k] + half) * inverse) >> 8) & 0xff00
+    colors[k] = red | green | ((((@red_blues[k] & 0xffff) + half) * inverse) >> 16)
   }
 
-  block.undo(scene.steps)
-  for k in 0..lanes {
-    block.inks[k] = if block.inks[k] == afloat { scene.paper } else { block.inks[k] }
-  }
-
-  block.inks
+  colors
 }

@@ -1,13 +1,13 @@
 import ./notation
 import ./recipe { Action, Drop, Position, Recipe }
 import ./samples { Pattern, Request }
-import ./scene { Dpi }
+import ./scene { Dpi, Smoothing }
 
 fn scene_of(recipe: Recipe, dpi: Dpi, smoothing: Smoothing) -> Scene {
   Scene.of(recipe, dpi, smoothing) else panic("the sheet has pixels")
 }
 
-fn whole(scene: Scene) -> List<Color> { rows(scene, 0, scene.height) }
+fn whole(scene: Scene) -> List<Color> { Painter.of(scene).rows(0, scene.height) }
 
 fn sample(seed: Int, pattern: Pattern) -> Recipe {
   notation.parse(samples.recipe_text(Request {
@@ -25,8 +25,8 @@ fn small_sheet(columns: Int, row_count: Int, paper: Color, actions: List<Action>
 }
 
 // These cross the edge of a tile.
-type Columns = Int where 1 <= it <= block_width + 2
-type Rows = Int where 1 <= it <= block_height + 2
+type Columns = Int where 1 <= it <= 10
+type Rows = Int where 1 <= it <= 10
 
 // Random drops would mostly miss a small sheet. These fall on it, often right on a traced point.
 data Splash { ink: Color, column: Columns, row: Rows, radius: Rows }
@@ -57,10 +57,11 @@ test "any rows of any recipe are identical to the plain version's" (
   skipped: Rows,
   count: Rows,
   smoothing: Smoothing,
+  planned_points: u16,
 ) {
   top = skipped - 1
   scene = scene_of(small_sheet(columns, top + count, paper, actions_of(moves)), 254, smoothing)
-  expect rows(scene, top, count) == plain.rows(scene, top, count)
+  expect rows(scene, top, count, planned_points) == plain.rows(scene, top, count)
 }
 
 test "without smoothing, every pixel is an ink or the paper" (moves: List<Move>, paper: Color) {
@@ -80,4 +81,12 @@ test "strokes of no distance change no pixel, wherever they come" {
   recipe = sample(5, :bouquet)
   padded = Recipe { ..recipe, actions: still + recipe.actions.flat_map(action => [action] + still) }
   expect whole(scene_of(padded, 4, 1)) == whole(scene_of(recipe, 4, 1))
+}
+
+test "a mean is rounded to the nearest whole number" {
+  count = u32(each(1, 4, 9, 16))
+  for total in 0..=255 * count {
+    sums = Sums { red_blues: [total * 0x1_0001; lanes], greens: [total; lanes] }
+    expect sums.means(count)[0] == (total + count / 2) / count * 0x01_0101
+  }
 }

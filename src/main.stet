@@ -45,7 +45,7 @@ type Failure = bad_recipe(Text) | bad_request(Text) | write_failed(Text)
 const strip_pixels = 1 << 21
 
 // Each core takes one band of a strip at a time, so even the widest strip has several.
-const min_strip_rows = 8 * fast.block_height
+const min_strip_rows = 64
 
 // Refuses to read the file that the image will replace, even through standard input.
 fn read_source(path: Path?, out: Path?) -> List<u8> {
@@ -69,10 +69,10 @@ fn parse_recipe(bytes: [u8]) -> Recipe {
   }
 }
 
-fn strip(scene: Scene, top: Size, is_plain: Bool) -> List<Color> {
+fn strip(scene: Scene, top: Size, painter: fast.Painter?) -> List<Color> {
   full_count = strip_pixels.ceil_div(scene.width).round_up(min_strip_rows)
   count = min(full_count, scene.height - top)
-  if is_plain { plain.rows(scene, top, count) } else { fast.rows(scene, top, count) }
+  if painter is some(ready) { ready.rows(top, count) } else { plain.rows(scene, top, count) }
 }
 
 fn render(recipe_path: Path?, options: Render) {
@@ -84,13 +84,14 @@ fn render(recipe_path: Path?, options: Render) {
   scene = Scene.of(recipe, options.dpi, options.smooth)
     else fail Failure.bad_request("the sheet is narrower than a pixel at {options.dpi} dpi")
 
+  painter = if options.plain { none } else { fast.Painter.of(scene) }
   io.save_or_print(
     options.out.path(),
     add => png.write(
       scene.width,
       scene.height,
       u16(scene.dpi),
-      top => strip(scene, top, options.plain),
+      top => strip(scene, top, painter),
       add,
     ),
   ) catch e {

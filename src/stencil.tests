@@ -11,9 +11,8 @@ test "a mark has every cell that its seam touches" (
   share = F32(width * width) / 8192.0
   seam = Seam { center: middle, along: half, area: half.length_squared() * share }
   var squares = [u64(0); 9]
-  Mark.of(seam, middle, 1.0).each_square(3, 0, 3, (column, row, cells) => {
-    squares[row * 3 + column] = cells
-  })
+  Mark.of(seam, middle, 1.0)
+    .each_square(3, 0, 3, (column, row, cells) => { squares[row * 3 + column] = cells })
 
   for lengthwise in -16..=16 {
     for sideways in -1..=1 {
