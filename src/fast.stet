@@ -79,14 +79,14 @@ simd fn reach_of(scene: Scene) -> (Point, Point) {
   (low.moved(span, -0.02), high.moved(span, 0.02))
 }
 
-pub fn Painter.rows(self, top: Size, count: Size) -> List<Color> {
+fn Painter.rows(self, top: Size, count: Size) -> List<Color> {
   width = @scene.width
   var pixels = List.filled(count * width, @scene.paper)
-  pixels.parallel_chunks(band_rows * width, (start, edit band) => {
-    @paint(top + start / width, band.size / width, (row, left, colors) => {
-      for k, color in colors { band[row * width + left + k] = Color(color) }
+  for first in 0..count by band_rows {
+    @paint(top + first, min(band_rows, count - first), (row, left, colors) => {
+      for k, color in colors { pixels[(first + row) * width + left + k] = Color(color) }
     })
-  })
+  }
 
   pixels
 }

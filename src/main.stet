@@ -1,13 +1,17 @@
 // The command line. This is the only module that reads or writes anything.
 import cli
+import cores
+import file_changes { Writer }
+import file_details
 import io
+import parallel
 import system
-import ./fast
+import ./fast { Painter }
 import ./notation
 import ./palettes { Palette }
 import ./plain
-import ./png
-import ./recipe { Color, Recipe }
+import ./png { Band, Encoder }
+import ./recipe { Recipe }
 import ./samples { Millimeters, Pattern }
 import ./scene { Dpi, Scene, Smoothing }
 
@@ -41,12 +45,6 @@ Render is cli.Cli { out as "-o --out IMAGE" }
 // Each case holds the message for the user.
 type Failure = bad_recipe(Text) | bad_request(Text) | write_failed(Text)
 
-// The image is traced and written in strips of about this many pixels, which bounds the memory.
-const strip_pixels = 1 << 21
-
-// Each core takes one band of a strip at a time, so even the widest strip has several.
-const min_strip_rows = 64
-
 // Refuses to read the file that the image will replace, even through standard input.
 fn read_source(path: Path?, out: Path?) -> List<u8> {
   redirected = if path is none { io.open_stdin() } else { none }
@@ -69,10 +67,71 @@ fn parse_recipe(bytes: [u8]) -> Recipe {
   }
 }
 
-fn strip(scene: Scene, top: Size, painter: fast.Painter?) -> List<Color> {
-  full_count = strip_pixels.ceil_div(scene.width).round_up(min_strip_rows)
-  count = min(full_count, scene.height - top)
-  if painter is some(ready) { ready.rows(top, count) } else { plain.rows(scene, top, count) }
+// The plain version has no painter.
+fn paint_band(scene: Scene, painter: Painter?, number: Size) -> Band {
+  top = number * fast.band_rows
+  count = min(fast.band_rows, scene.height - top)
+  Band.of(scene.width, count, put => {
+    if painter is some(ready) {
+      ready.paint(top, count, put)
+    } else {
+      for row in 0..count {
+        put(row, 0, plain.rows(scene, top + row, 1).map(color => u32(color)))
+      }
+    }
+  })
+}
+
+fn band_numbers(scene: Scene) -> List<Size> {
+  List.filled_by(scene.height.ceil_div(fast.band_rows), number => number)
+}
+
+type Saving { encoder: Encoder, file: Writer }
+
+// The cores take turns to write, while the others go on painting.
+fn save_image(path: Path, scene: Scene, painter: Painter?) {
+  file_changes.save_by_writer(path, file => {
+    encoder = Encoder.start(scene.width, scene.height, u16(scene.dpi), piece => file.add(piece))
+    saved = cores.fold(
+      band_numbers(scene),
+      :in_order,
+      Saving { encoder, file: file.take() },
+      number => paint_band(scene, painter, number),
+      (edit saving, take band) => saving.encoder.add(band, piece => saving.file.add(piece)),
+    )
+
+    file = take saved.file
+    saved.encoder.finish(piece => file.add(piece))
+  })
+}
+
+// Only one core can write to a pipe or a device, so this paints a few bands and then writes them.
+fn stream_image(out: Path?, scene: Scene, painter: Painter?) {
+  io.save_or_print(out, add => {
+    var encoder = Encoder.start(scene.width, scene.height, u16(scene.dpi), add)
+    for numbers in band_numbers(scene).chunks(4 * cores.count()) {
+      for band in parallel.map(numbers, number => paint_band(scene, painter, number)) {
+        encoder.add(band, add)
+      }
+    }
+
+    encoder.finish(add)
+  })
+}
+
+fn write_image(out: Path?, scene: Scene, is_plain: Bool) {
+  if is_plain { cores.at_most(1) }
+  painter = if is_plain { none } else { Painter.of(scene) }
+  if out is some(path) and is_file_or_missing(path) {
+    save_image(path, scene, painter)
+  } else {
+    stream_image(out, scene, painter)
+  }
+}
+
+fn is_file_or_missing(path: Path) -> Bool {
+  found = file_details.metadata(path, follow: false) else return true
+  found.kind is :file
 }
 
 fn render(recipe_path: Path?, options: Render) {
@@ -84,17 +143,7 @@ fn render(recipe_path: Path?, options: Render) {
   scene = Scene.of(recipe, options.dpi, options.smooth)
     else fail Failure.bad_request("the sheet is narrower than a pixel at {options.dpi} dpi")
 
-  painter = if options.plain { none } else { fast.Painter.of(scene) }
-  io.save_or_print(
-    options.out.path(),
-    add => png.write(
-      scene.width,
-      scene.height,
-      u16(scene.dpi),
-      top => strip(scene, top, painter),
-      add,
-    ),
-  ) catch e {
+  write_image(options.out.path(), scene, options.plain) catch e {
     fail Failure.write_failed("couldn't write the image: {e}")
   }
 }

@@ -1,7 +1,6 @@
-// Writes a PNG a few rows at a time, so that a large sheet needn't fit in memory. The image has 8
-// bits each of red, green and blue, and isn't compressed.
+// Writes a PNG a band of rows at a time, so that a large sheet needn't fit in memory. The image has
+// 8 bits each of red, green and blue, and isn't compressed.
 import crc
-import ./recipe { Color }
 
 pub type Side = Int where 1 <= it < 1 << 31
 
@@ -12,54 +11,85 @@ const unit_is_meter: [u8] = [1]
 const zlib_header: [u8] = [0x78, 0x01]
 const max_block_bytes = 65_535  // This is the most that one of DEFLATE's stored blocks holds.
 
-// Passes the file to `add` in pieces. `rows_from` is given a row's number, and returns the pixels
-// of that row and of as many more as it likes.
-pub fn write<E>(
-  width: Side,
-  height: Side,
-  dpi: u16,
-  rows_from: fn(Size) -> List<Color>,
-  add: fn([u8]) fails E,
-) {
+// Some rows of an image, as the file has them. Any core can make one.
+pub type Band { lines: List<u8>, sums: Sums }
+
+// `paint` is given a function to call with each piece of a row: its row in the band, its first
+// column, and its colors.
+pub fn Band.of(width: Side, row_count: Size, paint: fn(fn(Size, Size, [u32]))) -> Band {
+  var lines = List.filled(row_count * line_size(width), u8(0))
+  paint((row, left, colors) => {
+    at = row * line_size(width) + 1 + 3 * left
+    pack(colors, edit lines[at..at + 3 * colors.size])
+  })
+
+  Band { sums: Sums.of(lines), lines }
+}
+
+// Each line starts with a zero, which says that it isn't filtered.
+fn line_size(width: Side) -> Int { 1 + 3 * width }
+
+simd fn pack(colors: [u32], edit bytes: [u8]) {
+  require bytes.size == 3 * colors.size
+
+  for k in 0..colors.size {
+    bytes[3 * k] = u8.wrap(colors[k] >> 16)
+    bytes[3 * k + 1] = u8.wrap(colors[k] >> 8)
+    bytes[3 * k + 2] = u8.wrap(colors[k])
+  }
+}
+
+// Turns bands into a file, which it passes to `add` in pieces. Each stored block is a chunk.
+pub type Encoder {
+  run_size: Size,  // A new block starts after each run of this many bytes.
+  total: Size,     // The bytes in all of the lines.
+  written: Size = 0,
+  block_end: Size = 0,
+  block_crc: u32 = 0,
+  sums: Sums = Sums { low: 1 },
+}
+
+// Where the blocks end makes no difference to the image. They end where they always have, so that a
+// recipe goes on giving the very same file.
+fn rows_in_run(width: Side) -> Int { (1 << 21).ceil_div(width).round_up(64) }
+
+pub fn Encoder.start<E>(width: Side, height: Side, dpi: u16, add: fn([u8]) fails E) -> Encoder {
   per_meter = u32((Int(dpi) * 10_000 + 127) / 254).be_bytes()
   add(signature)
   add(chunk("IHDR", concat([u32(width).be_bytes(), u32(height).be_bytes(), eight_bit_rgb])))
   add(chunk("sRGB", perceptual_intent))
   add(chunk("pHYs", concat([per_meter, per_meter, unit_is_meter])))
   add(chunk("IDAT", zlib_header))
-
-  var checksum = Adler {}, top: Size = 0
-  while top < height {
-    pixels = rows_from(top)
-    row_count = pixels.size / width
-    if pixels.size % width != 0 or not 1 <= row_count <= height - top {
-      panic("the pixels aren't whole rows of the image")
-    }
-
-    for block in scanlines(pixels, width).chunks(max_block_bytes) {
-      checksum.add(block)
-      add(chunk("IDAT", concat([block_header(u16(block.size), is_last: false), block])))
-    }
-
-    top += row_count
-  }
-
-  add(chunk("IDAT", concat([block_header(0, is_last: true), checksum.bytes()])))
-  add(chunk("IEND", []))
+  Encoder { run_size: rows_in_run(width) * line_size(width), total: height * line_size(width) }
 }
 
-// Each line starts with a zero, which says that it isn't filtered.
-fn scanlines(pixels: [Color], width: Side) -> List<u8> {
-  line_size = 1 + 3 * width
-  var lines = List.filled(pixels.size / width * line_size, u8(0))
-  lines.parallel_chunks(line_size, (start, edit line) => {
-    first = start / line_size * width
-    for column, color in pixels[first..first + width] {
-      line[1 + 3 * column..4 + 3 * column].copy_from(color.be_bytes()[1..])
+pub fn Encoder.add<E>(edit self, band: Band, add: fn([u8]) fails E) {
+  if band.lines.size > @total - @written { panic("the image has no room for these rows") }
+  @sums = @sums.then(band.sums, band.lines.size)
+  var rest = band.lines[..]
+  while not rest.is_empty() {
+    if @written == @block_end {
+      size = min(max_block_bytes, min(@total - @written, @run_size - @written % @run_size))
+      header = block_header(u16(size), is_last: false)
+      opening = concat([u32(header.size + size).be_bytes(), "IDAT", header])
+      add(opening)
+      @block_end += size
+      @block_crc = crc.crc32(0, opening[4..])
     }
-  })
 
-  lines
+    piece = rest.first_items(@block_end - @written)
+    rest = rest[piece.size..]
+    @block_crc = crc.crc32(@block_crc, piece)
+    @written += piece.size
+    add(piece)
+    if @written == @block_end { add(@block_crc.be_bytes()) }
+  }
+}
+
+pub fn Encoder.finish<E>(self, add: fn([u8]) fails E) {
+  if @written < @total { panic("the image lacks some rows") }
+  add(chunk("IDAT", concat([block_header(0, is_last: true), @sums.bytes()])))
+  add(chunk("IEND", []))
 }
 
 fn block_header(size: u16, is_last: Bool) -> List<u8> {
@@ -71,22 +101,54 @@ fn chunk(kind: Str, contents: [u8]) -> List<u8> {
   concat([u32(contents.size).be_bytes(), kind, contents, checksum.be_bytes()])
 }
 
-// The Adler-32 checksum that ends a zlib stream (RFC 1950).
-type Adler { low: u16 = 1, high: u16 = 0 }
+// The sums of the Adler-32 checksum that ends a zlib stream (RFC 1950). `low` adds up the bytes,
+// and `high` adds up what `low` was after each. A stream's `low` starts at 1.
+type Sums { low: u16 = 0, high: u16 = 0 }
 
 const adler_modulus = 65_521
 
-fn Adler.add(edit self, block: [u8]) {
-  require block.size <= max_block_bytes  // So the sums can't overflow before they're reduced.
-
-  var low = Int(@low), high = Int(@high)
-  for byte in block {
-    low += byte
-    high += low
-  }
-
-  @low = u16(low % adler_modulus)
-  @high = u16(high % adler_modulus)
+fn Sums.reduced(low: Int, high: Int) -> Sums {
+  Sums { low: u16(low % adler_modulus), high: u16(high % adler_modulus) }
 }
 
-fn Adler.bytes(self) -> List<u8> { concat([@high.be_bytes(), @low.be_bytes()]) }
+// Returns the sums once `size` more bytes, whose own sums are `more`, have followed.
+fn Sums.then(self, more: Sums, size: Size) -> Sums {
+  Sums.reduced(Int(@low) + more.low, Int(@high) + more.high + size % adler_modulus * @low)
+}
+
+fn Sums.bytes(self) -> List<u8> { concat([@high.be_bytes(), @low.be_bytes()]) }
+
+const sum_lanes = 64
+
+// After this many bytes each, the lanes' sums are under 255 * 4096 * 4097 / 2, and so fit a u32.
+const max_sum_rows = 4096
+
+// Each lane sums every 64th byte.
+simd fn Sums.of(bytes: [u8]) -> Sums {
+  var sums = Sums {}
+  for part in bytes.chunks(sum_lanes * max_sum_rows) {
+    row_count = part.size / sum_lanes
+    var lows = [u32(0); sum_lanes], highs = [u32(0); sum_lanes]
+    for row in 0..row_count {
+      for k in 0..sum_lanes {
+        lows[k] = lows[k] +% u32(part[row * sum_lanes + k])
+        highs[k] = highs[k] +% lows[k]
+      }
+    }
+
+    var low = 0, high = 0
+    for k in 0..sum_lanes {
+      low += lows[k]
+      high += sum_lanes * Int(highs[k]) - k * Int(lows[k])
+    }
+
+    for byte in part[row_count * sum_lanes..] {
+      low += byte
+      high += low
+    }
+
+    sums = sums.then(Sums.reduced(low, high), part.size)
+  }
+
+  sums
+}

@@ -1,15 +1,21 @@
 import ./png_reader { Image, read_png }
+import ./recipe { Color }
 
 fn encode(width: Side, pixels: [Color], rows_at_a_time: Int) -> List<u8> {
   var file = List<u8>()
-  write(
-    width,
-    pixels.size / width,
-    300,
-    top => copy pixels[top * width..].first_items(rows_at_a_time * width),
-    piece => file.extend(piece),
-  )
+  var encoder = Encoder.start(width, pixels.size / width, 300, piece => file.extend(piece))
+  for rows in pixels.map(color => u32(color)).chunks(rows_at_a_time * width) {
+    band = Band.of(width, rows.size / width, put => {
+      for row, colors in rows.chunks(width).list() {
+        put(row, 0, colors[..width / 2])
+        put(row, width / 2, colors[width / 2..])
+      }
+    })
 
+    encoder.add(band, piece => file.extend(piece))
+  }
+
+  encoder.finish(piece => file.extend(piece))
   file
 }
 
@@ -32,12 +38,15 @@ test "rows may fill a block exactly, or run on into the next" {
   // Each of these lines has 85 bytes, and 771 of them fill a block.
   height = each(770, 771, 772, 1600)
   pixels = List.filled_by(28 * height, i => Color(0xff_ffff - i))
-  expect read_png(encode(28, pixels, height)).pixels == pixels.map(color => u32(color))
+  expect read_png(encode(28, pixels, each(100, height))).pixels == pixels.map(color => u32(color))
 }
 
 test "the checksum is Adler-32" {
-  var checksum = Adler {}
-  checksum.add("Wiki")
-  checksum.add("pedia")
+  checksum = Sums { low: 1 }.then(Sums.of("Wiki"), 4).then(Sums.of("pedia"), 5)
   expect checksum.bytes() == [0x11, 0xe6, 0x03, 0x98]
+}
+
+test "the lanes' sums don't overflow" {
+  size = sum_lanes * max_sum_rows + 100
+  expect Sums.of(List.filled(size, 255)) == Sums.reduced(255 * size, 255 * size * (size + 1) / 2)
 }
