@@ -60,10 +60,13 @@ fn stroke_steps(stroke: Stroke) -> List<Step> {
 
 fn point_at(position: Position) -> Point { Point { x: F32(position.x), y: F32(position.y) } }
 
+pub inline fn Point.plus(self, other: Point) -> Point { Point { x: @x + other.x, y: @y + other.y } }
+
 pub inline fn Point.minus(self, other: Point) -> Point {
   Point { x: @x - other.x, y: @y - other.y }
 }
 
+pub inline fn Point.abs(self) -> Point { Point { x: @x.abs(), y: @y.abs() } }
 pub inline fn Point.scaled(self, times: F32) -> Point { Point { x: @x * times, y: @y * times } }
 pub inline fn Point.dot(self, other: Point) -> F32 { @x.mul_add(other.x, @y * other.y) }
 pub inline fn Point.length_squared(self) -> F32 { @dot(self) }
@@ -89,7 +92,7 @@ fn vector(angle: F64, length: F64) -> Point {
 }
 
 // Measures how far a point lies in some direction.
-data Ruler { per_x: F32, per_y: F32, at_origin: F32 }
+pub data Ruler { per_x: F32, per_y: F32, at_origin: F32 }
 
 // Returns a ruler that reads `reading` at `mark`, and one more for each `unit` along the angle.
 fn Ruler.of(mark: Position, angle: F64, unit: Length, reading: F64 = 0.0) -> Ruler {
@@ -98,12 +101,17 @@ fn Ruler.of(mark: Position, angle: F64, unit: Length, reading: F64 = 0.0) -> Rul
   Ruler { per_x: F32(per_x), per_y: F32(per_y), at_origin: F32(at_origin) }
 }
 
-inline fn Ruler.measure(self, point: Point) -> F32 {
+pub inline fn Ruler.measure(self, point: Point) -> F32 {
   point.x.mul_add(@per_x, point.y.mul_add(@per_y, @at_origin))
 }
 
+pub inline fn Ruler.gradient(self) -> Point { Point { x: @per_x, y: @per_y } }
+
+// Returns at least the size of any reading that's within `reach` of the origin.
+pub fn Ruler.largest(self, reach: F32) -> F32 { @gradient().rough_length() * reach + @at_origin.abs() }
+
 // Returns how far a number is above the nearest whole one, from -0.5 to 0.5.
-inline fn off_whole(number: F32) -> F32 { number - number.round_half_even() }
+pub inline fn off_whole(number: F32) -> F32 { number - number.round_half_even() }
 
 // The factors of t, t³, t⁵ and so on, in the Taylor series of sin(tau * t).
 const sine_terms: [F32; 6] = [
@@ -116,14 +124,14 @@ const sine_terms: [F32; 6] = [
 ]
 
 // Returns the cosine of an angle that's given in whole turns.
-inline fn cosine(turns: F32) -> F32 {
+pub inline fn cosine(turns: F32) -> F32 {
   t = 0.25 - off_whole(turns).abs()  // Its sine is the same, and the series is exact enough there.
   var sum = sine_terms[5]
   for power in reverse 0..5 { sum = sum.mul_add(t * t, sine_terms[power]) }
   sum * t
 }
 
-inline fn sine(turns: F32) -> F32 { cosine(turns - 0.25) }
+pub inline fn sine(turns: F32) -> F32 { cosine(turns - 0.25) }
 
 // A drop spreading out. Each ring around it keeps its area, so a point at distance d from the
 // center moves out to sqrt(d² + r²).

@@ -1,0 +1,280 @@
+// Carries a whole square of points back through the steps at once, as a patch that's sure to hold
+// each of them wherever the plain version would put it. If all of the patch lands in one color,
+// its points needn't be traced one by one.
+//
+// A step is close to linear over a small patch. Whatever isn't linear, and whatever rounding could
+// do to the points or to the patch, goes into the patch's blur.
+import math { tau }
+import ./block { afloat, lanes }
+import ./formulas { Comb, Point, Ruler, Spread, Step, Twist, cosine, off_whole, roundoff, sine }
+
+// Each point is at `center`, plus up to one `across` and one `down` either way. It may be off by as
+// much as `blur` in x and in y.
+pub data Patch { center: Point, across: Point, down: Point, blur: Point }
+
+// Returns the patch for a square of points, which has `count` along each side.
+pub inline fn Patch.of(column: i32, row: i32, count: F32, pitch: F32) -> Patch {
+  center = Point { x: F32(column) + 0.5 * count, y: F32(row) + 0.5 * count }.scaled(pitch)
+  half = 0.5 * (count - 1.0) * pitch
+  Patch {
+    center,
+    across: Point { x: half, y: 0.0 },
+    down: Point { x: 0.0, y: half },
+    blur: center.scaled(8.0 * roundoff),
+  }
+}
+
+// Returns how far from the center a point may be, in x and in y.
+pub inline fn Patch.extent(self) -> Point { @across.abs().plus(@down.abs()).plus(@blur) }
+
+// A step, with bounds on how much its rounding can change its ruler's reading and a position. They
+// allow for a point, the patch's center and the patch's sides all being rounded the worst way.
+pub type Move { step: Step, reading_slop: F32, slop: F32 }
+
+// `sheet_reach` is at least as far as any point starts from the origin.
+pub fn moves_of(steps: [Step], sheet_reach: F32) -> List<Move> {
+  var moves = List<Move>(), reach = sheet_reach
+  for step in reverse steps {
+    reading = match step {
+      :stylus(stylus) => stylus.widths_aside.largest(reach)
+      :comb(comb) => comb.gaps_aside.largest(reach)
+      :sway(sway) => sway.waves_along.largest(reach)
+      :spread(_) | :twist(_) => 0.0
+    }
+
+    (travel, size) = match step {
+      :stylus(stylus) => (stylus.back.rough_length(), stylus.back.rough_length())
+      :comb(comb) =>
+        (comb.back_times_4.rough_length() / 4.0, comb.back_times_4.rough_length() / 4.0)
+      :sway(sway) => (sway.back.rough_length(), 3.0 * sway.back.rough_length())
+      :spread(spread) => (spread.radius_squared.sqrt(), spread.center.rough_length())
+      :twist(twist) => {
+        arc = F32(tau) * twist.turns_back.abs() * (twist.radius + 0.5 / twist.per_width)
+        (min(arc, 2.0 * twist.center.rough_length()), twist.center.rough_length())
+      }
+    }
+
+    reach = (reach + travel) * 1.001
+    moves.push(Move {
+      step,
+      reading_slop: 16.0 * roundoff * (reading + 1.0),
+      slop: 16.0 * roundoff * (reach + size),
+    })
+  }
+
+  moves
+}
+
+// The mark of a patch that lies across a drop's rim.
+pub const torn: u32 = afloat - 1
+
+type Row = [F32; lanes]
+type Points { xs: Row = [0.0; lanes], ys: Row = [0.0; lanes] }
+
+inline fn Points.get(self, k: Size) -> Point { Point { x: @xs[k], y: @ys[k] } }
+
+inline fn Points.put(edit self, k: Size, point: Point) {
+  @xs[k] = point.x
+  @ys[k] = point.y
+}
+
+// A patch in each lane.
+pub type Patches {
+  centers: Points = Points {},
+  acrosses: Points = Points {},
+  downs: Points = Points {},
+  blurs: Points = Points {},
+  pub inks: [u32; lanes] = [afloat; lanes],
+}
+
+pub inline fn Patches.new() -> Patches { Patches {} }
+
+pub inline fn Patches.get(self, k: Size) -> Patch {
+  Patch {
+    center: @centers.get(k),
+    across: @acrosses.get(k),
+    down: @downs.get(k),
+    blur: @blurs.get(k),
+  }
+}
+
+pub inline fn Patches.put(edit self, k: Size, patch: Patch) {
+  @centers.put(k, patch.center)
+  @acrosses.put(k, patch.across)
+  @downs.put(k, patch.down)
+  @blurs.put(k, patch.blur)
+}
+
+// Makes the moves, and stops early if no patch is still afloat.
+pub inline fn Patches.undo(edit self, moves: [Move]) {
+  for move in moves {
+    match move.step {
+      :spread(spread) => if @lift(spread, move.slop) { break }
+      :stylus(stylus) =>
+        @slide(move, stylus.widths_aside, stylus.back, (at, by) => stylus_share(at, by))
+      :comb(comb) =>
+        @slide(move, comb.gaps_aside, comb.back_times_4, (at, by) => comb_share(comb, at, by))
+      :sway(sway) => @slide(move, sway.waves_along, sway.back, (at, by) => sway_share(at, by))
+      :twist(twist) => for k in 0..lanes { @put(k, @get(k).untwisted(twist, move.slop)) }
+    }
+  }
+}
+
+// The share of a stroke's distance that points move, over a range of its ruler's readings. It's
+// within `bend` of the line that has this slope, and this value in the middle of the range.
+type Share { value: F32, slope: F32, bend: F32 }
+
+// `share_near` is given the middle of the range, and how far it goes to each side.
+inline fn Patches.slide(
+  edit self,
+  move: Move,
+  ruler: Ruler,
+  back: Point,
+  share_near: fn(F32, F32) -> Share,
+) {
+  (gradient, steepness, distance) = (ruler.gradient(), ruler.gradient().abs(), back.abs())
+  for k in 0..lanes {
+    patch = @get(k)
+    (across, down) = (gradient.dot(patch.across), gradient.dot(patch.down))
+    spread = across.abs() + down.abs()
+    doubt = spread.mul_add(
+      1e-4,
+      steepness.x.mul_add(patch.blur.x, steepness.y.mul_add(patch.blur.y, move.reading_slop)),
+    )
+    share = share_near(ruler.measure(patch.center), spread + doubt)
+    @put(k, Patch {
+      center: patch.center.moved(back, share.value),
+      across: patch.across.moved(back, share.slope * across),
+      down: patch.down.moved(back, share.slope * down),
+      blur: padded(
+        patch.blur.moved(distance, share.slope.abs().mul_add(doubt, share.bend)),
+        move.slop,
+      ),
+    })
+  }
+}
+
+// The blur is rounded too, so it grows by a little more than the slop.
+inline fn padded(blur: Point, slop: F32) -> Point {
+  Point { x: slop, y: slop }.moved(blur, 1.000_01)
+}
+
+// Between tines, a stroke's curve is convex, and strays furthest from its tangent at the end of the
+// range that's nearer a tine. At a tine it has a corner, and all that's known is its steepest
+// slope.
+inline fn Share.convex(value: F32, slope: F32, sag: F32, has_tine: Bool, swing: F32) -> Share {
+  Share {
+    value: if has_tine { value } else { sag.mul_add(0.5, value) },
+    slope: if has_tine { 0.0 } else { slope },
+    bend: if has_tine { swing } else { 0.5 * sag },
+  }
+}
+
+inline fn stylus_share(widths: F32, by: F32) -> Share {
+  (value, nearest) = (1.0 / (1.0 + widths.abs()), widths.abs() - by)
+  slope = if widths < 0.0 { value * value } else { -value * value }
+  sag = (by * value) * (by * value) / (1.0 + nearest)
+  Share.convex(value, slope, sag, has_tine: nearest <= 0.0, swing: by)
+}
+
+inline fn comb_share(comb: Comb, reading: F32, by: F32) -> Share {
+  (sharpness, steepest) = (comb.widths_per_gap, comb.widths_per_gap.mul_add(0.25, 1.0))
+  gaps = off_whole(reading)
+  end = gaps.abs() + by
+  below = (0.25 - gaps * gaps).mul_add(sharpness, 1.0)
+  end_below = (0.25 - end * end).mul_add(sharpness, 1.0)
+  has_tine = end >= 0.5
+  other = if has_tine { 1.0 } else { end_below }
+  per_both = 1.0 / (below * other)  // One division serves for two.
+  per_below = per_both * other
+  curving = (gaps.abs() * (gaps.abs() + end)).mul_add(2.0 * sharpness, below)
+  Share.convex(
+    value: gaps * gaps * per_below,
+    slope: (2.0 * steepest * gaps) * (per_below * per_below),
+    sag: (steepest * by) * (by * curving) * (per_both * per_below),
+    has_tine,
+    swing: steepest * by,
+  )
+}
+
+// The second derivative is at most tau² times the sine.
+inline fn sway_share(waves: F32, by: F32) -> Share {
+  value = sine(waves)
+  bend = 20.0 * by * by * by.mul_add(2.1, value.abs() + 0.01)
+  Share { value, slope: F32(tau) * cosine(waves), bend }
+}
+
+// Returns the patch after a step that moves its center, and changes small offsets from it as
+// `linear` does, give or take `stray`.
+inline fn Patch.mapped(self, center: Point, stray: F32, linear: fn(Point) -> Point) -> Patch {
+  blur = linear(Point { x: @blur.x, y: 0.0 }).abs().plus(linear(Point { x: 0.0, y: @blur.y }).abs())
+  Patch { center, across: linear(@across), down: linear(@down), blur: padded(blur, stray) }
+}
+
+inline fn Patch.untwisted(self, twist: Twist, slop: F32) -> Patch {
+  offset = @center.minus(twist.center)
+  (distance, size) = (offset.length_squared().sqrt(), @extent().rough_length())
+  per_distance = 1.0 / distance
+  outward = offset.scaled(per_distance)
+  widths = (distance - twist.radius) * twist.per_width
+  share = 1.0 / widths.mul_add(widths, 1.0)
+  (cos, sin) = (cosine(twist.turns_back * share), sine(twist.turns_back * share))
+  full_angle = F32(tau) * twist.turns_back
+  rate = -2.0 * full_angle * twist.per_width * widths * share * share  // In radians per millimeter.
+
+  // A point's distance from the center differs by up to `spread`, and a little more as it's curved.
+  spread = outward.dot(@across).abs() + outward.dot(@down).abs() + outward.abs().dot(@blur)
+  rounding = spread.mul_add(1e-4, 16.0 * roundoff * (distance + size + twist.radius))
+  curve = (0.5 * size * size).mul_add(per_distance, rounding)
+
+  // The second derivative of the share is at most 2, and at most 6 times its square.
+  nearest = (widths.abs() - (spread + curve) * twist.per_width).max_ignoring_nan(0.0)
+  most = 1.0 / nearest.mul_add(nearest, 1.0)
+  curving = (3.0 * most * most).min_ignoring_nan(1.0)
+    * (full_angle.abs() * twist.per_width * twist.per_width)
+  angle_error = rate.abs().mul_add(curve, curving * (spread + curve) * (spread + curve))
+  angle = rate.abs().mul_add(spread, angle_error)
+  stray = distance.mul_add((0.5 * angle).mul_add(angle, angle_error), angle.mul_add(size, slop))
+  turning_slop = 4e-6 * (twist.turns_back.abs() + 1.0)
+
+  turned = offset.scaled(cos).moved(offset.turned(), sin)
+  shear = turned.turned().scaled(rate)
+  @mapped(twist.center.plus(turned), (distance + size).mul_add(turning_slop, stray), side => {
+    side.scaled(cos).moved(side.turned(), sin).moved(shear, outward.dot(side))
+  })
+}
+
+// Takes a drop off the bath, and returns whether no patch is still afloat. Undoing it brings a
+// point in to some distance f, and has a second derivative of at most r² / f³.
+inline fn Patches.lift(edit self, spread: Spread, slop: F32) -> Bool {
+  var still_afloat: u32 = 0
+  for k in 0..lanes {
+    patch = @get(k)
+    offset = patch.center.minus(spread.center)
+    distance = offset.length_squared().sqrt()
+    size = distance.mul_add(1e-5, patch.extent().rough_length())
+    (near, far) = (distance - size, distance + size)
+    f_squared = (0.9999 * near).mul_add(near.abs(), -spread.radius_squared)
+    fate = if far * far < 0.9999 * spread.radius_squared {
+      spread.ink
+    } else if f_squared > 0.0 {
+      afloat
+    } else {
+      torn
+    }
+
+    @inks[k] = if @inks[k] == afloat { fate } else { @inks[k] }
+    still_afloat |= if @inks[k] == afloat { 1 } else { 0 }
+
+    ratio = spread.radius_squared / offset.length_squared()
+    scale = (1.0 - ratio).sqrt()
+    pull = offset.scaled(ratio / (scale * offset.length_squared()))
+    bend = 0.51 * spread.radius_squared * size * size / f_squared
+    stray = (16.0 * roundoff * far).mul_add(far, bend) / f_squared.sqrt() + slop
+    @put(k, patch.mapped(spread.center.moved(offset, scale), stray, side => {
+      side.scaled(scale).moved(pull, offset.dot(side))
+    }))
+  }
+
+  still_afloat == 0
+}
