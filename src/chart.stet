@@ -6,6 +6,7 @@ import parallel
 import cpu/simd
 import ./block { Block, afloat, colors_at, lanes }
 import ./formulas { Point, Step, roundoff }
+import ./patches { Patches }
 import ./recipe { Color }
 import ./seams { Seam }
 import ./stencil { Mark, all_cells, left_cells, side, top_cells }
@@ -28,8 +29,13 @@ pub type Chart {
   pub readonly grid: Grid,
   inks: [u32; code_count],
   details: List<u32>,  // The first ones are for squares of a single code, in order.
-  squares: List<u32>,  // Each is the number of a detail.
+  squares: List<u32>,  // Each has its clearance in the top byte, and its detail's number below.
 }
+
+// A square's clearance is the least number of king's moves to one that has a seam or is border.
+const clearance_shift = 24
+const detail_mask: u32 = (1 << clearance_shift) - 1
+const max_clearance: u32 = 254
 
 // Returns a grid of about `size` squares that covers the box, inside a border of one square.
 pub fn Grid.over(low: Point, high: Point, size: Int) -> Grid {
@@ -93,7 +99,12 @@ pub fn Chart.of(steps: [Step], paper: Color, grid: Grid, budget: Int) -> Chart? 
     details.extend(more)
   }
 
-  parallel.parts(edit squares, bounds, (number, edit band) => renumber(edit band, offsets[number]))
+  parallel.parts(edit squares, bounds, (number, edit band) => {
+    renumber(edit band, offsets[number])
+    for row in 0..band.size / grid.columns { measure_row(edit band.chunk(row, grid.columns)) }
+  })
+
+  measure_columns(edit squares, grid.columns)
   Chart { grid, inks, details, squares }
 }
 
@@ -110,6 +121,40 @@ fn repeated(code: u32) -> u32 { code * 0x1111_1111 }
 simd fn renumber(edit squares: [u32], offset: u32) {
   for edit square in squares {
     square += if square < code_count { 0 } else { offset }
+  }
+}
+
+// Gives each square of one color its clearance along the row.
+simd fn measure_row(edit row: [u32]) {
+  var start: Size = 0
+  while start < row.size {
+    length = row[start..].find_where(square => square >= doubt) else panic("a border ends the row")
+    for k, edit square in row[start..start + length] {
+      square |= min(min(u32.wrap(k + 1), u32.wrap(length - k)), max_clearance) << clearance_shift
+    }
+
+    start += length + 1
+  }
+}
+
+// Lets the rows above and below each square limit its clearance.
+simd fn measure_columns(edit squares: [u32], columns: Squares) {
+  for at in columns..squares.size by columns {
+    limit_clearance(edit squares[at..at + columns], squares[at - columns..at])
+  }
+
+  for row in reverse 1..squares.size / columns {
+    at = row * columns
+    limit_clearance(edit squares[at - columns..at], squares[at..at + columns])
+  }
+}
+
+inline fn limit_clearance(edit row: [u32], beside: [u32]) {
+  require row.size == beside.size
+
+  for x in 1..row.size - 1 {
+    least = min(beside[x], min(beside[x - 1], beside[x + 1])) & ~detail_mask
+    row[x] = min(row[x], (least +% (detail_mask + 1)) | (row[x] & detail_mask))
   }
 }
 
@@ -252,13 +297,11 @@ simd fn Survey.fill(self, codes: [u32], edit band: [u32]) -> List<u32> {
 pub inline fn Chart.land(self, edit block: Block) {
   simd.enable_gathers()
   grid = @grid
-  (last_x, last_y) = (F32(grid.columns * side - 1), F32(grid.rows * side - 1))
   var xs = [u32(0); lanes], ys = [u32(0); lanes], words = [u32(0); lanes]
   for k in 0..lanes {
-    // A point that's off the chart goes to the border.
     cell = grid.in_cells(block.point(k))
-    xs[k] = u32((if cell.x < last_x { cell.x } else { last_x }).to_int_clamped(0, 0xffff))
-    ys[k] = u32((if cell.y < last_y { cell.y } else { last_y }).to_int_clamped(0, 0xffff))
+    xs[k] = whole_part(cell.x, grid.columns * side)
+    ys[k] = whole_part(cell.y, grid.rows * side)
   }
 
   for k in 0..lanes {
@@ -266,11 +309,40 @@ pub inline fn Chart.land(self, edit block: Block) {
   }
 
   for k in 0..lanes {
-    words[k] = @details[(words[k] & 0xff_ffff) * side + (ys[k] & 7)]
+    words[k] = @details[(words[k] & detail_mask) * side + (ys[k] & 7)]
   }
 
   for k in 0..lanes {
     ink = @inks[(words[k] >> Int((xs[k] & 7) * 4)) & 15]
     block.inks[k] = if block.inks[k] == afloat { ink } else { block.inks[k] }
   }
+}
+
+// Gives each patch that's still afloat its color, if it's clear of every seam.
+pub inline fn Chart.land_patches(self, edit patches: Patches) {
+  simd.enable_gathers()
+  grid = @grid
+  squares_per_mm = grid.cells_per_mm * (1.001 / F32(side))
+  var words = [u32(0); lanes], wide = [F32(0); lanes], high = [F32(0); lanes]
+  for k in 0..lanes {
+    patch = patches.get(k)
+    (at, extent) = (grid.in_cells(patch.center).scaled(1.0 / F32(side)), patch.extent())
+    words[k] = whole_part(at.y, grid.rows) * u32(grid.columns) + whole_part(at.x, grid.columns)
+    wide[k] = extent.x.mul_add(squares_per_mm, (at.x - at.x.floor() - 0.5).abs())
+    high[k] = extent.y.mul_add(squares_per_mm, (at.y - at.y.floor() - 0.5).abs())
+  }
+
+  for k in 0..lanes { words[k] = @squares[words[k]] }
+  for k in 0..lanes {
+    room = F32(i32(words[k] >> clearance_shift)) - 0.502  // This is from the square's middle.
+    is_clear = (patches.inks[k] == afloat) & (wide[k] < room) & (high[k] < room)
+    ink = @inks[words[k] & 15]
+    patches.inks[k] = if is_clear { ink } else { patches.inks[k] }
+  }
+}
+
+// A position that's off the chart goes to its border.
+inline fn whole_part(position: F32, count: Int) -> u32 {
+  last = F32(count - 1)
+  u32((if position < last { position } else { last }).to_int_clamped(0, 0xffff))
 }

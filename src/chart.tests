@@ -1,4 +1,5 @@
 import ./formulas { Spread }
+import ./patches { Patch }
 import ./plain { color_at }
 
 type Spot = Int where 0 <= it <= 12
@@ -48,4 +49,31 @@ test "a chart of several bands has few doubts, apart from the half of the points
 test "a recipe may have more inks than a chart has codes" {
   blobs = List.filled_by(24, i => Blob { x: i % 4 * 2, y: i / 4 * 2, radius: 1 })
   expect check_chart(steps_of(blobs, 0.0), 0.0, 200) < 0.9
+}
+
+test "a patch gets a color only if all of it has that color" (
+  blobs: Blobs,
+  wide: Radius,
+  high: Radius,
+) {
+  steps = steps_of(blobs, 0.0)
+  grid = Grid.over(Point { x: 0.0, y: 0.0 }, Point { x: 8.0, y: 8.0 }, 300)
+  chart = Chart.of(steps, 0, grid, 1 << 30) else panic("the budget is ample")
+  (across, down) = (Point { x: F32(wide) / 4.0, y: 0.0 }, Point { x: 0.0, y: F32(high) / 4.0 })
+  var patches = Patches.new()
+  for k in 0..lanes {
+    center = Point { x: F32(k % 8) * 1.13, y: F32(k / 8) * 1.13 }
+    patches.put(k, Patch { center, across, down, blur: Point { x: 0.0, y: 0.0 } })
+  }
+
+  chart.land_patches(edit patches)
+  if blobs.is_empty() { expect patches.inks[27] == 0 }
+  for k, ink in patches.inks {
+    if ink == afloat { continue }
+    for corner in 0..9 {
+      point =
+        patches.get(k).center.moved(across, F32(corner % 3 - 1)).moved(down, F32(corner / 3 - 1))
+      expect color_at(steps, 0, point) == ink
+    }
+  }
 }

@@ -5,12 +5,19 @@ import cpu/simd512
 import ./block { Block, afloat, colors_at, lanes }
 import ./chart { Chart, Grid }
 import ./formulas { Point, Step }
+import ./patches { PatchStep, Patch, Patches, patch_steps_of, torn }
 import ./plain { is_ink_or_paper }
 import ./recipe { Color }
 import ./scene { Scene, cell_center }
 
 // The chart stands for `drops`, which come before the `strokes`. Those may include more drops.
-pub type Painter { scene: Scene, drops: List<Step>, strokes: List<Step>, chart: Chart }
+pub type Painter {
+  scene: Scene,
+  drops: List<Step>,
+  strokes: List<Step>,
+  patch_steps: List<PatchStep>,
+  chart: Chart,
+}
 
 // Returns the pixels of `count` rows, starting at row `top`. They're the same however many points
 // the painter is prepared for.
@@ -37,15 +44,28 @@ fn Painter.prepared_for(scene: Scene, points: Int) -> Painter {
   (low, high) = reach_of(scene)
   size = (4.0 * F64(points).cbrt().powi(2)).to_int_clamped(1, max_chart_squares)
   drop_count = scene.steps.find_where(step => step is not :spread(_)) else scene.steps.size
-  (drops, strokes) = (scene.steps[..drop_count], scene.steps[drop_count..])
+  drops = scene.steps[..drop_count]
 
   // If the seams would take a good part of the time that they could save, nothing is charted.
   budget = points / 16 * drop_count
   if Chart.of(drops, scene.paper, Grid.over(low, high, size), budget) is some(chart) {
-    return Painter { scene, drops, strokes, chart }
+    return Painter.with_chart(scene, drop_count, chart)
   }
 
-  Painter { scene, drops: [], strokes: scene.steps, chart: Chart.bare(scene.paper, low, high) }
+  Painter.with_chart(scene, 0, Chart.bare(scene.paper, low, high))
+}
+
+fn Painter.with_chart(scene: Scene, drop_count: Size, take chart: Chart) -> Painter {
+  (drops, strokes) = (scene.steps[..drop_count], scene.steps[drop_count..])
+  (columns, rows) = (scene.width + tile_size, scene.height + band_rows)
+  corner = cell_center(i32(columns * scene.smoothing), i32(rows * scene.smoothing), scene.pitch())
+  Painter {
+    scene,
+    drops,
+    strokes,
+    patch_steps: patch_steps_of(strokes, corner.rough_length()),
+    chart,
+  }
 }
 
 // Returns the corners of a box that holds nearly every point, once its strokes have been undone.
@@ -103,15 +123,82 @@ pub fn Painter.paint(self, top: Size, count: Size, put: fn(Size, Size, [u32])) {
 
   for left in 0..@scene.width by panel_columns {
     width = min(panel_columns, @scene.width - left)
-    var panel = Panel { left, top, width, pixels: List.filled(count * width, 0) }
-    var spots = List<Spot>()
+    panel = @paint_panel(left, top, width.round_up(tile_size), count.round_up(tile_size))
     for row in 0..count {
-      for column in 0..width { spots.push(u32((row << 16) | column)) }
+      put(row, left, panel.pixels.chunk(row, panel.width)[..width])
+    }
+  }
+}
+
+const tile_size = 8
+
+// A tile that's all one color is filled, and any other is quartered, down to single pixels.
+fn Painter.paint_panel(self, left: Size, top: Size, width: Size, height: Size) -> Panel {
+  var panel = Panel { left, top, width, pixels: List.filled(width * height, 0) }
+  var tiles = List<Spot>()
+  for column in 0..width by tile_size {
+    for row in 0..height by tile_size { tiles.push(u32((row << 16) | column)) }
+  }
+
+  @fill_plain_tiles<8>(edit tiles, edit panel)
+  tiles = quarters(tiles, 4)
+  @fill_plain_tiles<4>(edit tiles, edit panel)
+  tiles = quarters(tiles, 2)
+  @fill_plain_tiles<2>(edit tiles, edit panel)
+  tiles = quarters(tiles, 1)
+  @fill_plain_tiles<1>(edit tiles, edit panel)
+  @trace_pixels(tiles, edit panel)
+  panel
+}
+
+simd fn quarters(tiles: [Spot], half: u16) -> List<Spot> {
+  var parts = List.filled(4 * tiles.size, Spot(0))
+  (right, down) = (u32(half), u32(half) << 16)
+  for k, tile in tiles {
+    parts[4 * k] = tile
+    parts[4 * k + 1] = tile | right
+    parts[4 * k + 2] = tile | down
+    parts[4 * k + 3] = tile | down | right
+  }
+
+  parts
+}
+
+// A patch costs as much as a few points, and often settles nothing.
+const min_patch_points = 16
+
+// Fills each tile that's sure to be one color, and leaves the others in the list.
+simd fn Painter.fill_plain_tiles<size>(self, edit tiles: List<Spot>, edit panel: Panel) {
+  simd512.enable()
+  (side, pitch) = (i32(@scene.smoothing), @scene.pitch())
+  if (size * @scene.smoothing).pow(2) < min_patch_points { return }
+  (left, top) = (i32(panel.left) * side, i32(panel.top) * side)
+  var patches = Patches.new(), batch = [Spot(0); lanes], kept: Size = 0
+  for first in 0..tiles.size by lanes {
+    count = min(lanes, tiles.size - first)
+    batch[..count].copy_from(tiles[first..first + count])
+    for k in 0..lanes {
+      (column, row) = (i32(batch[k] & 0xffff), i32(batch[k] >> 16))
+      patches.put(k, Patch.of(left + column * side, top + row * side, F32(size * side), pitch))
+      patches.inks[k] = afloat
     }
 
-    @trace_pixels(spots, edit panel)
-    for row in 0..count { put(row, left, panel.pixels.chunk(row, width)) }
+    patches.undo(@patch_steps)
+    @chart.land_patches(edit patches)
+
+    // It's quicker to fill every tile than to branch. The ones that are kept get painted over.
+    for k in 0..count {
+      (at, ink) = (panel.index_of(batch[k]), patches.inks[k])
+      for row in 0..size {
+        panel.pixels[at + row * panel.width..][..size].copy_from([ink; size])
+      }
+
+      tiles[kept] = batch[k]
+      kept += Int(ink >= torn)
+    }
   }
+
+  tiles.truncate(kept)
 }
 
 type Panel { left: Size, top: Size, width: Size, pixels: List<u32> }

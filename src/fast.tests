@@ -25,8 +25,8 @@ fn small_sheet(columns: Int, row_count: Int, paper: Color, actions: List<Action>
 }
 
 // These cross the edge of a tile.
-type Columns = Int where 1 <= it <= 10
-type Rows = Int where 1 <= it <= 10
+type Columns = Int where 1 <= it <= tile_size + 2
+type Rows = Int where 1 <= it <= tile_size + 2
 
 // Random drops would mostly miss a small sheet. These fall on it, often right on a traced point.
 data Splash { ink: Color, column: Columns, row: Rows, radius: Rows }

@@ -8,6 +8,10 @@ pub data Point { x: F32, y: F32 }
 // Rounding to an F32 changes a number by at most this share of it.
 pub const roundoff: F32 = 1.0 / 16_777_216.0
 
+// A length of a recipe, its square or inverse, or the ratio of two, with room to spare. The bounds
+// on rounding in seams and patches rely on this range.
+type Positive = F32 where 1e-7 <= it <= 1e9
+
 // One displacement, with all that's the same for every pixel worked out ahead.
 pub type Step = spread(Spread) | stylus(Stylus) | comb(Comb) | sway(Sway) | twist(Twist)
 
@@ -108,7 +112,9 @@ pub inline fn Ruler.measure(self, point: Point) -> F32 {
 pub inline fn Ruler.gradient(self) -> Point { Point { x: @per_x, y: @per_y } }
 
 // Returns at least the size of any reading that's within `reach` of the origin.
-pub fn Ruler.largest(self, reach: F32) -> F32 { @gradient().rough_length() * reach + @at_origin.abs() }
+pub fn Ruler.largest(self, reach: F32) -> F32 {
+  @gradient().rough_length() * reach + @at_origin.abs()
+}
 
 // Returns how far a number is above the nearest whole one, from -0.5 to 0.5.
 pub inline fn off_whole(number: F32) -> F32 { number - number.round_half_even() }
@@ -135,7 +141,7 @@ pub inline fn sine(turns: F32) -> F32 { cosine(turns - 0.25) }
 
 // A drop spreading out. Each ring around it keeps its area, so a point at distance d from the
 // center moves out to sqrt(d² + r²).
-pub data Spread { ink: Color, center: Point, radius_squared: F32 }
+pub data Spread { ink: Color, center: Point, radius_squared: Positive }
 
 fn Spread.of(drop: Drop) -> Spread {
   Spread {
@@ -178,7 +184,7 @@ pub inline fn Stylus.undo(self, point: Point) -> Point {
 // A comb pulls a sharp point at each tine, and leaves a round arch between them. If a point is g
 // gaps from the nearest midline between tines, it's carried by distance * 4g² / (1 + s), where
 // s = (1/4 - g²) * gap / width. Close to a tine, that s is the stylus's.
-pub data Comb { gaps_aside: Ruler, widths_per_gap: F32, back_times_4: Point }
+pub data Comb { gaps_aside: Ruler, widths_per_gap: Positive, back_times_4: Point }
 
 fn Comb.of(stroke: Stroke, gap: Length) -> Comb {
   Comb {
@@ -210,7 +216,7 @@ pub inline fn Sway.undo(self, point: Point) -> Point {
 
 // Turns each circle around the center, which keeps a point on its circle. One that's s widths from
 // the stylus's circle turns by turns / (1 + s²), so that ink far away hardly moves.
-pub data Twist { center: Point, radius: F32, per_width: F32, turns_back: F32 }
+pub data Twist { center: Point, radius: Positive, per_width: Positive, turns_back: F32 }
 
 fn Twist.of(swirl: Swirl) -> Twist {
   Twist {

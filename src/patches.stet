@@ -29,11 +29,11 @@ pub inline fn Patch.extent(self) -> Point { @across.abs().plus(@down.abs()).plus
 
 // A step, with bounds on how much its rounding can change its ruler's reading and a position. They
 // allow for a point, the patch's center and the patch's sides all being rounded the worst way.
-pub type Move { step: Step, reading_slop: F32, slop: F32 }
+pub type PatchStep { step: Step, reading_slop: F32, slop: F32 }
 
 // `sheet_reach` is at least as far as any point starts from the origin.
-pub fn moves_of(steps: [Step], sheet_reach: F32) -> List<Move> {
-  var moves = List<Move>(), reach = sheet_reach
+pub fn patch_steps_of(steps: [Step], sheet_reach: F32) -> List<PatchStep> {
+  var found = List<PatchStep>(), reach = sheet_reach
   for step in reverse steps {
     reading = match step {
       :stylus(stylus) => stylus.widths_aside.largest(reach)
@@ -55,14 +55,14 @@ pub fn moves_of(steps: [Step], sheet_reach: F32) -> List<Move> {
     }
 
     reach = (reach + travel) * 1.001
-    moves.push(Move {
+    found.push(PatchStep {
       step,
       reading_slop: 16.0 * roundoff * (reading + 1.0),
       slop: 16.0 * roundoff * (reach + size),
     })
   }
 
-  moves
+  found
 }
 
 // The mark of a patch that lies across a drop's rim.
@@ -105,17 +105,17 @@ pub inline fn Patches.put(edit self, k: Size, patch: Patch) {
   @blurs.put(k, patch.blur)
 }
 
-// Makes the moves, and stops early if no patch is still afloat.
-pub inline fn Patches.undo(edit self, moves: [Move]) {
-  for move in moves {
-    match move.step {
-      :spread(spread) => if @lift(spread, move.slop) { break }
+// Undoes the steps, which are listed last first, and stops early if no patch is still afloat.
+pub inline fn Patches.undo(edit self, steps: [PatchStep]) {
+  for next in steps {
+    match next.step {
+      :spread(spread) => if @lift(spread, next.slop) { break }
       :stylus(stylus) =>
-        @slide(move, stylus.widths_aside, stylus.back, (at, by) => stylus_share(at, by))
+        @slide(next, stylus.widths_aside, stylus.back, (at, by) => stylus_share(at, by))
       :comb(comb) =>
-        @slide(move, comb.gaps_aside, comb.back_times_4, (at, by) => comb_share(comb, at, by))
-      :sway(sway) => @slide(move, sway.waves_along, sway.back, (at, by) => sway_share(at, by))
-      :twist(twist) => for k in 0..lanes { @put(k, @get(k).untwisted(twist, move.slop)) }
+        @slide(next, comb.gaps_aside, comb.back_times_4, (at, by) => comb_share(comb, at, by))
+      :sway(sway) => @slide(next, sway.waves_along, sway.back, (at, by) => sway_share(at, by))
+      :twist(twist) => for k in 0..lanes { @put(k, @get(k).untwisted(twist, next.slop)) }
     }
   }
 }
@@ -127,7 +127,7 @@ type Share { value: F32, slope: F32, bend: F32 }
 // `share_near` is given the middle of the range, and how far it goes to each side.
 inline fn Patches.slide(
   edit self,
-  move: Move,
+  next: PatchStep,
   ruler: Ruler,
   back: Point,
   share_near: fn(F32, F32) -> Share,
@@ -139,7 +139,7 @@ inline fn Patches.slide(
     spread = across.abs() + down.abs()
     doubt = spread.mul_add(
       1e-4,
-      steepness.x.mul_add(patch.blur.x, steepness.y.mul_add(patch.blur.y, move.reading_slop)),
+      steepness.x.mul_add(patch.blur.x, steepness.y.mul_add(patch.blur.y, next.reading_slop)),
     )
     share = share_near(ruler.measure(patch.center), spread + doubt)
     @put(k, Patch {
@@ -148,7 +148,7 @@ inline fn Patches.slide(
       down: patch.down.moved(back, share.slope * down),
       blur: padded(
         patch.blur.moved(distance, share.slope.abs().mul_add(doubt, share.bend)),
-        move.slop,
+        next.slop,
       ),
     })
   }
