@@ -5,7 +5,10 @@ import ./formulas { Point, Spread, Step }
 import ./recipe { Color }
 
 // A block fills several vectors, which keeps the processor busy while each waits for a division.
-pub const lanes = 64
+pub const lanes = 2 * row_lanes
+
+// The compiler keeps this many lanes in registers, and unrolls a loop over them.
+pub const row_lanes = 64
 
 // The mark of a point that hasn't landed in a drop. No color has its top bits set.
 pub const afloat: u32 = 0xffff_ffff
@@ -37,7 +40,9 @@ pub inline fn Block.undo(edit self, steps: [Step]) {
 }
 
 inline fn Block.carry(edit self, undo: fn(Point) -> Point) {
-  for k in 0..lanes { @put(k, undo(@point(k))) }
+  for start in 0..lanes by row_lanes {
+    for k in 0..row_lanes { @put(start + k, undo(@point(start + k))) }
+  }
 }
 
 // Takes a drop off the bath, and returns whether every point has now landed. Points that have

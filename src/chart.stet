@@ -4,9 +4,10 @@
 // other cell is in doubt, and has to be traced itself.
 import parallel
 import cpu/simd
-import ./block { Block, afloat, colors_at, lanes }
+import cpu/simd512
+import ./block { afloat, colors_at, row_lanes }
 import ./formulas { Point, Step, roundoff }
-import ./patches { Patches }
+import ./patches { Points }
 import ./recipe { Color }
 import ./seams { Seam }
 import ./stencil { Mark, all_cells, left_cells, side, top_cells }
@@ -293,51 +294,55 @@ simd fn Survey.fill(self, codes: [u32], edit band: [u32]) -> List<u32> {
   details
 }
 
-// Gives each point that's still afloat the color of its cell. Those in doubt stay afloat.
-pub inline fn Chart.land(self, edit block: Block) {
+// Returns the color of each of a row of points' cells, or `afloat` for a point that's in doubt.
+pub inline fn Chart.inks_at(self, point_in: fn(Size) -> Point) -> [u32; row_lanes] {
   simd.enable_gathers()
   grid = @grid
-  var xs = [u32(0); lanes], ys = [u32(0); lanes], words = [u32(0); lanes]
-  for k in 0..lanes {
-    cell = grid.in_cells(block.point(k))
+  var xs = [u32(0); row_lanes], ys = [u32(0); row_lanes], words = [u32(0); row_lanes]
+  for k in 0..row_lanes {
+    cell = grid.in_cells(point_in(k))
     xs[k] = whole_part(cell.x, grid.columns * side)
     ys[k] = whole_part(cell.y, grid.rows * side)
   }
 
-  for k in 0..lanes {
+  for k in 0..row_lanes {
     words[k] = @squares[(ys[k] >> 3) * u32(grid.columns) + (xs[k] >> 3)]
   }
 
-  for k in 0..lanes {
+  for k in 0..row_lanes {
     words[k] = @details[(words[k] & detail_mask) * side + (ys[k] & 7)]
   }
 
-  for k in 0..lanes {
-    ink = @inks[(words[k] >> Int((xs[k] & 7) * 4)) & 15]
-    block.inks[k] = if block.inks[k] == afloat { ink } else { block.inks[k] }
-  }
+  for k in 0..row_lanes { words[k] = @inks[(words[k] >> Int((xs[k] & 7) * 4)) & 15] }
+  words
 }
 
-// Gives each patch that's still afloat its color, if it's clear of every seam.
-pub inline fn Chart.land_patches(self, edit patches: Patches) {
+// Gives each box that's still afloat its color, if it's clear of every seam. An extent is how far
+// its box goes to each side of its center.
+pub simd fn Chart.land_boxes(self, centers: Points, extents: Points, edit inks: [u32; row_lanes]) {
   simd.enable_gathers()
+  simd512.enable()
   grid = @grid
-  squares_per_mm = grid.cells_per_mm * (1.001 / F32(side))
-  var words = [u32(0); lanes], wide = [F32(0); lanes], high = [F32(0); lanes]
-  for k in 0..lanes {
-    patch = patches.get(k)
-    (at, extent) = (grid.in_cells(patch.center).scaled(1.0 / F32(side)), patch.extent())
-    words[k] = whole_part(at.y, grid.rows) * u32(grid.columns) + whole_part(at.x, grid.columns)
-    wide[k] = extent.x.mul_add(squares_per_mm, (at.x - at.x.floor() - 0.5).abs())
-    high[k] = extent.y.mul_add(squares_per_mm, (at.y - at.y.floor() - 0.5).abs())
+  (squares_per_mm, shift) = (grid.cells_per_mm / F32(side), grid.shift.scaled(1.0 / F32(side)))
+  var xs = centers.xs, ys = centers.ys, words = [u32(0); row_lanes]
+  for k in 0..row_lanes {
+    xs[k] = xs[k].mul_add(squares_per_mm, shift.x)
+    ys[k] = ys[k].mul_add(squares_per_mm, shift.y)
+    words[k] = whole_part(ys[k], grid.rows) * u32(grid.columns) + whole_part(xs[k], grid.columns)
   }
 
-  for k in 0..lanes { words[k] = @squares[words[k]] }
-  for k in 0..lanes {
-    room = F32(i32(words[k] >> clearance_shift)) - 0.502  // This is from the square's middle.
-    is_clear = (patches.inks[k] == afloat) & (wide[k] < room) & (high[k] < room)
+  for k in 0..row_lanes { words[k] = @squares[words[k]] }
+
+  // These now say how far the box goes from the middle of its square.
+  for k in 0..row_lanes {
+    xs[k] = extents.xs[k].mul_add(1.001 * squares_per_mm, (xs[k] - xs[k].floor() - 0.5).abs())
+    ys[k] = extents.ys[k].mul_add(1.001 * squares_per_mm, (ys[k] - ys[k].floor() - 0.5).abs())
+  }
+
+  for k in 0..row_lanes {
+    room = F32(i32(words[k] >> clearance_shift)) - 0.502
     ink = @inks[words[k] & 15]
-    patches.inks[k] = if is_clear { ink } else { patches.inks[k] }
+    inks[k] = if (inks[k] == afloat) & (xs[k] < room) & (ys[k] < room) { ink } else { inks[k] }
   }
 }
 

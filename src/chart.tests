@@ -1,5 +1,4 @@
 import ./formulas { Spread }
-import ./patches { Patch }
 import ./plain { color_at }
 
 type Spot = Int where 0 <= it <= 12
@@ -22,18 +21,16 @@ fn check_chart(steps: [Step], origin: F32, size: Int) -> F64 {
   chart = Chart.of(steps, 0, grid, 1 << 30) else panic("the budget is ample")
   var doubts = 0
   for line in 0..16 {
-    var block = Block {}
-    for k in 0..lanes {
-      block.put(k, low.moved(Point { x: F32(line) - 2.0 + F32(k) / 61.0, y: F32(k) / 4.1 }, 1.0))
-    }
+    points = List.filled_by(row_lanes, k => {
+      low.plus(Point { x: F32(line) - 2.0 + F32(k) / 61.0, y: F32(k) / 4.1 })
+    })
 
-    chart.land(edit block)
-    for k, ink in block.inks {
-      if ink == afloat { doubts += 1 } else { expect ink == color_at(steps, 0, block.point(k)) }
+    for k, ink in chart.inks_at(k => points[k]) {
+      if ink == afloat { doubts += 1 } else { expect ink == color_at(steps, 0, points[k]) }
     }
   }
 
-  F64(doubts) / F64(16 * lanes)
+  F64(doubts) / F64(16 * row_lanes)
 }
 
 test "a chart gives a point its traced color, or none" (blobs: Blobs, size: u8, is_far: Bool) {
@@ -51,7 +48,7 @@ test "a recipe may have more inks than a chart has codes" {
   expect check_chart(steps_of(blobs, 0.0), 0.0, 200) < 0.9
 }
 
-test "a patch gets a color only if all of it has that color" (
+test "a box gets a color only if all of it has that color" (
   blobs: Blobs,
   wide: Radius,
   high: Radius,
@@ -59,21 +56,20 @@ test "a patch gets a color only if all of it has that color" (
   steps = steps_of(blobs, 0.0)
   grid = Grid.over(Point { x: 0.0, y: 0.0 }, Point { x: 8.0, y: 8.0 }, 300)
   chart = Chart.of(steps, 0, grid, 1 << 30) else panic("the budget is ample")
-  (across, down) = (Point { x: F32(wide) / 4.0, y: 0.0 }, Point { x: 0.0, y: F32(high) / 4.0 })
-  var patches = Patches.new()
-  for k in 0..lanes {
-    center = Point { x: F32(k % 8) * 1.13, y: F32(k / 8) * 1.13 }
-    patches.put(k, Patch { center, across, down, blur: Point { x: 0.0, y: 0.0 } })
+  extent = Point { x: F32(wide) / 4.0, y: F32(high) / 4.0 }
+  var centers = Points {}, extents = Points {}, inks = [afloat; row_lanes]
+  for k in 0..row_lanes {
+    centers.put(k, Point { x: F32(k % 8) * 1.13, y: F32(k / 8) * 1.13 })
+    extents.put(k, extent)
   }
 
-  chart.land_patches(edit patches)
-  if blobs.is_empty() { expect patches.inks[27] == 0 }
-  for k, ink in patches.inks {
+  chart.land_boxes(centers, extents, edit inks)
+  if blobs.is_empty() { expect inks[27] == 0 }
+  for k, ink in inks {
     if ink == afloat { continue }
     for corner in 0..9 {
-      point =
-        patches.get(k).center.moved(across, F32(corner % 3 - 1)).moved(down, F32(corner / 3 - 1))
-      expect color_at(steps, 0, point) == ink
+      offset = Point { x: extent.x * F32(corner % 3 - 1), y: extent.y * F32(corner / 3 - 1) }
+      expect color_at(steps, 0, centers.get(k).plus(offset)) == ink
     }
   }
 }

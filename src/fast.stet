@@ -2,10 +2,10 @@
 // that open the recipe. A chart of those has most points' colors, and the rest are traced on.
 import masks
 import cpu/simd512
-import ./block { Block, afloat, colors_at, lanes }
+import ./block { Block, afloat, colors_at, lanes, row_lanes }
 import ./chart { Chart, Grid }
 import ./formulas { Point, Step }
-import ./patches { PatchStep, Patch, Patches, patch_steps_of, torn }
+import ./patches { PatchStep, Patch, Patches, Points, patch_steps_of, torn }
 import ./plain { is_ink_or_paper }
 import ./recipe { Color }
 import ./scene { Scene, cell_center }
@@ -130,7 +130,7 @@ pub fn Painter.paint(self, top: Size, count: Size, put: fn(Size, Size, [u32])) {
   }
 }
 
-const tile_size = 8
+const tile_size = 16
 
 // A tile that's all one color is filled, and any other is quartered, down to single pixels.
 fn Painter.paint_panel(self, left: Size, top: Size, width: Size, height: Size) -> Panel {
@@ -140,65 +140,81 @@ fn Painter.paint_panel(self, left: Size, top: Size, width: Size, height: Size) -
     for row in 0..height by tile_size { tiles.push(u32((row << 16) | column)) }
   }
 
-  @fill_plain_tiles<8>(edit tiles, edit panel)
-  tiles = quarters(tiles, 4)
-  @fill_plain_tiles<4>(edit tiles, edit panel)
-  tiles = quarters(tiles, 2)
-  @fill_plain_tiles<2>(edit tiles, edit panel)
-  tiles = quarters(tiles, 1)
-  @fill_plain_tiles<1>(edit tiles, edit panel)
+  tiles = @quarter<8>(tiles, edit panel)
+  tiles = @quarter<4>(tiles, edit panel)
+  tiles = @quarter<2>(tiles, edit panel)
+  tiles = @quarter<1>(tiles, edit panel)
   @trace_pixels(tiles, edit panel)
   panel
 }
 
-simd fn quarters(tiles: [Spot], half: u16) -> List<Spot> {
-  var parts = List.filled(4 * tiles.size, Spot(0))
-  (right, down) = (u32(half), u32(half) << 16)
+simd fn all_quarters(tiles: [Spot], size: u16) -> List<Spot> {
+  var quarters = List.filled(4 * tiles.size, Spot(0))
+  (right, down) = (u32(size), u32(size) << 16)
   for k, tile in tiles {
-    parts[4 * k] = tile
-    parts[4 * k + 1] = tile | right
-    parts[4 * k + 2] = tile | down
-    parts[4 * k + 3] = tile | down | right
+    quarters[4 * k] = tile
+    quarters[4 * k + 1] = tile | right
+    quarters[4 * k + 2] = tile | down
+    quarters[4 * k + 3] = tile | down | right
   }
 
-  parts
+  quarters
 }
 
-// A patch costs as much as a few points, and often settles nothing.
+// A patch costs as much as several points, and often settles nothing.
 const min_patch_points = 16
 
-// Fills each tile that's sure to be one color, and leaves the others in the list.
-simd fn Painter.fill_plain_tiles<size>(self, edit tiles: List<Spot>, edit panel: Panel) {
+// Divides tiles into quarters of this size. It fills those that are sure to be one color, and
+// returns the others.
+simd fn Painter.quarter<size>(self, tiles: [Spot], edit panel: Panel) -> List<Spot> {
   simd512.enable()
   (side, pitch) = (i32(@scene.smoothing), @scene.pitch())
-  if (size * @scene.smoothing).pow(2) < min_patch_points { return }
-  (left, top) = (i32(panel.left) * side, i32(panel.top) * side)
-  var patches = Patches.new(), batch = [Spot(0); lanes], kept: Size = 0
-  for first in 0..tiles.size by lanes {
-    count = min(lanes, tiles.size - first)
-    batch[..count].copy_from(tiles[first..first + count])
-    for k in 0..lanes {
-      (column, row) = (i32(batch[k] & 0xffff), i32(batch[k] >> 16))
-      patches.put(k, Patch.of(left + column * side, top + row * side, F32(size * side), pitch))
+  if (2 * size * @scene.smoothing).pow(2) < min_patch_points {
+    return all_quarters(tiles, u16(size))
+  }
+
+  (left, top, count) = (i32(panel.left) * side, i32(panel.top) * side, F32(2 * size * side))
+  var unsettled = List.filled(4 * tiles.size, Spot(0)), kept: Size = 0
+  var patches = Patches.new(), spots = [Spot(0); row_lanes], inks = [[afloat; row_lanes]; 4]
+  var centers = Points {}, extents = Points {}
+  for batch in tiles.chunks(row_lanes) {
+    spots[..batch.size].copy_from(batch)
+    for k in 0..row_lanes {
+      (column, row) = (i32(spots[k] & 0xffff), i32(spots[k] >> 16))
+      patches.put(k, Patch.of(left + column * side, top + row * side, count, pitch))
       patches.inks[k] = afloat
     }
 
     patches.undo(@patch_steps)
-    @chart.land_patches(edit patches)
+    patches.quarter_extents(count, edit extents)
+    for quarter in 0..4 {
+      patches.quarter_centers(quarter, count, edit centers)
+      inks[quarter] = patches.inks
+      @chart.land_boxes(centers, extents, edit inks[quarter])
+    }
 
-    // It's quicker to fill every tile than to branch. The ones that are kept get painted over.
-    for k in 0..count {
-      (at, ink) = (panel.index_of(batch[k]), patches.inks[k])
-      for row in 0..size {
-        panel.pixels[at + row * panel.width..][..size].copy_from([ink; size])
+    // It's quicker to fill every quarter than to branch. Those that are kept get painted over.
+    for k, tile in batch {
+      at = panel.index_of(tile)
+      for row in 0..2 * size {
+        edit line = panel.pixels[at + row * panel.width..][..2 * size]
+        line[..size].copy_from([inks[row / size * 2][k]; size])
+        line[size..].copy_from([inks[row / size * 2 + 1][k]; size])
       }
 
-      tiles[kept] = batch[k]
-      kept += Int(ink >= torn)
+      edit places = unsettled[kept..kept + 4]
+      var used = 0
+      for quarter in 0..4 {
+        places[used] = tile | u32(((quarter / 2 * size) << 16) | (quarter % 2 * size))
+        used += Int(inks[quarter][k] >= torn)
+      }
+
+      kept += used
     }
   }
 
-  tiles.truncate(kept)
+  unsettled.truncate(kept)
+  unsettled
 }
 
 type Panel { left: Size, top: Size, width: Size, pixels: List<u32> }
@@ -237,17 +253,20 @@ simd fn Painter.trace_pixels(self, spots: [Spot], edit panel: Panel) {
         }
 
         block.undo(@strokes)
-        @chart.land(edit block)
-        for k in 0..lanes {
-          sums.add(k, if block.inks[k] == afloat { 0 } else { block.inks[k] })
-        }
+        for start in 0..lanes by row_lanes {
+          var inks = @chart.inks_at(k => block.point(start + k))
+          for k in 0..row_lanes {
+            inks[k] = if block.inks[start + k] == afloat { inks[k] } else { block.inks[start + k] }
+            sums.add(start + k, if inks[k] == afloat { 0 } else { inks[k] })
+          }
 
-        var in_doubt = masks.bitmask_x64(k => block.inks[k] == afloat)
-        while in_doubt != 0 {
-          k = masks.first_set_bit(in_doubt)
-          in_doubt = masks.clear_first_set_bit(in_doubt)
-          doubts.push(block.point(k))
-          doubters.push(u32(first + k))
+          var in_doubt = masks.bitmask_x64(k => inks[k] == afloat)
+          while in_doubt != 0 {
+            k = start + masks.first_set_bit(in_doubt)
+            in_doubt = masks.clear_first_set_bit(in_doubt)
+            doubts.push(block.point(k))
+            doubters.push(u32(first + k))
+          }
         }
       }
     }

@@ -5,7 +5,7 @@
 // A step is close to linear over a small patch. Whatever isn't linear, and whatever rounding could
 // do to the points or to the patch, goes into the patch's blur.
 import math { tau }
-import ./block { afloat, lanes }
+import ./block { afloat, row_lanes }
 import ./formulas { Comb, Point, Ruler, Spread, Step, Twist, cosine, off_whole, roundoff, sine }
 
 // Each point is at `center`, plus up to one `across` and one `down` either way. It may be off by as
@@ -68,12 +68,12 @@ pub fn patch_steps_of(steps: [Step], sheet_reach: F32) -> List<PatchStep> {
 // The mark of a patch that lies across a drop's rim.
 pub const torn: u32 = afloat - 1
 
-type Row = [F32; lanes]
-type Points { xs: Row = [0.0; lanes], ys: Row = [0.0; lanes] }
+type Row = [F32; row_lanes]
+pub data Points { xs: Row = [0.0; row_lanes], ys: Row = [0.0; row_lanes] }
 
-inline fn Points.get(self, k: Size) -> Point { Point { x: @xs[k], y: @ys[k] } }
+pub inline fn Points.get(self, k: Size) -> Point { Point { x: @xs[k], y: @ys[k] } }
 
-inline fn Points.put(edit self, k: Size, point: Point) {
+pub inline fn Points.put(edit self, k: Size, point: Point) {
   @xs[k] = point.x
   @ys[k] = point.y
 }
@@ -84,7 +84,7 @@ pub type Patches {
   acrosses: Points = Points {},
   downs: Points = Points {},
   blurs: Points = Points {},
-  pub inks: [u32; lanes] = [afloat; lanes],
+  pub inks: [u32; row_lanes] = [afloat; row_lanes],
 }
 
 pub inline fn Patches.new() -> Patches { Patches {} }
@@ -105,6 +105,25 @@ pub inline fn Patches.put(edit self, k: Size, patch: Patch) {
   @blurs.put(k, patch.blur)
 }
 
+// Each quarter of a patch's points is in a box. These give the boxes, for patches that have `count`
+// points on a side. The quarters are numbered in reading order.
+pub inline fn Patches.quarter_centers(self, number: Int, count: F32, edit centers: Points) {
+  shift = 0.5 * count / (count - 1.0)
+  (right, down) =
+    (if number % 2 == 0 { -shift } else { shift }, if number < 2 { -shift } else { shift })
+  for k in 0..row_lanes {
+    centers.put(k, @centers.get(k).moved(@acrosses.get(k), right).moved(@downs.get(k), down))
+  }
+}
+
+pub inline fn Patches.quarter_extents(self, count: F32, edit extents: Points) {
+  share = (0.5 * count - 1.0) / (count - 1.0) + 8.0 * roundoff
+  for k in 0..row_lanes {
+    sides = @acrosses.get(k).abs().plus(@downs.get(k).abs())
+    extents.put(k, @blurs.get(k).moved(sides, share).moved(@centers.get(k).abs(), 2.0 * roundoff))
+  }
+}
+
 // Undoes the steps, which are listed last first, and stops early if no patch is still afloat.
 pub inline fn Patches.undo(edit self, steps: [PatchStep]) {
   for next in steps {
@@ -115,7 +134,7 @@ pub inline fn Patches.undo(edit self, steps: [PatchStep]) {
       :comb(comb) =>
         @slide(next, comb.gaps_aside, comb.back_times_4, (at, by) => comb_share(comb, at, by))
       :sway(sway) => @slide(next, sway.waves_along, sway.back, (at, by) => sway_share(at, by))
-      :twist(twist) => for k in 0..lanes { @put(k, @get(k).untwisted(twist, next.slop)) }
+      :twist(twist) => for k in 0..row_lanes { @put(k, @get(k).untwisted(twist, next.slop)) }
     }
   }
 }
@@ -133,7 +152,7 @@ inline fn Patches.slide(
   share_near: fn(F32, F32) -> Share,
 ) {
   (gradient, steepness, distance) = (ruler.gradient(), ruler.gradient().abs(), back.abs())
-  for k in 0..lanes {
+  for k in 0..row_lanes {
     patch = @get(k)
     (across, down) = (gradient.dot(patch.across), gradient.dot(patch.down))
     spread = across.abs() + down.abs()
@@ -160,41 +179,50 @@ inline fn padded(blur: Point, slop: F32) -> Point {
 }
 
 // Between tines, a stroke's curve is convex, and strays furthest from its tangent at the end of the
-// range that's nearer a tine. At a tine it has a corner, and all that's known is its steepest
-// slope.
-inline fn Share.convex(value: F32, slope: F32, sag: F32, has_tine: Bool, swing: F32) -> Share {
+// range that's nearer a tine. That's the `sag`.
+inline fn Share.convex(value: F32, slope: F32, sag: F32) -> Share {
+  Share { value: sag.mul_add(0.5, value), slope, bend: 0.5 * sag }
+}
+
+// At a tine the curve has a corner, so this only says how low and how high it goes.
+inline fn Share.or_between(self, has_tine: Bool, low: F32, high: F32) -> Share {
   Share {
-    value: if has_tine { value } else { sag.mul_add(0.5, value) },
-    slope: if has_tine { 0.0 } else { slope },
-    bend: if has_tine { swing } else { 0.5 * sag },
+    value: if has_tine { 0.5 * (high + low) } else { @value },
+    slope: if has_tine { 0.0 } else { @slope },
+    bend: if has_tine { 0.5 * (high - low) } else { @bend },
   }
 }
 
 inline fn stylus_share(widths: F32, by: F32) -> Share {
-  (value, nearest) = (1.0 / (1.0 + widths.abs()), widths.abs() - by)
+  value = 1.0 / (1.0 + widths.abs())
+  has_tine = widths.abs() <= by
+  at_end = 1.0 / (1.0 + if has_tine { widths.abs() + by } else { widths.abs() - by })
   slope = if widths < 0.0 { value * value } else { -value * value }
-  sag = (by * value) * (by * value) / (1.0 + nearest)
-  Share.convex(value, slope, sag, has_tine: nearest <= 0.0, swing: by)
+  Share.convex(value, slope, sag: (by * value) * (by * value) * at_end)
+    .or_between(has_tine, at_end, 1.0)
 }
 
 inline fn comb_share(comb: Comb, reading: F32, by: F32) -> Share {
   (sharpness, steepest) = (comb.widths_per_gap, comb.widths_per_gap.mul_add(0.25, 1.0))
   gaps = off_whole(reading)
-  end = gaps.abs() + by
+  (inner, outer) = (gaps.abs() - by, gaps.abs() + by)
+  has_tine = outer >= 0.5
+  end = if has_tine {
+    if inner > 0.0 { inner } else { 0.0 }
+  } else {
+    outer
+  }
+
   below = (0.25 - gaps * gaps).mul_add(sharpness, 1.0)
   end_below = (0.25 - end * end).mul_add(sharpness, 1.0)
-  has_tine = end >= 0.5
-  other = if has_tine { 1.0 } else { end_below }
-  per_both = 1.0 / (below * other)  // One division serves for two.
-  per_below = per_both * other
+  per_both = 1.0 / (below * end_below)  // One division serves for two.
+  per_below = per_both * end_below
   curving = (gaps.abs() * (gaps.abs() + end)).mul_add(2.0 * sharpness, below)
   Share.convex(
     value: gaps * gaps * per_below,
     slope: (2.0 * steepest * gaps) * (per_below * per_below),
     sag: (steepest * by) * (by * curving) * (per_both * per_below),
-    has_tine,
-    swing: steepest * by,
-  )
+  ).or_between(has_tine, end * end * per_both * below, 0.25)
 }
 
 // The second derivative is at most tau² times the sine.
@@ -248,7 +276,7 @@ inline fn Patch.untwisted(self, twist: Twist, slop: F32) -> Patch {
 // point in to some distance f, and has a second derivative of at most r² / f³.
 inline fn Patches.lift(edit self, spread: Spread, slop: F32) -> Bool {
   var still_afloat: u32 = 0
-  for k in 0..lanes {
+  for k in 0..row_lanes {
     patch = @get(k)
     offset = patch.center.minus(spread.center)
     distance = offset.length_squared().sqrt()
