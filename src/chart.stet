@@ -64,7 +64,7 @@ fn Grid.cell_center(self, column: Int, row: Int) -> Point {
 const band_rows = 32
 
 // How far a seam may stray from its curve, in cells. Finer seams take longer to find.
-const tolerance_in_cells: F32 = 0.15
+const tolerance_in_cells: F32 = 0.08
 
 // Returns none unless every step is a drop, and their seams can be found within the budget.
 pub fn Chart.of(steps: [Step], paper: Color, grid: Grid, budget: Int) -> Chart? {

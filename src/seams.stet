@@ -65,7 +65,7 @@ fn Splash.of(drop: Spread, wanted_tolerance: F32) -> Splash {
   }
 }
 
-const lanes = 16
+const lanes = 32
 type Row = [F32; lanes]
 type Bundle { xs: Row, ys: Row, along_xs: Row, along_ys: Row, areas: Row }
 
@@ -141,7 +141,7 @@ simd fn Seams.push_aside(edit self, splash: Splash) {
     }
 
     in_use = (u64(1) << min(@count - first, lanes)) - 1
-    to_divide = u64(masks.bitmask_x16(k => misfits[k] != 0)) & in_use
+    to_divide = u64(masks.bitmask_x32(k => misfits[k] != 0)) & in_use
     @budget -= lanes
     if to_divide == 0 {
       @bundles[first / lanes] = after
@@ -219,7 +219,7 @@ inline fn Seam.pushed(self, splash: Splash) -> (Seam, Bool) {
   margin = slop.mul_add(roundoff, bend)
   longer = margin.mul_add(per_new, lean + 1.000_001)
   area = (margin * new_squared).mul_add(per_new, @area) * longer
-  fits = (bend <= (0.25 * new_width).max_ignoring_nan(splash.tolerance))
+  fits = (bend <= (0.12 * new_width).max_ignoring_nan(splash.tolerance))
     & (nearness <= 0.25)
     & (d_squared >= 0.25 * splash.core * splash.core)
     & (@area <= 2.0 * old_squared)

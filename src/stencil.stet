@@ -1,6 +1,5 @@
 // Sets of cells in a square of 8 by 8, as the bits of a word. The rows go from the top, and each
 // is a byte whose low bit is at the left.
-import arrays
 import masks
 import ./formulas { Point, roundoff }
 import ./seams { Seam }
@@ -42,10 +41,12 @@ inline fn squares_within(middle: F32, reach: F32, count: Size) -> (Int, Int) {
   (first, min(end, count))
 }
 
-const cell_xs: [F32; 64] = arrays.filled_by(i => F32(i % side) + 0.5)
-const cell_ys: [F32; 64] = arrays.filled_by(i => F32(i / side) + 0.5)
+const row_middles: [F32; side] = [0.5, 1.5, 2.5, 3.5, 4.5, 5.5, 6.5, 7.5]
 
 // Passes `visit` the column, the row and the cells of each square that the mark touches.
+//
+// A mark is where two strips cross. Each row of cells meets each strip in a span, whose middle
+// moves steadily to one side from row to row.
 pub inline fn Mark.each_square(
   self,
   columns: Size,
@@ -53,22 +54,48 @@ pub inline fn Mark.each_square(
   bottom: Size,
   visit: fn(Int, Int, u64),
 ) {
+  (per_x, per_y) = (1.0 / nonzero(@direction.x), 1.0 / nonzero(@direction.y))
+  (length_drift, length_span) = (-@direction.y * per_x, @half_length * per_x.abs())
+  (width_drift, width_span) = (@direction.x * per_y, @half_width * per_y.abs())
   (first_row, end_row) = @rows(bottom)
-  (first_column, end_column) = @columns(columns)
   for row in max(first_row, top)..end_row {
-    for column in first_column..end_column {
-      corner = Point { x: F32(column * side), y: F32(row * side) }.minus(@center)
-      (along, across) = (@direction, @direction.turned())
-      (corner_along, corner_across) = (corner.dot(along), corner.dot(across))
-      cells = masks.bitmask_x64(k => {
-        (x, y) = (cell_xs[k], cell_ys[k])
-        (x.mul_add(along.x, y.mul_add(along.y, corner_along)).abs() <= @half_length)
-          & (x.mul_add(across.x, y.mul_add(across.y, corner_across)).abs() <= @half_width)
-      })
+    // Each row's cells are those from its start up to its end.
+    var starts = [i32(0); side], ends = [i32(0); side], first: i32 = 0xffff, end: i32 = 0
+    (above, left) = (F32(i32(row * side)) - @center.y, @center.x - 0.5)
+    for k in 0..side {
+      y = above + row_middles[k]
+      low = y.mul_add(length_drift, -length_span)
+        .max_ignoring_nan(y.mul_add(width_drift, -width_span))
+      high =
+        y.mul_add(length_drift, length_span).min_ignoring_nan(y.mul_add(width_drift, width_span))
+      starts[k] = i32((left + low).ceil().to_int_clamped(0, 0xffff))
+      ends[k] = i32((left + high + 1.0).to_int_clamped(0, 0xffff))
+    }
 
-      if cells != 0 { visit(column, row, cells) }
+    for k in 0..side {
+      first = min(first, if starts[k] < ends[k] { starts[k] } else { 0xffff })
+    }
+
+    for k in 0..side {
+      end = max(end, if starts[k] < ends[k] { ends[k] } else { 0 })
+    }
+
+    for column in Int(first) >> 3..min((Int(end) + 7) >> 3, columns) {
+      var bytes = [u8(0); side]
+      edge = i32.wrap(column * side)
+      for k in 0..side {
+        (from, to) = ((starts[k] -% edge).clamp(0, side), (ends[k] -% edge).clamp(0, side))
+        bytes[k] = u8.wrap((u32(0xff) << Int(from)) & ~(u32(0xff) << Int(to)))
+      }
+
+      visit(column, row, bytes.load_le64(0))
     }
   }
+}
+
+// Turning a mark this little moves it by less than its slop.
+inline fn nonzero(part: F32) -> F32 {
+  if part.abs() < roundoff { roundoff } else { part }
 }
 
 // Divides the cells into groups that are joined by their sides, and passes each to `visit`.
