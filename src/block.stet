@@ -1,7 +1,7 @@
 // Carries a block of points backward through each step together, in vector lanes. Each lane does
 // the plain version's operations in the same order, so it rounds the same way.
 import cpu/simd512
-import ./formulas { Point, Spread, Step }
+import ./formulas { Point, Spread, Step, Twist }
 import ./recipe { Color }
 
 // A block fills several vectors, which keeps the processor busy while each waits for a division.
@@ -34,7 +34,7 @@ pub inline fn Block.undo(edit self, steps: [Step]) {
       :stylus(stylus) => @carry(point => stylus.undo(point))
       :comb(comb) => @carry(point => comb.undo(point))
       :sway(sway) => @carry(point => sway.undo(point))
-      :twist(twist) => @carry(point => twist.undo(point))
+      :twist(twist) => @untwist(twist)
     }
   }
 }
@@ -42,6 +42,23 @@ pub inline fn Block.undo(edit self, steps: [Step]) {
 inline fn Block.carry(edit self, undo: fn(Point) -> Point) {
   for start in 0..lanes by row_lanes {
     for k in 0..row_lanes { @put(start + k, undo(@point(start + k))) }
+  }
+}
+
+const group = 32
+
+// Finding the turns waits on the divider, and turning doesn't. So each group of lanes is turned
+// while the next one's turns are being found.
+inline fn Block.untwist(edit self, twist: Twist) {
+  var turns = [F32(0); group], next_turns = [F32(0); group]
+  for k in 0..group { turns[k] = twist.turns_at(@point(k)) }
+  for start in 0..lanes by group {
+    if start + group < lanes {
+      for k in 0..group { next_turns[k] = twist.turns_at(@point(start + group + k)) }
+    }
+
+    for k in 0..group { @put(start + k, twist.turn(@point(start + k), turns[k])) }
+    turns = next_turns
   }
 }
 

@@ -227,9 +227,14 @@ fn Twist.of(swirl: Swirl) -> Twist {
   }
 }
 
-pub inline fn Twist.undo(self, point: Point) -> Point {
+pub inline fn Twist.undo(self, point: Point) -> Point { @turn(point, @turns_at(point)) }
+
+pub inline fn Twist.turns_at(self, point: Point) -> F32 {
   widths = (point.distance_squared(@center).sqrt() - @radius) * @per_width
-  turns = @turns_back / widths.mul_add(widths, 1.0)
-  (dx, dy) = (point.x - @center.x, point.y - @center.y)
-  @center.moved(Point { x: dx, y: dy }, cosine(turns)).moved(Point { x: -dy, y: dx }, sine(turns))
+  @turns_back / widths.mul_add(widths, 1.0)
+}
+
+pub inline fn Twist.turn(self, point: Point, turns: F32) -> Point {
+  offset = point.minus(@center)
+  @center.moved(offset, cosine(turns)).moved(offset.turned(), sine(turns))
 }
