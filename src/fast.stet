@@ -5,19 +5,13 @@ import cpu/simd512
 import ./block { Block, afloat, colors_at, lanes, row_lanes }
 import ./chart { Chart, Grid }
 import ./formulas { Point, Step }
-import ./patches { PatchStep, Patch, Patches, Points, patch_steps_of, torn }
+import ./patches { Patch, Patches, Points, torn }
 import ./plain { is_ink_or_paper }
 import ./recipe { Color }
 import ./scene { Scene, cell_center }
 
 // The chart stands for `drops`, which come before the `strokes`. Those may include more drops.
-pub type Painter {
-  scene: Scene,
-  drops: List<Step>,
-  strokes: List<Step>,
-  patch_steps: List<PatchStep>,
-  chart: Chart,
-}
+pub type Painter { scene: Scene, drops: List<Step>, strokes: List<Step>, chart: Chart }
 
 // Returns the pixels of `count` rows, starting at row `top`. They're the same however many points
 // the painter is prepared for.
@@ -49,23 +43,10 @@ fn Painter.prepared_for(scene: Scene, points: Int) -> Painter {
   // If the seams would take a good part of the time that they could save, nothing is charted.
   budget = points / 16 * drop_count
   if Chart.of(drops, scene.paper, Grid.over(low, high, size), budget) is some(chart) {
-    return Painter.with_chart(scene, drop_count, chart)
+    return Painter { scene, drops, strokes: scene.steps[drop_count..], chart }
   }
 
-  Painter.with_chart(scene, 0, Chart.bare(scene.paper, low, high))
-}
-
-fn Painter.with_chart(scene: Scene, drop_count: Size, take chart: Chart) -> Painter {
-  (drops, strokes) = (scene.steps[..drop_count], scene.steps[drop_count..])
-  (columns, rows) = (scene.width + tile_size, scene.height + band_rows)
-  corner = cell_center(i32(columns * scene.smoothing), i32(rows * scene.smoothing), scene.pitch())
-  Painter {
-    scene,
-    drops,
-    strokes,
-    patch_steps: patch_steps_of(strokes, corner.rough_length()),
-    chart,
-  }
+  Painter { scene, drops: [], strokes: scene.steps, chart: Chart.bare(scene.paper, low, high) }
 }
 
 // Returns the corners of a box that holds nearly every point, once its strokes have been undone.
@@ -185,7 +166,7 @@ simd fn Painter.quarter<size>(self, tiles: [Spot], edit panel: Panel) -> List<Sp
       patches.inks[k] = afloat
     }
 
-    patches.undo(@patch_steps)
+    patches.undo(@strokes)
     patches.quarter_extents(count, edit extents)
     for quarter in 0..4 {
       patches.quarter_centers(quarter, count, edit centers)

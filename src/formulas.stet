@@ -111,11 +111,6 @@ pub inline fn Ruler.measure(self, point: Point) -> F32 {
 
 pub inline fn Ruler.gradient(self) -> Point { Point { x: @per_x, y: @per_y } }
 
-// Returns at least the size of any reading that's within `reach` of the origin.
-pub fn Ruler.largest(self, reach: F32) -> F32 {
-  @gradient().rough_length() * reach + @at_origin.abs()
-}
-
 // Returns how far a number is above the nearest whole one, from -0.5 to 0.5.
 pub inline fn off_whole(number: F32) -> F32 { number - number.round_half_even() }
 

@@ -20,49 +20,18 @@ pub inline fn Patch.of(column: i32, row: i32, count: F32, pitch: F32) -> Patch {
     center,
     across: Point { x: half, y: 0.0 },
     down: Point { x: 0.0, y: half },
-    blur: center.scaled(8.0 * roundoff),
-  }
+    blur: Point { x: 0.0, y: 0.0 },
+  }.rounded()
 }
 
 // Returns how far from the center a point may be, in x and in y.
 pub inline fn Patch.extent(self) -> Point { @across.abs().plus(@down.abs()).plus(@blur) }
 
-// A step, with bounds on how much its rounding can change its ruler's reading and a position. They
-// allow for a point, the patch's center and the patch's sides all being rounded the worst way.
-pub type PatchStep { step: Step, reading_slop: F32, slop: F32 }
-
-// `sheet_reach` is at least as far as any point starts from the origin.
-pub fn patch_steps_of(steps: [Step], sheet_reach: F32) -> List<PatchStep> {
-  var found = List<PatchStep>(), reach = sheet_reach
-  for step in reverse steps {
-    reading = match step {
-      :stylus(stylus) => stylus.widths_aside.largest(reach)
-      :comb(comb) => comb.gaps_aside.largest(reach)
-      :sway(sway) => sway.waves_along.largest(reach)
-      :spread(_) | :twist(_) => 0.0
-    }
-
-    (travel, size) = match step {
-      :stylus(stylus) => (stylus.back.rough_length(), stylus.back.rough_length())
-      :comb(comb) =>
-        (comb.back_times_4.rough_length() / 4.0, comb.back_times_4.rough_length() / 4.0)
-      :sway(sway) => (sway.back.rough_length(), 3.0 * sway.back.rough_length())
-      :spread(spread) => (spread.radius_squared.sqrt(), spread.center.rough_length())
-      :twist(twist) => {
-        arc = F32(tau) * twist.turns_back.abs() * (twist.radius + 0.5 / twist.per_width)
-        (min(arc, 2.0 * twist.center.rough_length()), twist.center.rough_length())
-      }
-    }
-
-    reach = (reach + travel) * 1.001
-    found.push(PatchStep {
-      step,
-      reading_slop: 16.0 * roundoff * (reading + 1.0),
-      slop: 16.0 * roundoff * (reach + size),
-    })
-  }
-
-  found
+// Rounding a point, the center and the sides can set them apart by 2 roundoffs of their size, and
+// reading a ruler at each of them by as much as 6 more would. The blur is rounded too.
+inline fn Patch.rounded(self) -> Patch {
+  size = @center.abs().plus(@across.abs()).plus(@down.abs())
+  Patch { ..self, blur: @blur.scaled(1.000_01).moved(size, 9.0 * roundoff) }
 }
 
 // The mark of a patch that lies across a drop's rim.
@@ -124,17 +93,20 @@ pub inline fn Patches.quarter_extents(self, count: F32, edit extents: Points) {
   }
 }
 
-// Undoes the steps, which are listed last first, and stops early if no patch is still afloat.
-pub inline fn Patches.undo(edit self, steps: [PatchStep]) {
-  for next in steps {
-    match next.step {
-      :spread(spread) => if @lift(spread, next.slop) { break }
-      :stylus(stylus) =>
-        @slide(next, stylus.widths_aside, stylus.back, (at, by) => stylus_share(at, by))
-      :comb(comb) =>
-        @slide(next, comb.gaps_aside, comb.back_times_4, (at, by) => comb_share(comb, at, by))
-      :sway(sway) => @slide(next, sway.waves_along, sway.back, (at, by) => sway_share(at, by))
-      :twist(twist) => for k in 0..row_lanes { @put(k, @get(k).untwisted(twist, next.slop)) }
+// Undoes the steps, last first, and stops early if no patch is still afloat.
+pub inline fn Patches.undo(edit self, steps: [Step]) {
+  for step in reverse steps {
+    match step {
+      :spread(spread) => if @lift(spread) { break }
+      :stylus(stylus) => @slide(stylus.widths_aside, stylus.back, 8.0, stylus_share)
+      :comb(comb) => @slide(
+        comb.gaps_aside,
+        comb.back_times_4,
+        4.0,
+        (z, first_argument) => comb_share(comb, z, first_argument),
+      )
+      :sway(sway) => @slide(sway.waves_along, sway.back, 24.0, sway_share)
+      :twist(twist) => for k in 0..row_lanes { @put(k, @get(k).untwisted(twist)) }
     }
   }
 }
@@ -143,39 +115,35 @@ pub inline fn Patches.undo(edit self, steps: [PatchStep]) {
 // within `bend` of the line that has this slope, and this value in the middle of the range.
 type Share { value: F32, slope: F32, bend: F32 }
 
-// `share_near` is given the middle of the range, and how far it goes to each side.
+// `share_near` is given the middle of the range, and how far it goes to each side. Its value and a
+// point's own share are together off by at most `share_roundoffs`.
 inline fn Patches.slide(
   edit self,
-  next: PatchStep,
   ruler: Ruler,
   back: Point,
+  share_roundoffs: F32,
   share_near: fn(F32, F32) -> Share,
 ) {
   (gradient, steepness, distance) = (ruler.gradient(), ruler.gradient().abs(), back.abs())
+  reading_slop = 8.0 * roundoff * (ruler.at_origin.abs() + 1.0)
   for k in 0..row_lanes {
     patch = @get(k)
     (across, down) = (gradient.dot(patch.across), gradient.dot(patch.down))
     spread = across.abs() + down.abs()
-    doubt = spread.mul_add(
-      1e-4,
-      steepness.x.mul_add(patch.blur.x, steepness.y.mul_add(patch.blur.y, next.reading_slop)),
-    )
+    blurred = steepness.x.mul_add(patch.blur.x, steepness.y.mul_add(patch.blur.y, reading_slop))
+    doubt = spread.mul_add(1e-4, blurred)  // This allows for the slope being rounded.
     share = share_near(ruler.measure(patch.center), spread + doubt)
-    @put(k, Patch {
-      center: patch.center.moved(back, share.value),
-      across: patch.across.moved(back, share.slope * across),
-      down: patch.down.moved(back, share.slope * down),
-      blur: padded(
-        patch.blur.moved(distance, share.slope.abs().mul_add(doubt, share.bend)),
-        next.slop,
-      ),
-    })
+    stray = share.slope.abs().mul_add(doubt, share.bend + share_roundoffs * roundoff)
+    @put(
+      k,
+      Patch {
+        center: patch.center.moved(back, share.value),
+        across: patch.across.moved(back, share.slope * across),
+        down: patch.down.moved(back, share.slope * down),
+        blur: patch.blur.moved(distance, stray),
+      }.rounded(),
+    )
   }
-}
-
-// The blur is rounded too, so it grows by a little more than the slop.
-inline fn padded(blur: Point, slop: F32) -> Point {
-  Point { x: slop, y: slop }.moved(blur, 1.000_01)
 }
 
 // Between tines, a stroke's curve is convex, and strays furthest from its tangent at the end of the
@@ -236,10 +204,15 @@ inline fn sway_share(waves: F32, by: F32) -> Share {
 // `linear` does, give or take `stray`.
 inline fn Patch.mapped(self, center: Point, stray: F32, linear: fn(Point) -> Point) -> Patch {
   blur = linear(Point { x: @blur.x, y: 0.0 }).abs().plus(linear(Point { x: 0.0, y: @blur.y }).abs())
-  Patch { center, across: linear(@across), down: linear(@down), blur: padded(blur, stray) }
+  Patch {
+    center,
+    across: linear(@across),
+    down: linear(@down),
+    blur: blur.plus(Point { x: stray, y: stray }),
+  }.rounded()
 }
 
-inline fn Patch.untwisted(self, twist: Twist, slop: F32) -> Patch {
+inline fn Patch.untwisted(self, twist: Twist) -> Patch {
   offset = @center.minus(twist.center)
   (distance, size) = (offset.length_squared().sqrt(), @extent().rough_length())
   per_distance = 1.0 / distance
@@ -262,8 +235,11 @@ inline fn Patch.untwisted(self, twist: Twist, slop: F32) -> Patch {
     * (full_angle.abs() * twist.per_width * twist.per_width)
   angle_error = rate.abs().mul_add(curve, curving * (spread + curve) * (spread + curve))
   angle = rate.abs().mul_add(spread, angle_error)
-  stray = distance.mul_add((0.5 * angle).mul_add(angle, angle_error), angle.mul_add(size, slop))
-  turning_slop = 4e-6 * (twist.turns_back.abs() + 1.0)
+  stray = distance.mul_add(
+    (0.5 * angle).mul_add(angle, angle_error),
+    angle.mul_add(size, 2.0 * roundoff * twist.center.rough_length()),
+  )
+  turning_slop = most.mul_add(4e-6 * twist.turns_back.abs(), 2.5e-6)  // For the angle and its sine.
 
   turned = offset.scaled(cos).moved(offset.turned(), sin)
   shear = turned.turned().scaled(rate)
@@ -274,7 +250,7 @@ inline fn Patch.untwisted(self, twist: Twist, slop: F32) -> Patch {
 
 // Takes a drop off the bath, and returns whether no patch is still afloat. Undoing it brings a
 // point in to some distance f, and has a second derivative of at most r² / f³.
-inline fn Patches.lift(edit self, spread: Spread, slop: F32) -> Bool {
+inline fn Patches.lift(edit self, spread: Spread) -> Bool {
   var still_afloat: u32 = 0
   for k in 0..row_lanes {
     patch = @get(k)
@@ -298,7 +274,7 @@ inline fn Patches.lift(edit self, spread: Spread, slop: F32) -> Bool {
     scale = (1.0 - ratio).sqrt()
     pull = offset.scaled(ratio / (scale * offset.length_squared()))
     bend = 0.51 * spread.radius_squared * size * size / f_squared
-    stray = (16.0 * roundoff * far).mul_add(far, bend) / f_squared.sqrt() + slop
+    stray = (16.0 * roundoff * far).mul_add(far, bend) / f_squared.sqrt()
     @put(k, patch.mapped(spread.center.moved(offset, scale), stray, side => {
       side.scaled(scale).moved(pull, offset.dot(side))
     }))

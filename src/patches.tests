@@ -26,7 +26,7 @@ fn check_patch(actions: [Action], column: i32, row: i32, pitch: F32) -> Patch {
   steps = steps_of(actions)
   var patches = Patches.new()
   for k in 0..row_lanes { patches.put(k, Patch.of(column, row, F32(side), pitch)) }
-  patches.undo(patch_steps_of(steps, cell_center(column + side, row + side, pitch).rough_length()))
+  patches.undo(steps)
   (patch, ink) = (patches.get(0), patches.inks[0])
   if ink == torn or (ink == afloat and not patch.extent().rough_length().is_finite()) {
     return patch
