@@ -71,11 +71,11 @@ type Heading = Int where -360 <= it <= 360
 
 fn position(x: Place, y: Place) -> Position { Position { x: F64(x), y: F64(y) } }
 
-fn expect_undone(action: Action, start: (Place, Place)) {
+fn expect_undone(action: Action, start: (Place, Place), tolerance: F64 = 0.02) {
   (x, y) = (F64(start.0) + 0.37, F64(start.1) + 0.61)
   (end_x, end_y) = done(action, x, y)
   back = undone(steps_of([action]), Point { x: F32(end_x), y: F32(end_y) })
-  expect (F64(back.x) - x).hypot(F64(back.y) - y) < 0.02
+  expect (F64(back.x) - x).hypot(F64(back.y) - y) < tolerance
 }
 
 test "a drop is undone" (x: Place, y: Place, radius: Span, start: (Place, Place)) {
@@ -101,14 +101,28 @@ test "a stroke is undone" (drag: Drag, start: (Place, Place)) {
 type Swing = Int where -15 <= it <= 15
 type Wavelength = Int where 30 <= it <= 200
 
+// The steepest waves and combs together stretch the ink a thousandfold, and with it the rounding of
+// a position, which is 0.000015 mm here. Only a stretch of over 500 gets more than the usual 0.02.
+fn expect_wavy_undone(drag: Drag, swing: Swing, length: Wavelength, start: (Place, Place)) {
+  tine_slope = 1.0 / F64(drag.width) + if drag.gap is some(gap) { 4.0 / F64(gap) } else { 0.0 }
+  wave_slope = tau * F64(swing) / F64(length)
+  stretch = F64(drag.distance.abs()) * tine_slope * (1.0 + wave_slope * wave_slope)
+  wave = Wave { swing: F64(swing), length: F64(length) }
+  expect_undone(:stroke(Stroke { ..drag.stroke(), wave }), start, max(0.02, 4e-5 * stretch))
+}
+
+test "the steepest wavy comb is undone, as nearly as a 32-bit position allows" {
+  drag = Drag { x: -200, y: -4, angle: -258, distance: -59, width: 34, gap: 2 }
+  expect_wavy_undone(drag, -13, 30, (184, -199))
+}
+
 test "a wavy stroke is undone" (
   drag: Drag,
   swing: Swing,
   length: Wavelength,
   start: (Place, Place),
 ) {
-  wave = Wave { swing: F64(swing), length: F64(length) }
-  expect_undone(:stroke(Stroke { ..drag.stroke(), wave }), start)
+  expect_wavy_undone(drag, swing, length, start)
 }
 
 type QuarterTurns = Int where -12 <= it <= 12
