@@ -70,8 +70,8 @@ const tolerance_in_cells: F32 = 0.08
 pub fn Chart.of(steps: [Step], paper: Color, grid: Grid, budget: Int) -> Chart? {
   drops = steps.filter_map(step => if step is :spread(drop) { drop } else { none })
   if drops.size < steps.size { return none }
-  groups = try seams.find(drops, tolerance_in_cells / grid.cells_per_mm, budget)
-  marks = parallel.map(take groups, group => marks_by_band(group, grid))
+  tolerance = tolerance_in_cells / grid.cells_per_mm
+  marks = try seams.find(drops, tolerance, budget, group => marks_by_band(group, grid))
 
   var inks = [afloat; code_count], used = 1
   inks[0] = paper

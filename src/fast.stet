@@ -29,16 +29,21 @@ pub fn Painter.of(scene: Scene) -> Painter {
   Painter.prepared_for(scene, scene.width * scene.height * scene.smoothing * scene.smoothing)
 }
 
-// Bounds the memory that the chart takes.
-const max_chart_squares = 1 << 21
+// A finer chart than this saves no more time, and would only take more memory.
+const max_chart_squares = 1 << 20
 
-// The more points there are to trace, the more a fine chart repays. The time to make one goes with
-// its squares, and the time for its doubts with the points times the size of a cell.
+// The time to make a chart goes with its squares, and the time for its doubts with the points times
+// the size of a cell. Drops add to the doubts, but past about a hundred, their seams cost as much.
+fn chart_size(points: Int, drop_count: Int) -> Int {
+  squares = F64(min(drop_count, 96)) / 32.0 * F64(points).cbrt().powi(2)
+  squares.to_int_clamped(1, max_chart_squares)
+}
+
 fn Painter.prepared_for(scene: Scene, points: Int) -> Painter {
   (low, high) = reach_of(scene)
-  size = (4.0 * F64(points).cbrt().powi(2)).to_int_clamped(1, max_chart_squares)
   drop_count = scene.steps.find_where(step => step is not :spread(_)) else scene.steps.size
   drops = scene.steps[..drop_count]
+  size = chart_size(points, drop_count)
 
   // If the seams would take a good part of the time that they could save, nothing is charted.
   budget = points / 16 * drop_count
@@ -92,7 +97,7 @@ fn Painter.rows(self, top: Size, count: Size) -> List<Color> {
   pixels
 }
 
-pub const band_rows = 16
+pub const band_rows = tile_size
 
 // A band is painted in panels of at most this many columns, which fit in a core's cache.
 const panel_columns = 4096
@@ -104,24 +109,20 @@ pub fn Painter.paint(self, top: Size, count: Size, put: fn(Size, Size, [u32])) {
 
   for left in 0..@scene.width by panel_columns {
     width = min(panel_columns, @scene.width - left)
-    panel = @paint_panel(left, top, width.round_up(tile_size), count.round_up(tile_size))
+    panel = @paint_panel(left, top, width.round_up(tile_size))
     for row in 0..count {
       put(row, left, panel.pixels.chunk(row, panel.width)[..width])
     }
   }
 }
 
-const tile_size = 16
+const tile_size = 8
 
-// A tile that's all one color is filled, and any other is quartered, down to single pixels.
-fn Painter.paint_panel(self, left: Size, top: Size, width: Size, height: Size) -> Panel {
-  var panel = Panel { left, top, width, pixels: List.filled(width * height, 0) }
-  var tiles = List<Spot>()
-  for column in 0..width by tile_size {
-    for row in 0..height by tile_size { tiles.push(u32((row << 16) | column)) }
-  }
-
-  tiles = @quarter<8>(tiles, edit panel)
+// A panel is a row of tiles. A part that's all one color is filled, and any other is quartered,
+// down to single pixels. Tiles at the sheet's edges are painted whole, and then cropped.
+fn Painter.paint_panel(self, left: Size, top: Size, width: Size) -> Panel {
+  var panel = Panel { left, top, width, pixels: List.filled(width * tile_size, 0) }
+  var tiles = List.filled_by(width / tile_size, number => Spot(number * tile_size))
   tiles = @quarter<4>(tiles, edit panel)
   tiles = @quarter<2>(tiles, edit panel)
   tiles = @quarter<1>(tiles, edit panel)

@@ -103,7 +103,7 @@ pub inline fn Patches.undo(edit self, steps: [Step]) {
         comb.gaps_aside,
         comb.back_times_4,
         4.0,
-        (z, first_argument) => comb_share(comb, z, first_argument),
+        (reading, by) => comb_share(comb, reading, by),
       )
       :sway(sway) => @slide(sway.waves_along, sway.back, 24.0, sway_share)
       :twist(twist) => for k in 0..row_lanes { @put(k, @get(k).untwisted(twist)) }

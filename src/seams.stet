@@ -19,19 +19,24 @@ pub fn Seam.half_length(self) -> F32 { @along.length_squared().sqrt() }
 pub fn Seam.half_width(self) -> F32 { @area / @half_length() }
 
 // The rims are dealt out into this many groups, which the cores share.
-const group_count = 8
+const group_count = 16
 
 // Bounds the memory. A bath with more seams than this is all but covered by them.
-const max_group_size = 1 << 17
+const max_group_size = 1 << 16
 
-// Returns the seams in several lists, or none if that takes more than `budget` pushes of one seam
-// by one drop. A seam strays about `tolerance` from the curve that it covers.
-pub fn find(drops: [Spread], tolerance: F32, budget: Int) -> List<List<Seam>>? {
+// Returns what `keep` makes of each group of seams, or none if finding them takes more than
+// `budget` pushes of one seam by one drop. A seam strays about `tolerance` from its curve.
+pub fn find<T: Owned>(
+  drops: [Spread],
+  tolerance: F32,
+  budget: Int,
+  keep: pure fn([Seam]) -> T,
+) -> List<T>? {
   groups = parallel.filled_by(group_count, group => {
-    follow_rims(drops, group, tolerance, budget / group_count)
+    follow_rims(drops, group, tolerance, budget / group_count).map(seams => keep(seams))
   })
 
-  var found = List<List<Seam>>()
+  var found = List<T>()
   for group in take groups { found.push(try group) }
   found
 }

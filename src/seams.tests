@@ -16,6 +16,11 @@ fn drops_of(blobs: [Blob], origin: F32) -> List<Spread> {
   })
 }
 
+fn all_seams(drops: [Spread], tolerance: F32) -> List<Seam> {
+  groups = find(drops, tolerance, 1 << 30, group => group.list()) else panic("the budget is ample")
+  groups.flatten()
+}
+
 fn Seam.covers(self, point: Point) -> Bool {
   (dx, dy) = (F64(point.x) - F64(@center.x), F64(point.y) - F64(@center.y))
   (x, y) = (F64(@along.x), F64(@along.y))
@@ -38,7 +43,7 @@ test "wherever the traced color changes, there's a seam" (blobs: Blobs, row: u8,
   origin: F32 = if is_far { 9000.0 } else { 0.0 }
   drops = drops_of(blobs, origin)
   steps = drops.map(drop => Step.spread(drop))
-  seams = (find(drops, 0.02, 1 << 30) else panic("the budget is ample")).flatten()
+  seams = all_seams(drops, 0.02)
   y = origin + F32(row) / 16.0 - 2.0
   for column in -16..28 {
     (from, to) = (origin + F32(column), origin + F32(column + 1))
@@ -82,11 +87,11 @@ test "a pushed seam covers where each of its points goes" (
 const crowd = [Blob { x: 0, y: 0, radius: 5 }, Blob { x: 5, y: 0, radius: 4 }]
 
 test "seams are thin" {
-  seams = (find(drops_of(crowd, 0.0), 0.005, 1 << 30) else panic("the budget is ample")).flatten()
+  seams = all_seams(drops_of(crowd, 0.0), 0.005)
   expect seams.sum(seam => 4.0 * F64(seam.area)) < 1.2  // The rims are about 80 mm long.
 }
 
-expect find(drops_of(crowd, 0.0), 0.005, 100) is none
+expect find(drops_of(crowd, 0.0), 0.005, 100, group => group.size) is none
 
 test "the rough inverse root is never too low" {
   for i in 0..3000 {
