@@ -1,5 +1,6 @@
 // Carries a block of points backward through each step together, in vector lanes. Each lane does
 // the plain version's operations in the same order, so it rounds the same way.
+import masks
 import cpu/simd512
 import ./formulas { Point, Spread, Step, Twist }
 import ./recipe { Color }
@@ -9,6 +10,9 @@ pub const lanes = 2 * row_lanes
 
 // The compiler keeps this many lanes in registers, and unrolls a loop over them.
 pub const row_lanes = 64
+
+// Some steps take this many lanes at a time.
+const group = 32
 
 // The mark of a point that hasn't landed in a drop. No color has its top bits set.
 pub const afloat: u32 = 0xffff_ffff
@@ -28,9 +32,16 @@ pub inline fn Block.put(edit self, k: Size, point: Point) {
 
 // Undoes the steps, last first, and stops early if every point has landed.
 pub inline fn Block.undo(edit self, steps: [Step]) {
+  var landed = [false; lanes / group]
   for step in reverse steps {
     match step {
-      :spread(spread) => if @lift(spread) { break }
+      :spread(spread) => {
+        for number in 0..lanes / group {
+          if not landed[number] { landed[number] = @lift(spread, number * group) }
+        }
+
+        if landed.all(has_landed => has_landed) { break }
+      }
       :stylus(stylus) => @carry(point => stylus.undo(point))
       :comb(comb) => @carry(point => comb.undo(point))
       :sway(sway) => @carry(point => sway.undo(point))
@@ -44,8 +55,6 @@ inline fn Block.carry(edit self, undo: fn(Point) -> Point) {
     for k in 0..row_lanes { @put(start + k, undo(@point(start + k))) }
   }
 }
-
-const group = 32
 
 // Finding the turns waits on the divider, and turning doesn't. So each group of lanes is turned
 // while the next one's turns are being found.
@@ -62,18 +71,17 @@ inline fn Block.untwist(edit self, twist: Twist) {
   }
 }
 
-// Takes a drop off the bath, and returns whether every point has now landed. Points that have
-// landed are carried along with the rest, but their positions no longer matter.
-inline fn Block.lift(edit self, spread: Spread) -> Bool {
-  var all_bits: u32 = 0
-  for k in 0..lanes {
+// Takes a drop off the bath for one group, and returns whether all of its points have now landed.
+// Points that have landed are carried along with the rest, but their positions no longer matter.
+inline fn Block.lift(edit self, spread: Spread, start: Size) -> Bool {
+  for lane in 0..group {
+    k = start + lane
     point = @point(k)
     @inks[k] = if spread.covers(point) & (@inks[k] == afloat) { spread.ink } else { @inks[k] }
-    all_bits |= @inks[k]
     @put(k, spread.undo(point))
   }
 
-  all_bits != afloat
+  masks.bitmask_x32(k => @inks[start + k] == afloat) == 0
 }
 
 // Returns the color of each point.

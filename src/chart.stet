@@ -6,7 +6,7 @@ import parallel
 import cpu/simd
 import cpu/simd512
 import ./block { afloat, colors_at, row_lanes }
-import ./formulas { Point, Step, roundoff }
+import ./formulas { Point, Spread, Step, roundoff }
 import ./patches { Points }
 import ./recipe { Color }
 import ./seams { Seam }
@@ -66,21 +66,17 @@ const band_rows = 32
 // How far a seam may stray from its curve, in cells. Finer seams take longer to find.
 const tolerance_in_cells: F32 = 0.08
 
-// Returns none unless every step is a drop, and their seams can be found within the budget.
+// Returns none unless every step is a drop, most of their inks have codes, and their seams can be
+// found within the budget.
 pub fn Chart.of(steps: [Step], paper: Color, grid: Grid, budget: Int) -> Chart? {
   drops = steps.filter_map(step => if step is :spread(drop) { drop } else { none })
-  if drops.size < steps.size { return none }
+  inks = first_inks(drops, paper)
+  if 2 * drops.count(drop => inks.has(drop.ink)) < drops.size or drops.size < steps.size {
+    return none
+  }
+
   tolerance = tolerance_in_cells / grid.cells_per_mm
   marks = try seams.find(drops, tolerance, budget, group => marks_by_band(group, grid))
-
-  var inks = [afloat; code_count], used = 1
-  inks[0] = paper
-  for drop in reverse drops {
-    if used < doubt and not inks.has(drop.ink) {
-      inks[used] = drop.ink
-      used += 1
-    }
-  }
 
   var squares = List.filled(grid.columns * grid.rows, u32(0))
   bounds = List.filled_by(grid.band_count() + 1, i => min(i * band_rows, grid.rows) * grid.columns)
@@ -107,6 +103,20 @@ pub fn Chart.of(steps: [Step], paper: Color, grid: Grid, budget: Int) -> Chart? 
 
   measure_columns(edit squares, grid.columns)
   Chart { grid, inks, details, squares }
+}
+
+// The codes go to the paper, and then to the first inks that a point could land in.
+fn first_inks(drops: [Spread], paper: Color) -> [u32; code_count] {
+  var inks = [afloat; code_count], used = 1
+  inks[0] = paper
+  for drop in reverse drops {
+    if used < doubt and not inks.has(drop.ink) {
+      inks[used] = drop.ink
+      used += 1
+    }
+  }
+
+  inks
 }
 
 // Returns the chart of a bath with no drops.

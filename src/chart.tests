@@ -1,4 +1,3 @@
-import ./formulas { Spread }
 import ./plain { color_at }
 
 type Spot = Int where 0 <= it <= 12

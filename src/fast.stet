@@ -46,7 +46,7 @@ fn Painter.prepared_for(scene: Scene, points: Int) -> Painter {
   size = chart_size(points, drop_count)
 
   // If the seams would take a good part of the time that they could save, nothing is charted.
-  budget = points / 16 * drop_count
+  budget = points / 20 * drop_count
   if Chart.of(drops, scene.paper, Grid.over(low, high, size), budget) is some(chart) {
     return Painter { scene, drops, strokes: scene.steps[drop_count..], chart }
   }
@@ -130,8 +130,9 @@ fn Painter.paint_panel(self, left: Size, top: Size, width: Size) -> Panel {
   panel
 }
 
-simd fn all_quarters(tiles: [Spot], size: u16) -> List<Spot> {
-  var quarters = List.filled(4 * tiles.size, Spot(0))
+simd fn divide_all(tiles: [Spot], size: u16, edit quarters: [Spot]) {
+  require quarters.size == 4 * tiles.size
+
   (right, down) = (u32(size), u32(size) << 16)
   for k, tile in tiles {
     quarters[4 * k] = tile
@@ -139,27 +140,31 @@ simd fn all_quarters(tiles: [Spot], size: u16) -> List<Spot> {
     quarters[4 * k + 2] = tile | down
     quarters[4 * k + 3] = tile | down | right
   }
-
-  quarters
 }
 
-// A patch costs as much as several points, and often settles nothing.
-const min_patch_points = 16
+// A batch of patches takes about as long as this many points. Where patches settle fewer points
+// than that, most batches are divided without trying them.
+const batch_cost = 3 * row_lanes
 
 // Divides tiles into quarters of this size. It fills those that are sure to be one color, and
 // returns the others.
 simd fn Painter.quarter<size>(self, tiles: [Spot], edit panel: Panel) -> List<Spot> {
   simd512.enable()
   (side, pitch) = (i32(@scene.smoothing), @scene.pitch())
-  if (2 * size * @scene.smoothing).pow(2) < min_patch_points {
-    return all_quarters(tiles, u16(size))
-  }
-
   (left, top, count) = (i32(panel.left) * side, i32(panel.top) * side, F32(2 * size * side))
   var unsettled = List.filled(4 * tiles.size, Spot(0)), kept: Size = 0
   var patches = Patches.new(), spots = [Spot(0); row_lanes], inks = [[afloat; row_lanes]; 4]
   var centers = Points {}, extents = Points {}
+  quarter_points = (size * @scene.smoothing).pow(2)
+  var credit = 0
   for batch in tiles.chunks(row_lanes) {
+    if credit < 0 or quarter_points == 1 {
+      divide_all(batch, u16(size), edit unsettled[kept..kept + 4 * batch.size])
+      kept += 4 * batch.size
+      credit += batch_cost / 8
+      continue
+    }
+
     spots[..batch.size].copy_from(batch)
     for k in 0..row_lanes {
       (column, row) = (i32(spots[k] & 0xffff), i32(spots[k] >> 16))
@@ -174,6 +179,8 @@ simd fn Painter.quarter<size>(self, tiles: [Spot], edit panel: Panel) -> List<Sp
       inks[quarter] = patches.inks
       @chart.land_boxes(centers, extents, edit inks[quarter])
     }
+
+    kept_before = kept
 
     // It's quicker to fill every quarter than to branch. Those that are kept get painted over.
     for k, tile in batch {
@@ -193,6 +200,9 @@ simd fn Painter.quarter<size>(self, tiles: [Spot], edit panel: Panel) -> List<Sp
 
       kept += used
     }
+
+    settled = 4 * batch.size - (kept - kept_before)
+    credit = min(credit + settled * quarter_points - batch_cost, 4 * batch_cost)
   }
 
   unsettled.truncate(kept)

@@ -47,7 +47,11 @@ fn follow_rims(drops: [Spread], group: Int, tolerance: F32, budget: Int) -> List
     splash = Splash.of(drop, tolerance)
     seams.push_aside(splash)
     if index % group_count == group { seams.add_rim(splash) }
-    if seams.is_spent() { return none }
+
+    // This gives up early, if the seams so far and as many for each later drop would be too many.
+    later = drops.size - 1 - index
+    expected = F64(seams.count) * F64(later) * (1.0 + 0.5 * F64(later) / F64(index + group_count))
+    if seams.is_spent() or expected > F64(seams.budget) { return none }
   }
 
   List.filled_by(seams.count, i => seams.get(i))
