@@ -50,6 +50,21 @@ test "every pattern is identical to the plain version's" {
   expect whole(scene) == plain.rows(scene, 0, scene.height)
 }
 
+test "every pattern is identical to the plain version's at full size, where it has a chart" {
+  set_time_limit(120s)
+  recipe = sample(4, each(Pattern.all))
+
+  // Keeping every fifth drop makes the chart quicker to test, and so does painting just a corner.
+  actions = recipe.actions.chunks(5).list().flat_map(five => {
+    if five.all(action => action is :drop(_)) { five[..1].list() } else { five.list() }
+  })
+
+  scene = Scene { ..scene_of(Recipe { ..recipe, actions }, 100, 2), width: 90 }
+  painter = Painter.prepared_for(scene, 400_000)
+  expect not painter.drops.is_empty()
+  expect painter.rows(20, 11) == plain.rows(scene, 20, 11)
+}
+
 test "any rows of any recipe are identical to the plain version's" (
   moves: List<Move>,
   paper: Color,

@@ -86,7 +86,18 @@ fn band_numbers(scene: Scene) -> List<Size> {
   List.filled_by(scene.height.ceil_div(fast.band_rows), number => number)
 }
 
-type Saving { encoder: Encoder, file: Writer }
+type Saving { encoder: Encoder, file: Writer, synced: Size = 0 }
+
+// A large image goes to the disk while it's being painted, so that the save's own sync is short.
+const max_unsynced_bytes = 16 << 20
+
+fn Saving.add(edit self, band: Band) {
+  @encoder.add(band, piece => @file.add(piece))
+  if @file.position() - @synced > max_unsynced_bytes {
+    @file.sync()
+    @synced = @file.position()
+  }
+}
 
 // The cores take turns to write, while the others go on painting.
 fn save_image(path: Path, scene: Scene, painter: Painter?) {
@@ -97,7 +108,7 @@ fn save_image(path: Path, scene: Scene, painter: Painter?) {
       :in_order,
       Saving { encoder, file: file.take() },
       number => paint_band(scene, painter, number),
-      (edit saving, take band) => saving.encoder.add(band, piece => saving.file.add(piece)),
+      (edit saving, take band) => saving.add(band),
     )
 
     file = take saved.file

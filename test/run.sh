@@ -19,3 +19,17 @@ grep -q 'would replace its own recipe' err
 grep -q '^sheet' recipe
 
 "$PROGRAM" --help | grep -q usage
+
+# An image that's large enough to be synced on the way is the same as one that's piped.
+printf 'sheet 60 40\nink red #aa0000\ndrop red at 10 10 radius 5\n' > larger
+"$PROGRAM" render larger -o large.png --dpi 2400
+"$PROGRAM" render larger -o - --dpi 2400 | cmp - large.png
+
+# A link stays a link, and a redirected /dev/stdout is written in place.
+ln -s large.png link.png
+"$PROGRAM" render recipe -o link.png
+test -L link.png
+cmp saved.png large.png
+"$PROGRAM" render recipe -o /dev/stdout > redirected.png
+cmp saved.png redirected.png
+"$PROGRAM" render recipe -o /dev/null
