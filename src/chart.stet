@@ -77,7 +77,6 @@ pub fn Chart.of(steps: [Step], paper: Color, grid: Grid, budget: Int) -> Chart? 
 
   tolerance = tolerance_in_cells / grid.cells_per_mm
   marks = try seams.find(drops, tolerance, budget, group => marks_by_band(group, grid))
-
   var squares = List.filled(grid.columns * grid.rows, u32(0))
   bounds = List.filled_by(grid.band_count() + 1, i => min(i * band_rows, grid.rows) * grid.columns)
   band_details = parallel.map_parts(edit squares, bounds, (number, edit band) => {

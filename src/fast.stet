@@ -1,5 +1,6 @@
 // The vector version. It carries blocks of points back through the strokes, as far as the drops
 // that open the recipe. A chart of those has most points' colors, and the rest are traced on.
+// Before that, it carries whole tiles back as patches, to skip those that are all one color.
 import masks
 import cpu/simd512
 import ./block { Block, afloat, colors_at, lanes, row_lanes }
@@ -14,7 +15,7 @@ import ./scene { Scene, cell_center }
 pub type Painter { scene: Scene, drops: List<Step>, strokes: List<Step>, chart: Chart }
 
 // Returns the pixels of `count` rows, starting at row `top`. They're the same however many points
-// the painter is prepared for.
+// the painter is prepared for. This carries the claims, while main uses a painter a band at a time.
 pub fn rows(scene: Scene, top: Size, count: Size, planned_points: u32) -> List<Color> {
   require top + count <= scene.height
   tested claim same as plain.rows
@@ -100,15 +101,16 @@ fn Painter.rows(self, top: Size, count: Size) -> List<Color> {
 pub const band_rows = tile_size
 
 // A band is painted in panels of at most this many columns, which fit in a core's cache.
-const panel_columns = 4096
+const max_panel_columns = 3072
 
 // Paints up to `band_rows` rows. It passes `put` each piece of a row, after the piece's row in the
 // band and its first column.
 pub fn Painter.paint(self, top: Size, count: Size, put: fn(Size, Size, [u32])) {
   require count <= band_rows
 
-  for left in 0..@scene.width by panel_columns {
-    width = min(panel_columns, @scene.width - left)
+  columns = @scene.width.ceil_div(@scene.width.ceil_div(max_panel_columns))
+  for left in 0..@scene.width by columns {
+    width = min(columns, @scene.width - left)
     panel = @paint_panel(left, top, width.round_up(tile_size))
     for row in 0..count {
       put(row, left, panel.pixels.chunk(row, panel.width)[..width])
@@ -181,24 +183,10 @@ simd fn Painter.quarter<size>(self, tiles: [Spot], edit panel: Panel) -> List<Sp
     }
 
     kept_before = kept
-
-    // It's quicker to fill every quarter than to branch. Those that are kept get painted over.
     for k, tile in batch {
-      at = panel.index_of(tile)
-      for row in 0..2 * size {
-        edit line = panel.pixels[at + row * panel.width..][..2 * size]
-        line[..size].copy_from([inks[row / size * 2][k]; size])
-        line[size..].copy_from([inks[row / size * 2 + 1][k]; size])
-      }
-
-      edit places = unsettled[kept..kept + 4]
-      var used = 0
-      for quarter in 0..4 {
-        places[used] = tile | u32(((quarter / 2 * size) << 16) | (quarter % 2 * size))
-        used += Int(inks[quarter][k] >= torn)
-      }
-
-      kept += used
+      quarter_inks = [inks[0][k], inks[1][k], inks[2][k], inks[3][k]]
+      panel.fill_quarters<size>(tile, quarter_inks)
+      kept += list_unsettled<size>(tile, quarter_inks, edit unsettled[kept..kept + 4])
     }
 
     settled = 4 * batch.size - (kept - kept_before)
@@ -207,6 +195,27 @@ simd fn Painter.quarter<size>(self, tiles: [Spot], edit panel: Panel) -> List<Sp
 
   unsettled.truncate(kept)
   unsettled
+}
+
+// It's quicker to fill every quarter than to branch. The unsettled ones get painted over.
+inline fn Panel.fill_quarters<size>(edit self, tile: Spot, inks: [u32; 4]) {
+  at = @index_of(tile)
+  for row in 0..2 * size {
+    edit line = @pixels[at + row * @width..][..2 * size]
+    line[..size].copy_from([inks[row / size * 2]; size])
+    line[size..].copy_from([inks[row / size * 2 + 1]; size])
+  }
+}
+
+// Puts the quarters that have no color at the start of `places`, and returns how many there are.
+inline fn list_unsettled<size>(tile: Spot, inks: [u32; 4], edit places: [Spot]) -> Int {
+  var count = 0
+  for quarter in 0..4 {
+    places[count] = tile | u32(((quarter / 2 * size) << 16) | (quarter % 2 * size))
+    count += Int(inks[quarter] >= torn)
+  }
+
+  count
 }
 
 type Panel { left: Size, top: Size, width: Size, pixels: List<u32> }

@@ -119,3 +119,25 @@ test "a gentle step hardly blurs a patch" {
   patch = check_patch([step.action()], 10, 10, 0.02)
   expect patch.blur.rough_length() < 0.05 * patch.extent().rough_length()
 }
+
+test "each point of a patch is in its quarter's box" (
+  step: Nearby,
+  coarseness: Coarseness,
+  is_large: Bool,
+) {
+  (steps, pitch, half) =
+    (steps_of([step.action()]), pitch_of(coarseness), if is_large { 3 } else { 1 })
+  var patches = Patches.new(), centers = Points {}, extents = Points {}
+  for k in 0..row_lanes { patches.put(k, Patch.of(7, 9, F32(2 * half), pitch)) }
+  patches.undo(steps)
+  patches.quarter_extents(F32(2 * half), edit extents)
+  if patches.inks[0] != afloat or not extents.get(0).rough_length().is_finite() { return }
+  for down in 0..2 * half {
+    for across in 0..2 * half {
+      patches.quarter_centers(down / half * 2 + across / half, F32(2 * half), edit centers)
+      end = undone(steps, cell_center(i32(7 + across), i32(9 + down), pitch))
+      offset = end.minus(centers.get(0)).abs()
+      expect offset.x <= extents.xs[0] and offset.y <= extents.ys[0]
+    }
+  }
+}
