@@ -17,6 +17,8 @@ pub type Step = spread(Spread) | stylus(Stylus) | comb(Comb) | sway(Sway) | twis
 
 // Returns the steps that these actions make, in the same order.
 pub fn steps_of(actions: [Action]) -> List<Step> {
+  claim never panics
+
   // The steps bring no ink of their own.
   claim every step in result {
     if step is :spread(spread) { has_ink(actions, spread.ink) }
@@ -139,6 +141,8 @@ pub inline fn sine(turns: F32) -> F32 { cosine(turns - 0.25) }
 pub data Spread { ink: Color, center: Point, radius_squared: Positive }
 
 fn Spread.of(drop: Drop) -> Spread {
+  claim never panics
+
   Spread {
     ink: drop.ink,
     center: point_at(drop.center),
@@ -182,6 +186,8 @@ pub inline fn Stylus.undo(self, point: Point) -> Point {
 pub data Comb { gaps_aside: Ruler, widths_per_gap: Positive, back_times_4: Point }
 
 fn Comb.of(stroke: Stroke, gap: Length) -> Comb {
+  claim never panics
+
   Comb {
     gaps_aside: Ruler.of(stroke.through, stroke.angle + 90.0, gap, reading: 0.5),
     widths_per_gap: F32(gap / stroke.width),
@@ -214,6 +220,8 @@ pub inline fn Sway.undo(self, point: Point) -> Point {
 pub data Twist { center: Point, radius: Positive, per_width: Positive, turns_back: F32 }
 
 fn Twist.of(swirl: Swirl) -> Twist {
+  claim never panics
+
   Twist {
     center: point_at(swirl.center),
     radius: F32(swirl.radius),
