@@ -1,7 +1,9 @@
 # Notes
 
 ## Open questions
-None so far.
+- SPEC.md says that a pixel is colored by running its position backward through the recipe. Does
+  every position have to make the whole trip? I took it that one may share the result of another, or
+  of its tile, where the answer is certain to be the same. The image is identical either way.
 
 ## Rules that must always hold
 1. My image is identical to the one I'd get by tracing each pixel alone with the same formulas.
