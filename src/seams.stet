@@ -4,7 +4,6 @@
 // That's so before the first drop, and each drop keeps it so: its rim gets rectangles, and those
 // that were there are pushed aside as the ink is. Each then grows by as much as the push could have
 // bent it, and by as much as rounding could move a point that's traced back through the drop.
-import hint
 import masks
 import math { pi }
 import parallel
@@ -163,7 +162,6 @@ simd fn Seams.push_aside(edit self, splash: Splash) {
 
 // The new seams go at the end, where they're still to be pushed.
 fn Seams.divide(edit self, first: Size, mask: u64, splash: Splash) {
-  hint.no_inline()
   var left = mask
   while left != 0 {
     lane = left.bit_width() - 1  // Going downward, a removal can't move one that's still to do.
