@@ -3,6 +3,7 @@
 import masks
 import cpu/simd512
 import ./formulas { Point, Spread, Step, Twist }
+import ./model { Trace, traced }
 import ./recipe { Color }
 
 // A block fills several vectors, which keeps the processor busy while each waits for a division.
@@ -30,13 +31,42 @@ pub inline fn Block.put(edit self, k: Size, point: Point) {
   @ys[k] = point.y
 }
 
+// Says where a lane's point is, or which ink it has landed in.
+pub spec fn Block.trace(self, k: Int) -> Trace {
+  require 0 <= k < lanes
+
+  if @inks[k] == afloat { :adrift(Point { x: @xs[k], y: @ys[k] }) } else { :landed(@inks[k]) }
+}
+
 // Undoes the steps, last first, and stops early if every point has landed.
 pub inline fn Block.undo(edit self, steps: [Step]) {
+  claim every k in 0..lanes { identical(@trace(k), traced(steps, (old self).trace(k))) }
+
   var landed = [false; lanes / group]
-  for step in reverse steps {
+  for at, step in reverse steps {
+    invariant every k in 0..lanes {
+      if landed[k / group] { @inks[k] != afloat }
+    }
+
+    invariant every k in 0..lanes {
+      identical(traced(steps[..at], @trace(k)), traced(steps, (old self).trace(k)))
+    }
+
+    spec before = self
     match step {
       :spread(spread) => {
         for number in 0..lanes / group {
+          invariant every k in 0..lanes {
+            if landed[k / group] { @inks[k] != afloat }
+          }
+
+          invariant every k in 0..lanes {
+            identical(
+              @trace(k),
+              if k < number * group { before.trace(k).before(step) } else { before.trace(k) },
+            )
+          }
+
           if not landed[number] { landed[number] = @lift(spread, number * group) }
         }
 
@@ -47,10 +77,15 @@ pub inline fn Block.undo(edit self, steps: [Step]) {
       :sway(sway) => @carry(point => sway.undo(point))
       :twist(twist) => @untwist(twist)
     }
+
+    prove every k in 0..lanes { identical(@trace(k), before.trace(k).before(step)) }
   }
 }
 
 inline fn Block.carry(edit self, undo: fn(Point) -> Point) {
+  claim @inks == old @inks
+  claim every k in 0..lanes { identical(@point(k), undo((old self).point(k))) }
+
   for start in 0..lanes by row_lanes {
     for k in 0..row_lanes { @put(start + k, undo(@point(start + k))) }
   }
@@ -59,9 +94,18 @@ inline fn Block.carry(edit self, undo: fn(Point) -> Point) {
 // Finding the turns waits on the divider, and turning doesn't. So each group of lanes is turned
 // while the next one's turns are being found.
 inline fn Block.untwist(edit self, twist: Twist) {
+  claim @inks == old @inks
+  claim every k in 0..lanes { identical(@point(k), twist.undo((old self).point(k))) }
+
   var turns = [F32(0); group], next_turns = [F32(0); group]
   for k in 0..group { turns[k] = twist.turns_at(@point(k)) }
   for start in 0..lanes by group {
+    invariant every k in 0..group { identical(turns[k], twist.turns_at(@point(start + k))) }
+    invariant every k in 0..lanes {
+      was = (old self).point(k)
+      identical(@point(k), if k < start { twist.undo(was) } else { was })
+    }
+
     if start + group < lanes {
       for k in 0..group { next_turns[k] = twist.turns_at(@point(start + group + k)) }
     }
@@ -74,6 +118,16 @@ inline fn Block.untwist(edit self, twist: Twist) {
 // Takes a drop off the bath for one group, and returns whether all of its points have now landed.
 // Points that have landed are carried along with the rest, but their positions no longer matter.
 inline fn Block.lift(edit self, spread: Spread, start: Size) -> Bool {
+  proved require start + group <= lanes
+  claim every k in 0..lanes {
+    was = (old self).trace(k)
+    identical(@trace(k), if start <= k < start + group { was.before(:spread(spread)) } else { was })
+  }
+
+  claim if result {
+    every k in start..start + group { @inks[k] != afloat }
+  }
+
   for lane in 0..group {
     k = start + lane
     point = @point(k)
@@ -84,15 +138,27 @@ inline fn Block.lift(edit self, spread: Spread, start: Size) -> Bool {
   masks.bitmask_x32(k => @inks[start + k] == afloat) == 0
 }
 
-// Returns the color of each point.
+// Returns the color of each point, which is the one that the plain version traces.
 pub simd fn colors_at(steps: [Step], paper: Color, points: [Point]) -> List<u32> {
+  claim result.size == points.size
+  claim every i in 0..points.size { result[i] == traced(steps, :adrift(points[i])).color(paper) }
+
   simd512.enable()
   var colors = List<u32>(), start = Block {}
-  for batch in points.chunks(lanes) {
+  for number in 0..points.size.ceil_div(lanes) {
+    invariant colors.size == min(number * lanes, points.size)
+    invariant every i in 0..colors.size {
+      colors[i] == traced(steps, :adrift(points[i])).color(paper)
+    }
+
+    invariant every k in 0..lanes { start.inks[k] == afloat }
+
+    batch = points.chunk_up_to(number, lanes)
     for k in 0..lanes { start.put(k, batch[min(k, batch.size - 1)]) }
 
     var block = copy start
     block.undo(steps)
+    prove every k in 0..batch.size { identical(block.trace(k), traced(steps, :adrift(batch[k]))) }
     for k in 0..lanes {
       block.inks[k] = if block.inks[k] == afloat { paper } else { block.inks[k] }
     }

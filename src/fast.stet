@@ -6,8 +6,9 @@ import cpu/simd512
 import ./block { Block, afloat, colors_at, lanes, row_lanes }
 import ./chart { Chart, Grid }
 import ./formulas { Point, Step }
+import ./model { is_ink_or_paper }
 import ./patches { Patch, Patches, Points, torn }
-import ./plain { is_ink_or_paper }
+import ./plain
 import ./recipe { Color }
 import ./scene { Scene, cell_center }
 

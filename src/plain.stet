@@ -1,5 +1,6 @@
 // The plain version, which traces each point alone. It defines what a sheet looks like.
 import ./formulas { Point, Step }
+import ./model { is_ink_or_paper, traced }
 import ./recipe { Color }
 import ./scene { Scene, cell_center }
 
@@ -39,9 +40,12 @@ fn mean(total: Int, count: Int) -> Int { (total + count / 2) / count }
 // Runs a point backward through the steps, until it lands in a drop or reaches bare paper.
 pub fn color_at(steps: [Step], paper: Color, start: Point) -> Color {
   claim is_ink_or_paper(steps, paper, result)
+  claim result == traced(steps, :adrift(start)).color(paper)
 
   var point = start
-  for step in reverse steps {
+  for at, step in reverse steps {
+    invariant identical(traced(steps[..at], :adrift(point)), traced(steps, :adrift(start)))
+
     match step {
       :spread(spread) => {
         if spread.covers(point) { return spread.ink }
@@ -55,8 +59,4 @@ pub fn color_at(steps: [Step], paper: Color, start: Point) -> Color {
   }
 
   paper
-}
-
-pub spec fn is_ink_or_paper(steps: [Step], paper: Color, color: Color) -> Bool {
-  color == paper or any step in steps { step is :spread(spread) and spread.ink == color }
 }
