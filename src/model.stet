@@ -2,6 +2,7 @@
 // version and the vector one are each tied to it.
 import ./formulas { Point, Step }
 import ./recipe { Color }
+import ./scene { Scene, cell_center }
 
 pub spec fn is_ink_or_paper(steps: [Step], paper: Color, color: Color) -> Bool {
   color == paper or any step in steps { step is :spread(spread) and spread.ink == color }
@@ -34,4 +35,35 @@ pub spec fn traced(steps: [Step], start: Trace) -> Trace {
 
   last = steps.last() else return start
   traced(steps[..steps.size - 1], start.before(last))
+}
+
+// Returns one of a pixel's points, which are numbered in reading order.
+pub spec fn point_in(scene: Scene, column: Int, row: Int, number: Int) -> Point {
+  side = scene.smoothing
+  (x, y) = (column * side + number % side, row * side + number / side)
+  cell_center(i32.wrap(x), i32.wrap(y), scene.pitch())
+}
+
+pub spec fn colors_in(scene: Scene, column: Int, row: Int) -> [u32] {
+  claim result.size == scene.smoothing * scene.smoothing
+
+  range_list(0, scene.smoothing * scene.smoothing).map(number => {
+    traced(scene.steps, :adrift(point_in(scene, column, row, number))).color(scene.paper)
+  })
+}
+
+pub spec fn red_of(color: u32) -> Int { Int(color) / 0x1_0000 % 0x100 }
+pub spec fn green_of(color: u32) -> Int { Int(color) / 0x100 % 0x100 }
+pub spec fn blue_of(color: u32) -> Int { Int(color) % 0x100 }
+
+// Averages the reds, the greens and the blues, each to the nearest whole number.
+pub spec fn blend(colors: [u32]) -> Int {
+  count = max(colors.size, 1)
+  (colors.sum(color => red_of(color)) + count / 2) / count * 0x1_0000
+    + (colors.sum(color => green_of(color)) + count / 2) / count * 0x100
+    + (colors.sum(color => blue_of(color)) + count / 2) / count
+}
+
+pub spec fn pixel_at(scene: Scene, column: Int, row: Int) -> Int {
+  blend(colors_in(scene, column, row))
 }
