@@ -7,6 +7,7 @@ import cpu/simd
 import cpu/simd512
 import ./block { afloat, colors_at, row_lanes }
 import ./formulas { Point, Spread, Step, roundoff }
+import ./model { is_ink_or_paper, traced }
 import ./patches { Points }
 import ./recipe { Color }
 import ./seams { Seam }
@@ -31,6 +32,28 @@ pub type Chart {
   inks: [u32; code_count],
   details: List<u32>,  // The first ones are for squares of a single code, in order.
   squares: List<u32>,  // Each has its clearance in the top byte, and its detail's number below.
+}
+
+// The chart holds no color that these steps couldn't give.
+pub spec fn Chart.has_only_inks_of(self, steps: [Step], paper: Color) -> Bool {
+  every ink in @inks { ink == afloat or is_ink_or_paper(steps, paper, ink) }
+}
+
+// Returns the color of a point's cell, or `afloat` if it's in doubt.
+pub spec fn Chart.ink_at(self, point: Point) -> u32 {
+  cell = @grid.in_cells(point)
+  (x, y) = (whole_part(cell.x, @grid.columns * side), whole_part(cell.y, @grid.rows * side))
+  square = @squares.get(Int(y >> 3) * @grid.columns + Int(x >> 3)) else return afloat
+  codes = @details.get(Int(square & detail_mask) * side + Int(y & 7)) else return afloat
+  @inks[(codes >> (Int(x & 7) * 4)) & 15]
+}
+
+// Wherever the chart gives a color, it's the one that tracing would give. This rests on the bounds
+// in seams.stet, so it's only tested.
+pub spec fn Chart.is_true_to(self, steps: [Step], paper: Color) -> Bool {
+  every point: Point {
+    @ink_at(point) == afloat or @ink_at(point) == traced(steps, :adrift(point)).color(paper)
+  }
 }
 
 // A square's clearance is the least number of king's moves to one that has a seam or is border.
@@ -69,6 +92,8 @@ const tolerance_in_cells: F32 = 0.08
 // Returns none unless every step is a drop, most of their inks have codes, and their seams can be
 // found within the budget.
 pub fn Chart.of(steps: [Step], paper: Color, grid: Grid, budget: Int) -> Chart? {
+  claim if result is some(chart) { chart.has_only_inks_of(steps, paper) }
+
   drops = steps.filter_map(step => if step is :spread(drop) { drop } else { none })
   inks = first_inks(drops, paper)
   if 2 * drops.count(drop => inks.has(drop.ink)) < drops.size or drops.size < steps.size {
@@ -106,6 +131,10 @@ pub fn Chart.of(steps: [Step], paper: Color, grid: Grid, budget: Int) -> Chart? 
 
 // The codes go to the paper, and then to the first inks that a point could land in.
 fn first_inks(drops: [Spread], paper: Color) -> [u32; code_count] {
+  claim every ink in result {
+    ink == afloat or ink == paper or any drop in drops { drop.ink == ink }
+  }
+
   var inks = [afloat; code_count], used = 1
   inks[0] = paper
   for drop in reverse drops {
@@ -120,6 +149,8 @@ fn first_inks(drops: [Spread], paper: Color) -> [u32; code_count] {
 
 // Returns the chart of a bath with no drops.
 pub fn Chart.bare(paper: Color, low: Point, high: Point) -> Chart {
+  claim result.has_only_inks_of([], paper)
+
   Chart.of([], paper, Grid.over(low, high, 1), budget: 0) else panic("there are no seams to find")
 }
 
@@ -305,6 +336,8 @@ simd fn Survey.fill(self, codes: [u32], edit band: [u32]) -> List<u32> {
 
 // Returns the color of each of a row of points' cells, or `afloat` for a point that's in doubt.
 pub inline fn Chart.inks_at(self, point_in: fn(Size) -> Point) -> [u32; row_lanes] {
+  claim every k in 0..row_lanes { result[k] == @ink_at(point_in(k)) }
+
   simd.enable_gathers()
   grid = @grid
   var xs = [u32(0); row_lanes], ys = [u32(0); row_lanes], words = [u32(0); row_lanes]

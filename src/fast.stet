@@ -1,12 +1,14 @@
 // The vector version. It carries blocks of points back through the strokes, as far as the drops
 // that open the recipe. A chart of those has most points' colors, and the rest are traced on.
 // Before that, it carries whole tiles back as patches, to skip those that are all one color.
+part proofs/fast
+
 import masks
 import cpu/simd512
 import ./block { Block, afloat, colors_at, lanes, row_lanes }
 import ./chart { Chart, Grid }
 import ./formulas { Point, Step }
-import ./model { is_ink_or_paper }
+import ./model { Trace, blend, blue_of, green_of, is_ink_or_paper, point_in, red_of, traced }
 import ./patches { Patch, Patches, Points, torn }
 import ./plain
 import ./recipe { Color }
@@ -14,6 +16,8 @@ import ./scene { Scene, cell_center }
 
 // The chart stands for `drops`, which come before the `strokes`. Those may include more drops.
 pub type Painter { scene: Scene, drops: List<Step>, strokes: List<Step>, chart: Chart }
+  claim identical(@scene.steps, @drops + @strokes)
+  claim @chart.has_only_inks_of(@drops, @scene.paper)
 
 // Returns the pixels of `count` rows, starting at row `top`. They're the same however many points
 // the painter is prepared for. This carries the claims, while main uses a painter a band at a time.
@@ -220,6 +224,7 @@ inline fn list_unsettled<size>(tile: Spot, inks: [u32; 4], edit places: [Spot]) 
 }
 
 type Panel { left: Size, top: Size, width: Size, pixels: List<u32> }
+  claim @pixels.size == @width * tile_size
 
 // A pixel of a panel: its row in the high half of the word, and its column in the low half.
 type Spot = u32
@@ -230,74 +235,276 @@ inline fn Panel.index_of(self, spot: Spot) -> Int { Int(spot >> 16) * @width + I
 type Sums { red_blues: [u32; lanes] = [0; lanes], greens: [u32; lanes] = [0; lanes] }
 
 inline fn Sums.add(edit self, k: Size, color: u32) {
+  claim every lane in 0..lanes {
+    @total(lane) == (old self).total(lane) + if lane == k { weight(color) } else { 0 }
+  }
+
   @red_blues[k] += color & 0xff_00ff
   @greens[k] += (color >> 8) & 0xff
 }
 
+// The points that the chart left in doubt, with their strokes undone, and each one's pixel.
+type Doubts { points: List<Point> = [], pixels: List<u32> = [] }
+  claim @points.size == @pixels.size
+
+inline fn Doubts.add(edit self, point: Point, pixel: u32) {
+  @points.push(point)
+  @pixels.push(pixel)
+}
+
 // Traces every point of these pixels, with a pixel in each lane.
 simd fn Painter.trace_pixels(self, spots: [Spot], edit panel: Panel) {
+  proved require every spot in spots { panel.has_tile(spot, 1) }
+  claim panel.has_place_of(old panel)
+  claim every spot: Spot {
+    if panel.has_tile(spot, 1) {
+      panel.color(spot)
+        == if spots.has(spot) {
+          blend(@colors_in(panel.left, panel.top, spot))
+        } else {
+          (old panel).color(spot)
+        }
+    }
+  }
+
   simd512.enable()
-  (side, pitch) = (@scene.smoothing, @scene.pitch())
-  var all_sums = List<Sums>(), doubts = List<Point>(), doubters = List<u32>()
-  var batch = [Spot(0); lanes]
+  (left, top) = (panel.left, panel.top)
+  var all_sums = List<Sums>(), doubts = Doubts {}, batch = [Spot(0); lanes]
   all_sums.reserve(spots.size.ceil_div(lanes))
-  for first in 0..spots.size by lanes {
-    count = min(lanes, spots.size - first)
-    batch[..count].copy_from(spots[first..first + count])
-    var sums = Sums {}
-    for down in 0..side {
-      for across in 0..side {
-        (left, top) = (i32(panel.left * side + across), i32(panel.top * side + down))
-        var block = Block {}
-        for k in 0..lanes {
-          (column, row) = (i32(batch[k] & 0xffff), i32(batch[k] >> 16))
-          block.put(k, cell_center(left + column * i32(side), top + row * i32(side), pitch))
-        }
+  for number in 0..spots.size.ceil_div(lanes) {
+    invariant all_sums.size == number
+    invariant every i in 0..min(number * lanes, spots.size) {
+      all_sums[i / lanes].total(i % lanes) + @owed(doubts, i)
+        == weight_of(@colors_in(left, top, spots[i]))
+    }
 
-        block.undo(@strokes)
-        for start in 0..lanes by row_lanes {
-          var inks = @chart.inks_at(k => block.point(start + k))
-          for k in 0..row_lanes {
-            inks[k] = if block.inks[start + k] == afloat { inks[k] } else { block.inks[start + k] }
-            sums.add(start + k, if inks[k] == afloat { 0 } else { inks[k] })
-          }
+    invariant every i in number * lanes..spots.size { @owed(doubts, i) == 0 }
 
-          var in_doubt = masks.bitmask_x64(k => inks[k] == afloat)
-          while in_doubt != 0 {
-            k = start + masks.first_set_bit(in_doubt)
-            in_doubt = masks.clear_first_set_bit(in_doubt)
-            doubts.push(block.point(k))
-            doubters.push(u32(first + k))
+    some_spots = spots.chunk_up_to(number, lanes)
+    batch[..some_spots.size].copy_from(some_spots)
+    all_sums.push(@sum_pixels(left, top, batch, number * lanes, edit doubts))
+  }
+
+  @settle_doubts(doubts, edit all_sums)
+  for number, sums in all_sums {
+    invariant panel.has_place_of(old panel)
+    invariant every spot: Spot {
+      if panel.has_tile(spot, 1) {
+        panel.color(spot)
+          == if spots[..min(number * lanes, spots.size)].has(spot) {
+            blend(@colors_in(left, top, spot))
+          } else {
+            (old panel).color(spot)
           }
-        }
       }
     }
 
-    all_sums.push(sums)
-  }
-
-  for i, color in colors_at(@drops, @scene.paper, doubts) {
-    all_sums[doubters[i] / lanes].add(doubters[i] % lanes, color)
-  }
-
-  for number, sums in all_sums {
-    colors = sums.means(u32(side * side))
+    colors = sums.means(u32(@scene.smoothing * @scene.smoothing))
     for k, spot in spots.chunk_up_to(number, lanes) {
-      panel.pixels[panel.index_of(spot)] = colors[k]
+      invariant panel.has_place_of(old panel)
+      invariant every other: Spot {
+        if panel.has_tile(other, 1) {
+          panel.color(other)
+            == if spots[..number * lanes + k].has(other) {
+              blend(@colors_in(left, top, other))
+            } else {
+              (old panel).color(other)
+            }
+        }
+      }
+
+      prove colors[k] == blend(@colors_in(left, top, spot)) by {
+        weight_gives_blend(@colors_in(left, top, spot))
+      }
+
+      panel.put(spot, colors[k])
     }
+  }
+}
+
+inline fn Panel.put(edit self, spot: Spot, color: u32) {
+  proved require @has_tile(spot, 1)
+  claim @has_place_of(old self)
+  claim every other: Spot {
+    if @has_tile(other, 1) {
+      @color(other) == if other == spot { color } else { (old self).color(other) }
+    }
+  }
+
+  @pixels[@index_of(spot)] = color
+}
+
+// Sums the points of the pixels that are numbered from `first`, apart from those left in doubt.
+inline fn Painter.sum_pixels(
+  self,
+  left: Size,
+  top: Size,
+  batch: [Spot; lanes],
+  first: Size,
+  edit doubts: Doubts,
+) -> Sums {
+  claim every k in 0..lanes {
+    result.total(k) + @owed(doubts, first + k)
+      == @owed(old doubts, first + k) + weight_of(@colors_in(left, top, batch[k]))
+  }
+
+  claim @owes_alike_outside(doubts, old doubts, first, first + lanes)
+
+  (side, pitch) = (@scene.smoothing, @scene.pitch())
+  var sums = Sums {}
+  for number in 0..side * side {
+    invariant every k in 0..lanes {
+      sums.total(k) + @owed(doubts, first + k)
+        == @owed(old doubts, first + k) + weight_of(@colors_in(left, top, batch[k])[..number])
+    }
+
+    invariant @owes_alike_outside(doubts, old doubts, first, first + lanes)
+
+    (x, y) = (i32(left * side + number % side), i32(top * side + number / side))
+    var block = Block {}
+    for k in 0..lanes {
+      invariant every lane in 0..lanes { block.inks[lane] == afloat }
+      invariant every lane in 0..k {
+        identical(block.point(lane), @point_of(left, top, batch[lane], number))
+      }
+
+      (column, row) = (i32(batch[k] & 0xffff), i32(batch[k] >> 16))
+      block.put(k, cell_center(x + column * i32(side), y + row * i32(side), pitch))
+    }
+
+    block.undo(@strokes)
+    prove every k in 0..lanes {
+      @color_after(block.trace(k)) == @colors_in(left, top, batch[k])[number]
+    }
+
+    for half in 0..lanes / row_lanes {
+      invariant @owes_alike_outside(doubts, old doubts, first, first + lanes)
+      invariant every k in 0..lanes {
+        count = if k < half * row_lanes { number + 1 } else { number }
+        sums.total(k) + @owed(doubts, first + k)
+          == @owed(old doubts, first + k) + weight_of(@colors_in(left, top, batch[k])[..count])
+      }
+
+      @sum_row(block, half * row_lanes, first, edit sums, edit doubts)
+    }
+  }
+
+  sums
+}
+
+// Looks up a row of lanes in the chart, and adds each to the sums or to the doubts.
+inline fn Painter.sum_row(
+  self,
+  block: Block,
+  start: Size,
+  first: Size,
+  edit sums: Sums,
+  edit doubts: Doubts,
+) {
+  proved require start + row_lanes <= lanes
+  claim every k in 0..lanes {
+    sums.total(k) + @owed(doubts, first + k)
+      == (old sums).total(k)
+        + @owed(old doubts, first + k)
+        + if start <= k < start + row_lanes { weight(@color_after(block.trace(k))) } else { 0 }
+  }
+
+  claim @owes_alike_outside(doubts, old doubts, first, first + lanes)
+
+  var inks = @chart.inks_at(k => block.point(start + k))
+  for k in 0..row_lanes {
+    invariant every lane in 0..row_lanes {
+      inks[lane]
+        == if lane < k {
+          @known_ink(block.trace(start + lane))
+        } else {
+          @chart.ink_at(block.point(start + lane))
+        }
+    }
+
+    invariant every lane in 0..lanes {
+      sums.total(lane)
+        == (old sums).total(lane)
+          + if start <= lane < start + k and inks[lane - start] != afloat {
+            weight(inks[lane - start])
+          } else {
+            0
+          }
+    }
+
+    inks[k] = if block.inks[start + k] == afloat { inks[k] } else { block.inks[start + k] }
+    sums.add(start + k, if inks[k] == afloat { 0 } else { inks[k] })
+  }
+
+  var in_doubt = masks.bitmask_x64(k => inks[k] == afloat)
+  spec var from = 0
+  while in_doubt != 0 {
+    invariant 0 <= from <= row_lanes
+    invariant every k in 0..row_lanes { has_bit(in_doubt, k) == (k >= from and inks[k] == afloat) }
+    invariant every k in 0..lanes {
+      @owed(doubts, first + k)
+        == @owed(old doubts, first + k)
+          + if start <= k < start + from and inks[k - start] == afloat {
+            weight(@color_after(block.trace(k)))
+          } else {
+            0
+          }
+    }
+
+    invariant @owes_alike_outside(doubts, old doubts, first, first + lanes)
+
+    k = start + masks.first_set_bit(in_doubt)
+    in_doubt = masks.clear_first_set_bit(in_doubt)
+    spec from = k - start + 1
+    doubts.add(block.point(k), u32(first + k))
+  }
+}
+
+// Traces the doubts through the drops, and adds them to their pixels' sums.
+inline fn Painter.settle_doubts(self, doubts: Doubts, edit all_sums: [Sums]) {
+  claim every pixel in 0..all_sums.size * lanes {
+    all_sums[pixel / lanes].total(pixel % lanes)
+      == (old all_sums)[pixel / lanes].total(pixel % lanes) + @owed(doubts, pixel)
+  }
+
+  for i, color in colors_at(@drops, @scene.paper, doubts.points) {
+    invariant every pixel in 0..all_sums.size * lanes {
+      all_sums[pixel / lanes].total(pixel % lanes)
+        == (old all_sums)[pixel / lanes].total(pixel % lanes)
+          + @owed_by(doubts.points[..i], doubts.pixels[..i], pixel)
+    }
+
+    all_sums[doubts.pixels[i] / lanes].add(doubts.pixels[i] % lanes, color)
   }
 }
 
 // Divides by multiplying, which is exact for the sum of up to 16 bytes.
 inline fn Sums.means(self, count: u32) -> [u32; lanes] {
   require 1 <= count <= 16
+  claim every k in 0..lanes {
+    if is_total_of(@total(k), count) { result[k] == mean_of(@total(k), count) }
+  }
 
   (half, inverse) = (count / 2, (0xffff + count) / count)
   var colors = [u32(0); lanes]
   for k in 0..lanes {
+    invariant every lane in 0..k {
+      if is_total_of(@total(lane), count) { colors[lane] == mean_of(@total(lane), count) }
+    }
+
     red = (((@red_blues[k] >> 16) + half) * inverse) & 0xff_0000
     green = (((@greens[k] + half) * inverse) >> 8) & 0xff00
     colors[k] = red | green | ((((@red_blues[k] & 0xffff) + half) * inverse) >> 16)
+    prove if is_total_of(@total(k), count) { colors[k] == mean_of(@total(k), count) } by {
+      multiplying_divides(@red_blues[k] >> 16, count)
+      multiplying_divides(@greens[k], count)
+      multiplying_divides(@red_blues[k] & 0xffff, count)
+      bytes_join(
+        (Int(@red_blues[k] >> 16) + half) * inverse,
+        (Int(@greens[k]) + half) * inverse,
+        (Int(@red_blues[k] & 0xffff) + half) * inverse,
+      )
+    }
   }
 
   colors

@@ -4,7 +4,7 @@ import ./formulas { Point, Step }
 import ./recipe { Color }
 import ./scene { Scene, cell_center }
 
-pub spec fn is_ink_or_paper(steps: [Step], paper: Color, color: Color) -> Bool {
+pub spec fn is_ink_or_paper(steps: [Step], paper: Color, color: Int) -> Bool {
   color == paper or any step in steps { step is :spread(spread) and spread.ink == color }
 }
 
@@ -66,4 +66,36 @@ pub spec fn blend(colors: [u32]) -> Int {
 
 pub spec fn pixel_at(scene: Scene, column: Int, row: Int) -> Int {
   blend(colors_in(scene, column, row))
+}
+
+// What's proved of every pixel that's painted. `is_exact` says that no shortcut has been wrong.
+pub spec fn is_right(scene: Scene, is_exact: Bool, column: Int, row: Int, color: Int) -> Bool {
+  opaque
+
+  0 <= color <= 0xff_ffff
+    and (scene.smoothing > 1 or is_ink_or_paper(scene.steps, scene.paper, color))
+    and (not is_exact or color == pixel_at(scene, column, row))
+}
+
+pub proof fn tracing_finds_an_ink(steps: [Step], start: Point) {
+  claim if traced(steps, :adrift(start)) is :landed(ink) {
+    any step in steps { step is :spread(spread) and spread.ink == ink }
+  }
+
+  if steps.last() is some(last) and Trace.adrift(start).before(last) is :adrift(point) {
+    tracing_finds_an_ink(steps[..steps.size - 1], point)
+  }
+}
+
+pub proof fn tracing_goes_on(earlier: [Step], later: [Step], start: Trace) {
+  claim identical(traced(earlier + later, start), traced(earlier, traced(later, start)))
+
+  if later.last() is some(last) {
+    tracing_goes_on(earlier, later[..later.size - 1], start.before(last))
+  }
+}
+
+pub proof fn one_color_blends_to_itself(colors: [u32], color: Color) {
+  require 1 <= colors.size <= 16, every each in colors { each == color }
+  claim blend(colors) == color
 }
