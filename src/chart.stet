@@ -34,6 +34,8 @@ pub type Chart {
   squares: List<u32>,  // Each has its clearance in the top byte, and its detail's number below.
 }
 
+pub spec fn Chart.has_ink(self, ink: u32) -> Bool { @inks.has(ink) }
+
 // The chart holds no color that these steps couldn't give.
 pub spec fn Chart.has_only_inks_of(self, steps: [Step], paper: Color) -> Bool {
   every ink in @inks { ink == afloat or is_ink_or_paper(steps, paper, ink) }
@@ -362,6 +364,8 @@ pub inline fn Chart.inks_at(self, point_in: fn(Size) -> Point) -> [u32; row_lane
 // Gives each box that's still afloat its color, if it's clear of every seam. An extent is how far
 // its box goes to each side of its center.
 pub simd fn Chart.land_boxes(self, centers: Points, extents: Points, edit inks: [u32; row_lanes]) {
+  claim every k, ink in inks { ink == (old inks)[k] or @has_ink(ink) }
+
   simd.enable_gathers()
   simd512.enable()
   grid = @grid

@@ -8,7 +8,9 @@ import cpu/simd512
 import ./block { Block, afloat, colors_at, lanes, row_lanes }
 import ./chart { Chart, Grid }
 import ./formulas { Point, Step }
-import ./model { Trace, blend, blue_of, green_of, is_ink_or_paper, point_in, red_of, traced }
+import ./model {
+  Trace, blend, blue_of, colors_in, green_of, is_ink_or_paper, is_right, point_in, red_of, traced,
+}
 import ./patches { Patch, Patches, Points, torn }
 import ./plain
 import ./recipe { Color }
@@ -30,6 +32,39 @@ pub fn rows(scene: Scene, top: Size, count: Size, planned_points: u32) -> List<C
 
   Painter.prepared_for(scene, planned_points).rows(top, count)
 }
+
+// Neither shortcut ever gives a wrong color. That rests on bounds for rounding that were worked out
+// by hand, and it's the one thing about a painter that's only tested.
+pub spec fn Painter.is_exact(self) -> Bool {
+  opaque
+
+  @chart.is_true_to(@drops, @scene.paper) and every ask: Ask { @patch_is_true(ask) }
+}
+
+// If the patches give a quarter of a tile a color, then each of its points that's on the sheet
+// would be traced to that color.
+spec fn Painter.patch_is_true(self, ask: Ask) -> Bool {
+  if @quarter_inks(ask.left, ask.top, ask.tiles, ask.size) returns inks {
+    (ink, tile) = (inks[ask.quarter][ask.lane], ask.tiles[ask.lane])
+    column = ask.left + column_of(tile) + ask.quarter % 2 * ask.size + ask.across
+    row = ask.top + row_of(tile) + ask.quarter / 2 * ask.size + ask.down
+    if ink < torn and column < @scene.width and row < @scene.height {
+      every color in colors_in(@scene, column, row) { color == ink }
+    }
+  }
+}
+
+// Picks out one pixel of one quarter, in a batch of tiles.
+data Ask {
+  left: Size,
+  top: Size,
+  tiles: [Spot; row_lanes],
+  size: Size,
+  lane: Size,
+  quarter: Size,
+  across: Size,
+  down: Size,
+} where size <= tile_size / 2 and lane < row_lanes and quarter < 4 and across < size and down < size
 
 pub fn Painter.of(scene: Scene) -> Painter {
   Painter.prepared_for(scene, scene.width * scene.height * scene.smoothing * scene.smoothing)
@@ -128,20 +163,37 @@ const tile_size = 8
 // A panel is a row of tiles. A part that's all one color is filled, and any other is quartered,
 // down to single pixels. Tiles at the sheet's edges are painted whole, and then cropped.
 fn Painter.paint_panel(self, left: Size, top: Size, width: Size) -> Panel {
+  proved require width % tile_size == 0 and width <= max_panel_columns
+  claim result.left == left and result.top == top and result.width == width
+  claim @has_painted(result, [], 1)
+
   var panel = Panel { left, top, width, pixels: List.filled(width * tile_size, 0) }
   var tiles = List.filled_by(width / tile_size, number => Spot(number * tile_size))
+  prove every spot: Spot {
+    if panel.has_tile(spot, 1) { holds(tiles[column_of(spot) / tile_size], tile_size, spot) }
+  }
+
   tiles = @quarter<4>(tiles, edit panel)
   tiles = @quarter<2>(tiles, edit panel)
   tiles = @quarter<1>(tiles, edit panel)
   @trace_pixels(tiles, edit panel)
+  prove every spot in tiles {
+    @is_right_at(left + column_of(spot), top + row_of(spot), blend(@colors_in(left, top, spot)))
+  } by {
+    traced_pixel_is_right(self, left, top, spot)
+  }
+
   panel
 }
 
 simd fn divide_all(tiles: [Spot], size: u16, edit quarters: [Spot]) {
   require quarters.size == 4 * tiles.size
+  claim every i, quarter in quarters { quarter == quarter_of(tiles[i / 4], size, i % 4) }
 
   (right, down) = (u32(size), u32(size) << 16)
   for k, tile in tiles {
+    invariant every i in 0..4 * k { quarters[i] == quarter_of(tiles[i / 4], size, i % 4) }
+
     quarters[4 * k] = tile
     quarters[4 * k + 1] = tile | right
     quarters[4 * k + 2] = tile | down
@@ -156,42 +208,65 @@ const batch_cost = 3 * row_lanes
 // Divides tiles into quarters of this size. It fills those that are sure to be one color, and
 // returns the others.
 simd fn Painter.quarter<size>(self, tiles: [Spot], edit panel: Panel) -> List<Spot> {
+  proved require panel.width <= max_panel_columns and @has_painted(panel, tiles, 2 * size)
+  claim panel.has_place_of(old panel) and @has_painted(panel, result, size)
+
   simd512.enable()
-  (side, pitch) = (i32(@scene.smoothing), @scene.pitch())
-  (left, top, count) = (i32(panel.left) * side, i32(panel.top) * side, F32(2 * size * side))
   var unsettled = List.filled(4 * tiles.size, Spot(0)), kept: Size = 0
-  var patches = Patches.new(), spots = [Spot(0); row_lanes], inks = [[afloat; row_lanes]; 4]
-  var centers = Points {}, extents = Points {}
+  var spots = [Spot(0); row_lanes], credit = 0
   quarter_points = (size * @scene.smoothing).pow(2)
-  var credit = 0
-  for batch in tiles.chunks(row_lanes) {
+  for number in 0..tiles.size.ceil_div(row_lanes) {
+    invariant panel.has_place_of(old panel) and kept <= unsettled.size
+    invariant @is_dividing(
+      panel,
+      unsettled[..kept],
+      tiles[min(number * row_lanes, tiles.size)..],
+      size,
+    )
+
+    batch = tiles.chunk_up_to(number, row_lanes)
+    spec (done, rest) = (unsettled[..kept], tiles[number * row_lanes..])
     if credit < 0 or quarter_points == 1 {
       divide_all(batch, u16(size), edit unsettled[kept..kept + 4 * batch.size])
       kept += 4 * batch.size
       credit += batch_cost / 8
+      proof dividing_loses_nothing(self, panel, done, unsettled[..kept], rest, batch.size, size)
       continue
     }
 
     spots[..batch.size].copy_from(batch)
-    for k in 0..row_lanes {
-      (column, row) = (i32(spots[k] & 0xffff), i32(spots[k] >> 16))
-      patches.put(k, Patch.of(left + column * side, top + row * side, count, pitch))
-      patches.inks[k] = afloat
-    }
-
-    patches.undo(@strokes)
-    patches.quarter_extents(count, edit extents)
-    for quarter in 0..4 {
-      patches.quarter_centers(quarter, count, edit centers)
-      inks[quarter] = patches.inks
-      @chart.land_boxes(centers, extents, edit inks[quarter])
-    }
-
+    inks = @quarter_inks(panel.left, panel.top, spots, size)
     kept_before = kept
     for k, tile in batch {
-      quarter_inks = [inks[0][k], inks[1][k], inks[2][k], inks[3][k]]
-      panel.fill_quarters<size>(tile, quarter_inks)
-      kept += list_unsettled<size>(tile, quarter_inks, edit unsettled[kept..kept + 4])
+      invariant panel.has_place_of(old panel) and kept <= unsettled.size
+      invariant @is_dividing(panel, unsettled[..kept], rest[k..], size)
+
+      tile_inks = [inks[0][k], inks[1][k], inks[2][k], inks[3][k]]
+      spec (unfilled, listed) = (panel, unsettled[..kept])
+      prove every spot: Spot {
+        if holds(tile, 2 * size, spot) and tile_inks[quarter_with(tile, size, spot)] < torn {
+          @is_right_at(
+            panel.left + column_of(spot),
+            panel.top + row_of(spot),
+            tile_inks[quarter_with(tile, size, spot)],
+          )
+        }
+      } by {
+        filled_pixel_is_right(self, panel.left, panel.top, spots, size, inks, k, spot)
+      }
+
+      panel.fill_quarters<size>(tile, tile_inks)
+      kept += list_unsettled<size>(tile, tile_inks, edit unsettled[kept..kept + 4])
+      proof filling_loses_nothing(
+        self,
+        unfilled,
+        panel,
+        listed,
+        unsettled[..kept],
+        rest[k..],
+        tile_inks,
+        size,
+      )
     }
 
     settled = 4 * batch.size - (kept - kept_before)
@@ -202,10 +277,55 @@ simd fn Painter.quarter<size>(self, tiles: [Spot], edit panel: Panel) -> List<Sp
   unsettled
 }
 
+// Carries each tile back as a patch, and returns the colors of the tiles' first quarters, then of
+// their second ones, and so on. A quarter that may have several colors gets `torn` or `afloat`.
+inline fn Painter.quarter_inks(
+  self,
+  left: Size,
+  top: Size,
+  tiles: [Spot; row_lanes],
+  size: Size,
+) -> [[u32; row_lanes]; 4] {
+  claim every quarter in 0..4 {
+    every ink in result[quarter] {
+      ink >= torn or is_ink_or_paper(@scene.steps, @scene.paper, ink)
+    }
+  }
+
+  (side, pitch) = (i32(@scene.smoothing), @scene.pitch())
+  (x, y, count) = (i32(left) * side, i32(top) * side, F32(2 * size * side))
+  var patches = Patches.new(), centers = Points {}, extents = Points {}
+  for k in 0..row_lanes {
+    (column, row) = (i32(tiles[k] & 0xffff), i32(tiles[k] >> 16))
+    patches.put(k, Patch.of(x + column * side, y + row * side, count, pitch))
+  }
+
+  patches.undo(@strokes)
+  patches.quarter_extents(count, edit extents)
+  var inks = [patches.inks; 4]
+  for quarter in 0..4 {
+    invariant every other in 0..4 {
+      every ink in inks[other] {
+        ink >= torn or is_ink_or_paper(@scene.steps, @scene.paper, ink)
+      }
+    }
+
+    patches.quarter_centers(quarter, count, edit centers)
+    @chart.land_boxes(centers, extents, edit inks[quarter])
+  }
+
+  inks
+}
+
 // It's quicker to fill every quarter than to branch. The unsettled ones get painted over.
 inline fn Panel.fill_quarters<size>(edit self, tile: Spot, inks: [u32; 4]) {
+  proved require @has_tile(tile, 2 * size) and @width <= max_panel_columns
+  claim @is_filled_from(old self, tile, inks, size, 2 * size)
+
   at = @index_of(tile)
   for row in 0..2 * size {
+    invariant @is_filled_from(old self, tile, inks, size, row)
+
     edit line = @pixels[at + row * @width..][..2 * size]
     line[..size].copy_from([inks[row / size * 2]; size])
     line[size..].copy_from([inks[row / size * 2 + 1]; size])
@@ -214,8 +334,13 @@ inline fn Panel.fill_quarters<size>(edit self, tile: Spot, inks: [u32; 4]) {
 
 // Puts the quarters that have no color at the start of `places`, and returns how many there are.
 inline fn list_unsettled<size>(tile: Spot, inks: [u32; 4], edit places: [Spot]) -> Int {
+  claim 0 <= result <= places.size and lists_unsettled(places[..result], tile, inks, size, 4)
+
   var count = 0
   for quarter in 0..4 {
+    invariant 0 <= count <= places.size
+      and lists_unsettled(places[..count], tile, inks, size, quarter)
+
     places[count] = tile | u32(((quarter / 2 * size) << 16) | (quarter % 2 * size))
     count += Int(inks[quarter] >= torn)
   }

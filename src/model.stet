@@ -99,3 +99,8 @@ pub proof fn one_color_blends_to_itself(colors: [u32], color: Color) {
   require 1 <= colors.size <= 16, every each in colors { each == color }
   claim blend(colors) == color
 }
+
+pub proof fn blend_is_a_color(colors: [u32]) {
+  require 1 <= colors.size <= 16
+  claim 0 <= blend(colors) <= 0xff_ffff
+}

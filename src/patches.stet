@@ -95,6 +95,12 @@ pub inline fn Patches.quarter_extents(self, count: F32, edit extents: Points) {
 
 // Undoes the steps, last first, and stops early if no patch is still afloat.
 pub inline fn Patches.undo(edit self, steps: [Step]) {
+  claim every k, ink in @inks {
+    ink == (old @inks)[k]
+      or ink >= torn
+      or any step in steps { step is :spread(spread) and spread.ink == ink }
+  }
+
   for step in reverse steps {
     match step {
       :spread(spread) => if @lift(spread) { break }
@@ -251,6 +257,8 @@ inline fn Patch.untwisted(self, twist: Twist) -> Patch {
 // Takes a drop off the bath, and returns whether no patch is still afloat. Undoing it brings a
 // point in to some distance f, and has a second derivative of at most r² / f³.
 inline fn Patches.lift(edit self, spread: Spread) -> Bool {
+  claim every k, ink in @inks { ink == (old @inks)[k] or ink >= torn or ink == spread.ink }
+
   var still_afloat: u32 = 0
   for k in 0..row_lanes {
     patch = @get(k)

@@ -129,3 +129,240 @@ proof fn bytes_join(red: Int, green: Int, blue: Int) {
   claim (u32(red) & 0xff_0000) | ((u32(green) >> 8) & 0xff00) | (u32(blue) >> 16)
     == red / 0x1_0000 * 0x1_0000 + green / 0x1_0000 * 0x100 + blue / 0x1_0000 by bits
 }
+
+// Pixels that are off the sheet get cropped.
+spec fn Painter.is_right_at(self, column: Int, row: Int, color: Int) -> Bool {
+  column >= @scene.width
+    or row >= @scene.height
+    or is_right(@scene, @is_exact(), column, row, color)
+}
+
+spec fn Painter.has_right_color(self, panel: Panel, spot: Spot) -> Bool {
+  @is_right_at(panel.left + column_of(spot), panel.top + row_of(spot), panel.color(spot))
+}
+
+proof fn point_is_right(painter: Painter, start: Point) {
+  spec (scene, color) =
+    (painter.scene, painter.color_after(traced(painter.strokes, :adrift(start))))
+  claim is_ink_or_paper(scene.steps, scene.paper, color)
+  claim if painter.is_exact() {
+    color == traced(scene.steps, :adrift(start)).color(scene.paper)
+  }
+
+  model.tracing_goes_on(painter.drops, painter.strokes, :adrift(start))
+  model.tracing_finds_an_ink(scene.steps, start)
+  model.tracing_finds_an_ink(painter.strokes, start)
+}
+
+proof fn traced_pixel_is_right(painter: Painter, left: Size, top: Size, spot: Spot) {
+  spec (column, row) = (left + column_of(spot), top + row_of(spot))
+  spec (scene, colors) = (painter.scene, painter.colors_in(left, top, spot))
+  claim is_right(scene, painter.is_exact(), column, row, blend(colors))
+
+  prove every number, color in colors {
+    is_ink_or_paper(scene.steps, scene.paper, color)
+      and (not painter.is_exact() or color == colors_in(scene, column, row)[number])
+  } by {
+    point_is_right(painter, painter.point_of(left, top, spot, number))
+  }
+
+  prove if painter.is_exact() { colors == colors_in(scene, column, row) }
+  model.blend_is_a_color(colors)
+  if scene.smoothing == 1 { model.one_color_blends_to_itself(colors, colors[0]) }
+}
+
+proof fn filled_pixel_is_right(
+  painter: Painter,
+  left: Size,
+  top: Size,
+  tiles: [Spot; row_lanes],
+  size: Size,
+  inks: [[u32; row_lanes]; 4],
+  lane: Size,
+  spot: Spot,
+) {
+  require lane < row_lanes, 1 <= size <= tile_size / 2, holds(tiles[lane], 2 * size, spot)
+  require painter.quarter_inks(left, top, tiles, size) returns _
+  require painter.quarter_inks(left, top, tiles, size) == inks
+
+  spec quarter = quarter_with(tiles[lane], size, spot)
+  spec (column, row, ink) = (left + column_of(spot), top + row_of(spot), inks[quarter][lane])
+  claim ink >= torn or painter.is_right_at(column, row, ink)
+
+  across = column_of(spot) - column_of(tiles[lane]) - quarter % 2 * size
+  down = row_of(spot) - row_of(tiles[lane]) - quarter / 2 * size
+  if painter.is_exact()
+      and ink < torn
+      and column < painter.scene.width
+      and row < painter.scene.height {
+    prove painter.patch_is_true(Ask { left, top, tiles, size, lane, quarter, across, down })
+    model.one_color_blends_to_itself(colors_in(painter.scene, column, row), ink)
+  }
+}
+
+spec fn holds(tile: Spot, size: Int, spot: Spot) -> Bool {
+  column_of(tile) <= column_of(spot) < column_of(tile) + size
+    and row_of(tile) <= row_of(spot) < row_of(tile) + size
+}
+
+// Returns the corner of one of a tile's quarters, which have this size.
+spec fn quarter_of(tile: Spot, size: Int, quarter: Int) -> Spot {
+  tile
+    | (if quarter >= 2 { u32.wrap(size * 0x1_0000) } else { 0 })
+    | (if quarter % 2 == 1 { u32.wrap(size) } else { 0 })
+}
+
+spec fn quarter_with(tile: Spot, size: Int, spot: Spot) -> Int {
+  (if row_of(spot) < row_of(tile) + size { 0 } else { 2 })
+    + (if column_of(spot) < column_of(tile) + size { 0 } else { 1 })
+}
+
+proof fn quarters_fit(panel: Panel, tile: Spot, size: Int, quarter: Int) {
+  require size is 1 | 2 | 4, 0 <= quarter < 4, panel.has_tile(tile, 2 * size)
+  claim panel.has_tile(quarter_of(tile, size, quarter), size)
+  claim every spot: Spot {
+    if holds(tile, 2 * size, spot) and quarter_with(tile, size, spot) == quarter {
+      holds(quarter_of(tile, size, quarter), size, spot)
+    }
+  }
+
+  prove column_of(quarter_of(tile, size, quarter))
+      == column_of(tile) + if quarter % 2 == 1 { size } else { 0 } by {
+    cases size
+  }
+
+  prove row_of(quarter_of(tile, size, quarter))
+      == row_of(tile) + if quarter >= 2 { size } else { 0 } by {
+    cases size
+  }
+}
+
+spec fn covers(tiles: [Spot], size: Int, spot: Spot) -> Bool {
+  any tile in tiles { holds(tile, size, spot) }
+}
+
+// Every pixel of the panel is right, apart from those in these tiles.
+spec fn Painter.has_painted(self, panel: Panel, tiles: [Spot], size: Int) -> Bool {
+  (every tile in tiles { panel.has_tile(tile, size) }) and every spot: Spot {
+    if panel.has_tile(spot, 1) { @has_right_color(panel, spot) or covers(tiles, size, spot) }
+  }
+}
+
+// The same, while the tiles that are left are being divided into quarters.
+spec fn Painter.is_dividing(
+  self,
+  panel: Panel,
+  quarters: [Spot],
+  tiles: [Spot],
+  size: Int,
+) -> Bool {
+  (every quarter in quarters { panel.has_tile(quarter, size) })
+    and (every tile in tiles { panel.has_tile(tile, 2 * size) })
+    and every spot: Spot {
+      if panel.has_tile(spot, 1) {
+        @has_right_color(panel, spot)
+          or covers(quarters, size, spot)
+          or covers(tiles, 2 * size, spot)
+      }
+    }
+}
+
+proof fn dividing_loses_nothing(
+  painter: Painter,
+  panel: Panel,
+  before: [Spot],
+  after: [Spot],
+  tiles: [Spot],
+  count: Int,
+  size: Int,
+) {
+  require size is 1 | 2 | 4,
+    0 <= count <= tiles.size,
+    painter.is_dividing(panel, before, tiles, size)
+  require after.size == before.size + 4 * count, after[..before.size] == before
+  require every i in 0..4 * count {
+    after[before.size + i] == quarter_of(tiles[i / 4], size, i % 4)
+  }
+
+  claim painter.is_dividing(panel, after, tiles[count..], size)
+
+  prove every i in before.size..after.size { panel.has_tile(after[i], size) } by {
+    quarters_fit(panel, tiles[(i - before.size) / 4], size, (i - before.size) % 4)
+  }
+
+  prove every k in 0..count {
+    every spot: Spot {
+      if holds(tiles[k], 2 * size, spot) { covers(after, size, spot) }
+    }
+  } by {
+    quarters_fit(panel, tiles[k], size, quarter_with(tiles[k], size, spot))
+    prove holds(after[before.size + 4 * k + quarter_with(tiles[k], size, spot)], size, spot)
+  }
+}
+
+// The first `rows` of the tile have their quarters' inks, and the rest of the panel is as it was.
+spec fn Panel.is_filled_from(
+  self,
+  before: Panel,
+  tile: Spot,
+  inks: [u32; 4],
+  size: Int,
+  rows: Int,
+) -> Bool {
+  @has_place_of(before) and every spot: Spot {
+    if @has_tile(spot, 1) {
+      is_filled = holds(tile, 2 * size, spot) and row_of(spot) < row_of(tile) + rows
+      @color(spot)
+        == if is_filled { inks[quarter_with(tile, size, spot)] } else { before.color(spot) }
+    }
+  }
+}
+
+// The list has only quarters of the tile, and has each of the first `count` that has no color.
+spec fn lists_unsettled(list: [Spot], tile: Spot, inks: [u32; 4], size: Int, count: Int) -> Bool {
+  (every spot in list {
+    any quarter in 0..4 { spot == quarter_of(tile, size, quarter) }
+  })
+    and every quarter in 0..4 {
+      if quarter < count and inks[quarter] >= torn { list.has(quarter_of(tile, size, quarter)) }
+    }
+}
+
+proof fn filling_loses_nothing(
+  painter: Painter,
+  unfilled: Panel,
+  panel: Panel,
+  before: [Spot],
+  after: [Spot],
+  tiles: [Spot],
+  inks: [u32; 4],
+  size: Int,
+) {
+  require size is 1 | 2 | 4, tiles.size > 0, painter.is_dividing(unfilled, before, tiles, size)
+  require panel.is_filled_from(unfilled, tiles[0], inks, size, 2 * size)
+  require before.size <= after.size, after[..before.size] == before
+  require lists_unsettled(after[before.size..], tiles[0], inks, size, 4)
+  require every spot: Spot {
+    if holds(tiles[0], 2 * size, spot) and inks[quarter_with(tiles[0], size, spot)] < torn {
+      painter.is_right_at(
+        panel.left + column_of(spot),
+        panel.top + row_of(spot),
+        inks[quarter_with(tiles[0], size, spot)],
+      )
+    }
+  }
+
+  claim painter.is_dividing(panel, after, tiles[1..], size)
+
+  prove every quarter in 0..4 { panel.has_tile(quarter_of(tiles[0], size, quarter), size) } by {
+    quarters_fit(panel, tiles[0], size, quarter)
+  }
+
+  prove every spot: Spot {
+    if holds(tiles[0], 2 * size, spot) and inks[quarter_with(tiles[0], size, spot)] >= torn {
+      covers(after, size, spot)
+    }
+  } by {
+    quarters_fit(panel, tiles[0], size, quarter_with(tiles[0], size, spot))
+  }
+}
