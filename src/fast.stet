@@ -3,13 +3,16 @@
 // Before that, it carries whole tiles back as patches, to skip those that are all one color.
 part proofs/fast
 
+import arrays
 import masks
 import cpu/simd512
 import ./block { Block, afloat, colors_at, lanes, row_lanes }
 import ./chart { Chart, Grid }
 import ./formulas { Point, Step }
+import ./lines { Lines, color_in }
 import ./model {
-  Trace, blend, blue_of, colors_in, green_of, is_ink_or_paper, is_right, point_in, red_of, traced,
+  Trace, blend, blue_of, colors_in, green_of, is_ink_or_paper, is_right, point_in, red_of, shows,
+  traced,
 }
 import ./patches { Patch, Patches, Points, torn }
 import ./plain
@@ -17,17 +20,23 @@ import ./recipe { Color }
 import ./scene { Scene, cell_center }
 
 // The chart stands for `drops`, which come before the `strokes`. Those may include more drops.
-pub type Painter { scene: Scene, drops: List<Step>, strokes: List<Step>, chart: Chart }
+pub type Painter { pub readonly scene: Scene, drops: List<Step>, strokes: List<Step>, chart: Chart }
   claim identical(@scene.steps, @drops + @strokes)
   claim @chart.has_only_inks_of(@drops, @scene.paper)
 
 // Returns the pixels of `count` rows, starting at row `top`. They're the same however many points
-// the painter is prepared for. This carries the claims, while main uses a painter a band at a time.
+// the painter is prepared for. This reads back the bands that main would write, for the tests to
+// compare with the plain version's.
 pub fn rows(scene: Scene, top: Size, count: Size, planned_points: u32) -> List<Color> {
   require top + count <= scene.height
   tested claim same as plain.rows
-  tested claim if scene.smoothing == 1 {
+  claim result.size == count * scene.width
+  claim if scene.smoothing == 1 {
     every color in result { is_ink_or_paper(scene.steps, scene.paper, color) }
+  }
+
+  claim if Painter.prepared_for(scene, planned_points).is_exact() {
+    if plain.rows(scene, top, count) returns pixels { result == pixels }
   }
 
   Painter.prepared_for(scene, planned_points).rows(top, count)
@@ -67,6 +76,8 @@ data Ask {
 } where size <= tile_size / 2 and lane < row_lanes and quarter < 4 and across < size and down < size
 
 pub fn Painter.of(scene: Scene) -> Painter {
+  claim identical(result.scene, scene)
+
   Painter.prepared_for(scene, scene.width * scene.height * scene.smoothing * scene.smoothing)
 }
 
@@ -81,6 +92,8 @@ fn chart_size(points: Int, drop_count: Int) -> Int {
 }
 
 fn Painter.prepared_for(scene: Scene, points: Int) -> Painter {
+  claim identical(result.scene, scene)
+
   (low, high) = reach_of(scene)
   drop_count = scene.steps.find_where(step => step is not :spread(_)) else scene.steps.size
   drops = scene.steps[..drop_count]
@@ -127,15 +140,20 @@ simd fn reach_of(scene: Scene) -> (Point, Point) {
 }
 
 fn Painter.rows(self, top: Size, count: Size) -> List<Color> {
-  width = @scene.width
-  var pixels = List.filled(count * width, @scene.paper)
-  for first in 0..count by band_rows {
-    @paint(top + first, min(band_rows, count - first), (row, left, colors) => {
-      for k, color in colors { pixels[(first + row) * width + left + k] = Color(color) }
-    })
+  require top + count <= @scene.height
+  claim result.size == count * @scene.width
+  claim every i, color in result {
+    is_right(@scene, @is_exact(), i % @scene.width, top + i / @scene.width, color)
   }
 
-  pixels
+  bands = List.filled_by(count.ceil_div(band_rows), number => {
+    @paint(top + number * band_rows, min(band_rows, count - number * band_rows))
+  })
+
+  List.filled_by(count * @scene.width, i => {
+    row = i / @scene.width
+    bands[row / band_rows].color(i % @scene.width, row % band_rows)
+  })
 }
 
 pub const band_rows = tile_size
@@ -143,19 +161,46 @@ pub const band_rows = tile_size
 // A band is painted in panels of at most this many columns, which fit in a core's cache.
 const max_panel_columns = 3072
 
-// Paints up to `band_rows` rows. It passes `put` each piece of a row, after the piece's row in the
-// band and its first column.
-pub fn Painter.paint(self, top: Size, count: Size, put: fn(Size, Size, [u32])) {
-  require count <= band_rows
+// Paints up to `band_rows` rows, starting at row `top`.
+pub fn Painter.paint(self, top: Size, count: Size) -> Lines {
+  require count <= band_rows, top + count <= @scene.height
+  claim result.count == count and shows(result, @scene, @is_exact(), top)
 
+  var lines = Lines.black(@scene.width, count), left: Size = 0
   columns = @scene.width.ceil_div(@scene.width.ceil_div(max_panel_columns))
-  for left in 0..@scene.width by columns {
+  prove columns <= max_panel_columns
+  while left < @scene.width {
+    invariant lines.width == @scene.width and lines.count == count and left <= @scene.width
+    invariant every y in 0..count {
+      every x in 0..left {
+        is_right(@scene, @is_exact(), x, top + y, color_in(lines.bytes, lines.width, x, y))
+      }
+    }
+
     width = min(columns, @scene.width - left)
     panel = @paint_panel(left, top, width.round_up(tile_size))
     for row in 0..count {
-      put(row, left, panel.pixels.chunk(row, panel.width)[..width])
+      invariant lines.width == @scene.width and lines.count == count
+      invariant every y in 0..count {
+        every x in 0..if y < row { left + width } else { left } {
+          is_right(@scene, @is_exact(), x, top + y, color_in(lines.bytes, lines.width, x, y))
+        }
+      }
+
+      colors = panel.pixels.chunk(row, panel.width)[..width]
+      prove every x, color in colors {
+        is_right(@scene, @is_exact(), left + x, top + row, color)
+      } by {
+        prove @has_right_color(panel, u32(row * 0x1_0000 + x))
+      }
+
+      lines.put(row, left, colors)
     }
+
+    left += width
   }
+
+  lines
 }
 
 const tile_size = 8
@@ -279,7 +324,7 @@ simd fn Painter.quarter<size>(self, tiles: [Spot], edit panel: Panel) -> List<Sp
 
 // Carries each tile back as a patch, and returns the colors of the tiles' first quarters, then of
 // their second ones, and so on. A quarter that may have several colors gets `torn` or `afloat`.
-inline fn Painter.quarter_inks(
+simd fn Painter.quarter_inks(
   self,
   left: Size,
   top: Size,
@@ -292,13 +337,13 @@ inline fn Painter.quarter_inks(
     }
   }
 
+  simd512.enable()
   (side, pitch) = (i32(@scene.smoothing), @scene.pitch())
   (x, y, count) = (i32(left) * side, i32(top) * side, F32(2 * size * side))
   var patches = Patches.new(), centers = Points {}, extents = Points {}
-  for k in 0..row_lanes {
-    (column, row) = (i32(tiles[k] & 0xffff), i32(tiles[k] >> 16))
-    patches.put(k, Patch.of(x + column * side, y + row * side, count, pitch))
-  }
+  columns = arrays.map(tiles, tile => x + i32(tile & 0xffff) * side)
+  rows = arrays.map(tiles, tile => y + i32(tile >> 16) * side)
+  patches.start(columns, rows, count, pitch)
 
   patches.undo(@strokes)
   patches.quarter_extents(count, edit extents)

@@ -7,6 +7,7 @@ import io
 import parallel
 import system
 import ./fast { Painter }
+import ./lines { Lines }
 import ./notation
 import ./palettes { Palette }
 import ./plain
@@ -71,15 +72,13 @@ fn parse_recipe(bytes: [u8]) -> Recipe {
 fn paint_band(scene: Scene, painter: Painter?, number: Size) -> Band {
   top = number * fast.band_rows
   count = min(fast.band_rows, scene.height - top)
-  Band.of(scene.width, count, put => {
-    if painter is some(ready) {
-      ready.paint(top, count, put)
-    } else {
-      for row in 0..count {
-        put(row, 0, plain.rows(scene, top + row, 1).map(color => u32(color)))
-      }
-    }
-  })
+  if painter is some(ready) { return Band.of(ready.paint(top, count)) }
+  var lines = Lines.black(scene.width, count)
+  for row in 0..count {
+    lines.put(row, 0, plain.rows(scene, top + row, 1).map(color => u32(color)))
+  }
+
+  Band.of(lines)
 }
 
 fn band_numbers(scene: Scene) -> List<Size> {

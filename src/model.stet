@@ -1,6 +1,7 @@
 // What a sheet looks like, in the terms that the claims use. None of this is built. The plain
 // version and the vector one are each tied to it.
 import ./formulas { Point, Step }
+import ./lines { Lines, color_in }
 import ./recipe { Color }
 import ./scene { Scene, cell_center }
 
@@ -75,6 +76,15 @@ pub spec fn is_right(scene: Scene, is_exact: Bool, column: Int, row: Int, color:
   0 <= color <= 0xff_ffff
     and (scene.smoothing > 1 or is_ink_or_paper(scene.steps, scene.paper, color))
     and (not is_exact or color == pixel_at(scene, column, row))
+}
+
+// The lines are as wide as the sheet, and have the right pixels for its rows from `top` on.
+pub spec fn shows(lines: Lines, scene: Scene, is_exact: Bool, top: Int) -> Bool {
+  lines.width == scene.width and every row in 0..lines.count {
+    every column in 0..scene.width {
+      is_right(scene, is_exact, column, top + row, color_in(lines.bytes, lines.width, column, row))
+    }
+  }
 }
 
 pub proof fn tracing_finds_an_ink(steps: [Step], start: Point) {

@@ -74,6 +74,17 @@ pub inline fn Patches.put(edit self, k: Size, patch: Patch) {
   @blurs.put(k, patch.blur)
 }
 
+// Gives each lane the patch for a square of points, as `Patch.of` does.
+pub simd fn Patches.start(
+  edit self,
+  columns: [i32; row_lanes],
+  rows: [i32; row_lanes],
+  count: F32,
+  pitch: F32,
+) {
+  for k in 0..row_lanes { @put(k, Patch.of(columns[k], rows[k], count, pitch)) }
+}
+
 // Each quarter of a patch's points is in a box. These give the boxes, for patches that have `count`
 // points on a side. The quarters are numbered in reading order.
 pub inline fn Patches.quarter_centers(self, number: Int, count: F32, edit centers: Points) {
@@ -85,7 +96,7 @@ pub inline fn Patches.quarter_centers(self, number: Int, count: F32, edit center
   }
 }
 
-pub inline fn Patches.quarter_extents(self, count: F32, edit extents: Points) {
+pub simd fn Patches.quarter_extents(self, count: F32, edit extents: Points) {
   share = (0.5 * count - 1.0) / (count - 1.0) + 8.0 * roundoff
   for k in 0..row_lanes {
     sides = @acrosses.get(k).abs().plus(@downs.get(k).abs())

@@ -1,8 +1,7 @@
 // Writes a PNG a band of rows at a time, so that a large sheet needn't fit in memory. The image has
 // 8 bits each of red, green and blue, and isn't compressed.
 import crc
-
-pub type Side = Int where 1 <= it < 1 << 31
+import ./lines { Lines, Side, line_size }
 
 const signature: [u8] = [0x89, 'P', 'N', 'G', '\r', '\n', 0x1a, '\n']
 const eight_bit_rgb: [u8] = [8, 2, 0, 0, 0]
@@ -11,33 +10,10 @@ const unit_is_meter: [u8] = [1]
 const zlib_header: [u8] = [0x78, 0x01]
 const max_block_bytes = 65_535  // This is the most that one of DEFLATE's stored blocks holds.
 
-// Some rows of an image, as the file has them. Any core can make one.
-pub type Band { lines: List<u8>, sums: Sums }
+// Some rows of an image, with their share of its checksum. Any core can make one.
+pub type Band { pub readonly lines: Lines, sums: Sums }
 
-// `paint` is given a function to call with each piece of a row: its row in the band, its first
-// column, and its colors.
-pub fn Band.of(width: Side, row_count: Size, paint: fn(fn(Size, Size, [u32]))) -> Band {
-  var lines = List.filled(row_count * line_size(width), u8(0))
-  paint((row, left, colors) => {
-    at = row * line_size(width) + 1 + 3 * left
-    pack(colors, edit lines[at..at + 3 * colors.size])
-  })
-
-  Band { sums: Sums.of(lines), lines }
-}
-
-// Each line starts with a zero, which says that it isn't filtered.
-fn line_size(width: Side) -> Int { 1 + 3 * width }
-
-simd fn pack(colors: [u32], edit bytes: [u8]) {
-  require bytes.size == 3 * colors.size
-
-  for k in 0..colors.size {
-    bytes[3 * k] = u8.wrap(colors[k] >> 16)
-    bytes[3 * k + 1] = u8.wrap(colors[k] >> 8)
-    bytes[3 * k + 2] = u8.wrap(colors[k])
-  }
-}
+pub fn Band.of(take lines: Lines) -> Band { Band { sums: Sums.of(lines.bytes), lines } }
 
 // Turns bands into a file, which it passes to `add` in pieces. Each stored block is a chunk.
 pub type Encoder {
@@ -64,9 +40,9 @@ pub fn Encoder.start<E>(width: Side, height: Side, dpi: u16, add: fn([u8]) fails
 }
 
 pub fn Encoder.add<E>(edit self, band: Band, add: fn([u8]) fails E) {
-  if band.lines.size > @total - @written { panic("the image has no room for these rows") }
-  @sums = @sums.then(band.sums, band.lines.size)
-  var rest = band.lines[..]
+  if band.lines.bytes.size > @total - @written { panic("the image has no room for these rows") }
+  @sums = @sums.then(band.sums, band.lines.bytes.size)
+  var rest = band.lines.bytes[..]
   while not rest.is_empty() {
     if @written == @block_end {
       size = min(max_block_bytes, min(@total - @written, @run_size - @written % @run_size))

@@ -5,14 +5,13 @@ fn encode(width: Side, pixels: [Color], rows_at_a_time: Int) -> List<u8> {
   var file = List<u8>()
   var encoder = Encoder.start(width, pixels.size / width, 300, piece => file.extend(piece))
   for rows in pixels.map(color => u32(color)).chunks(rows_at_a_time * width) {
-    band = Band.of(width, rows.size / width, put => {
-      for row, colors in rows.chunks(width).list() {
-        put(row, 0, colors[..width / 2])
-        put(row, width / 2, colors[width / 2..])
-      }
-    })
+    var lines = Lines.black(width, rows.size / width)
+    for row, colors in rows.chunks(width).list() {
+      lines.put(row, 0, colors[..width / 2])
+      lines.put(row, width / 2, colors[width / 2..])
+    }
 
-    encoder.add(band, piece => file.extend(piece))
+    encoder.add(Band.of(lines), piece => file.extend(piece))
   }
 
   encoder.finish(piece => file.extend(piece))
