@@ -1,6 +1,7 @@
 // Writes a PNG a band of rows at a time, so that a large sheet needn't fit in memory. The image has
 // 8 bits each of red, green and blue, and isn't compressed.
 import crc
+import ./adler { Sums }
 import ./lines { Lines, Side, line_size }
 
 const signature: [u8] = [0x89, 'P', 'N', 'G', '\r', '\n', 0x1a, '\n']
@@ -22,7 +23,7 @@ pub type Encoder {
   written: Size = 0,
   block_end: Size = 0,
   block_crc: u32 = 0,
-  sums: Sums = Sums { low: 1 },
+  sums: Sums = Sums.new(),
 }
 
 // Where the blocks end makes no difference to the image. They end where they always have, so that a
@@ -64,7 +65,7 @@ pub fn Encoder.add<E>(edit self, band: Band, add: fn([u8]) fails E) {
 
 pub fn Encoder.finish<E>(self, add: fn([u8]) fails E) {
   if @written < @total { panic("the image lacks some rows") }
-  add(chunk("IDAT", concat([block_header(0, is_last: true), @sums.bytes()])))
+  add(chunk("IDAT", concat([block_header(0, is_last: true), @sums.checksum(@total)])))
   add(chunk("IEND", []))
 }
 
@@ -75,56 +76,4 @@ fn block_header(size: u16, is_last: Bool) -> List<u8> {
 fn chunk(kind: Str, contents: [u8]) -> List<u8> {
   checksum = crc.crc32(crc.crc32(0, kind), contents)
   concat([u32(contents.size).be_bytes(), kind, contents, checksum.be_bytes()])
-}
-
-// The sums of the Adler-32 checksum that ends a zlib stream (RFC 1950). `low` adds up the bytes,
-// and `high` adds up what `low` was after each. A stream's `low` starts at 1.
-type Sums { low: u16 = 0, high: u16 = 0 }
-
-const adler_modulus = 65_521
-
-fn Sums.reduced(low: Int, high: Int) -> Sums {
-  Sums { low: u16(low % adler_modulus), high: u16(high % adler_modulus) }
-}
-
-// Returns the sums once `size` more bytes, whose own sums are `more`, have followed.
-fn Sums.then(self, more: Sums, size: Size) -> Sums {
-  Sums.reduced(Int(@low) + more.low, Int(@high) + more.high + size % adler_modulus * @low)
-}
-
-fn Sums.bytes(self) -> List<u8> { concat([@high.be_bytes(), @low.be_bytes()]) }
-
-const sum_lanes = 64
-
-// After this many bytes each, the lanes' sums are under 255 * 4096 * 4097 / 2, and so fit a u32.
-const max_sum_rows = 4096
-
-// Each lane sums every 64th byte.
-simd fn Sums.of(bytes: [u8]) -> Sums {
-  var sums = Sums {}
-  for part in bytes.chunks(sum_lanes * max_sum_rows) {
-    row_count = part.size / sum_lanes
-    var lows = [u32(0); sum_lanes], highs = [u32(0); sum_lanes]
-    for row in 0..row_count {
-      for k in 0..sum_lanes {
-        lows[k] = lows[k] +% u32(part[row * sum_lanes + k])
-        highs[k] = highs[k] +% lows[k]
-      }
-    }
-
-    var low = 0, high = 0
-    for k in 0..sum_lanes {
-      low += lows[k]
-      high += sum_lanes * Int(highs[k]) - k * Int(lows[k])
-    }
-
-    for byte in part[row_count * sum_lanes..] {
-      low += byte
-      high += low
-    }
-
-    sums = sums.then(Sums.reduced(low, high), part.size)
-  }
-
-  sums
 }

@@ -39,13 +39,3 @@ test "rows may fill a block exactly, or run on into the next" {
   pixels = List.filled_by(28 * height, i => Color(0xff_ffff - i))
   expect read_png(encode(28, pixels, each(100, height))).pixels == pixels.map(color => u32(color))
 }
-
-test "the checksum is Adler-32" {
-  checksum = Sums { low: 1 }.then(Sums.of("Wiki"), 4).then(Sums.of("pedia"), 5)
-  expect checksum.bytes() == [0x11, 0xe6, 0x03, 0x98]
-}
-
-test "the lanes' sums don't overflow" {
-  size = sum_lanes * max_sum_rows + 100
-  expect Sums.of(List.filled(size, 255)) == Sums.reduced(255 * size, 255 * size * (size + 1) / 2)
-}
