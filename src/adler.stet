@@ -47,10 +47,9 @@ pub proof fn sums_join(sums: Sums, bytes: [u8], more: Sums, later: [u8], size: S
 }
 
 // Returns the checksum of a stream of this size that has these sums. Its `low` starts at 1.
-pub fn Sums.checksum(self, size: Size) -> List<u8> {
-  claim every bytes: List<u8> {
-    if @are_of(bytes) and bytes.size == size { result == checksum_of(bytes) }
-  }
+pub fn Sums.checksum(self, size: Size, bytes: ProofOnly<List<u8>>) -> List<u8> {
+  proved require @are_of(bytes) and bytes.size == size
+  claim result == checksum_of(bytes)
 
   whole = Sums { low: 1 }.then(self, size)
   concat([whole.high.be_bytes(), whole.low.be_bytes()])

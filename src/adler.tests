@@ -1,5 +1,6 @@
 test "the checksum is Adler-32" {
-  expect Sums.of("Wiki").then(Sums.of("pedia"), 5).checksum(9) == [0x11, 0xe6, 0x03, 0x98]
+  expect Sums.of("Wiki").then(Sums.of("pedia"), 5).checksum(9, proof_only("Wikipedia".bytes))
+    == [0x11, 0xe6, 0x03, 0x98]
 }
 
 test "the lanes' sums don't overflow" {

@@ -11,7 +11,13 @@ pub fn line_size(width: Side) -> Int { 1 + 3 * width }
 
 pub spec fn are_lines(bytes: [u8], width: Side, count: Int) -> Bool {
   bytes.size == count * line_size(width)
-    and every row in 0..count { bytes.get(row * line_size(width)) == 0 }
+    and every row in 0..count { filter_in(bytes, width, row) == 0 }
+}
+
+spec fn filter_in(bytes: [u8], width: Side, row: Int) -> u8? {
+  opaque
+
+  bytes.get(row * line_size(width))
 }
 
 // Returns the color that a reader of these lines finds at a pixel.
@@ -67,5 +73,32 @@ simd fn pack(colors: [u32], edit bytes: [u8]) {
     bytes[3 * k] = u8.wrap(colors[k] >> 16)
     bytes[3 * k + 1] = u8.wrap(colors[k] >> 8)
     bytes[3 * k + 2] = u8.wrap(colors[k])
+  }
+}
+
+// Lines that follow others keep their pixels, lower down.
+pub proof fn lines_join(bytes: [u8], count: Size, more: Lines) {
+  require are_lines(bytes, more.width, count)
+
+  spec (width, both) = (more.width, bytes + more.bytes)
+  claim are_lines(both, width, count + more.count)
+  claim every row in 0..count + more.count {
+    every column in 0..width {
+      color_in(both, width, column, row)
+        == if row < count {
+          color_in(bytes, width, column, row)
+        } else {
+          color_in(more.bytes, width, column, row - count)
+        }
+    }
+  }
+
+  prove every row in 0..count + more.count {
+    filter_in(both, width, row)
+      == if row < count {
+        filter_in(bytes, width, row)
+      } else {
+        filter_in(more.bytes, width, row - count)
+      }
   }
 }

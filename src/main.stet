@@ -102,7 +102,7 @@ fn Saving.add(edit self, band: Band) {
 fn save_image(path: Path, scene: Scene, painter: Painter?) {
   file_changes.save_by_writer(path, file => {
     encoder = Encoder.start(scene.width, scene.height, u16(scene.dpi), piece => file.add(piece))
-    saved = cores.fold(
+    var saved = cores.fold(
       band_numbers(scene),
       :in_order,
       Saving { encoder, file: file.take() },
