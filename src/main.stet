@@ -6,12 +6,9 @@ import file_details
 import io
 import parallel
 import system
-import ./fast { Painter }
-import ./lines { Lines }
+import ./image { Png, Sheet, Strip }
 import ./notation
 import ./palettes { Palette }
-import ./plain
-import ./png { Band, Encoder }
 import ./recipe { Recipe }
 import ./samples { Millimeters, Pattern }
 import ./scene { Dpi, Scene, Smoothing }
@@ -68,74 +65,76 @@ fn parse_recipe(bytes: [u8]) -> Recipe {
   }
 }
 
-// The plain version has no painter.
-fn paint_band(scene: Scene, painter: Painter?, number: Size) -> Band {
-  top = number * fast.band_rows
-  count = min(fast.band_rows, scene.height - top)
-  if painter is some(ready) { return Band.of(ready.paint(top, count)) }
-  var lines = Lines.black(scene.width, count)
-  for row in 0..count {
-    lines.put(row, 0, plain.rows(scene, top + row, 1).map(color => u32(color)))
-  }
-
-  Band.of(lines)
-}
-
-fn band_numbers(scene: Scene) -> List<Size> {
-  List.filled_by(scene.height.ceil_div(fast.band_rows), number => number)
-}
-
-type Saving { encoder: Encoder, file: Writer, synced: Size = 0 }
+type Saving { image: Png, file: Writer, synced: Size = 0 }
 
 // A large image goes to the disk while it's being painted, so that the save's own sync is short.
 const max_unsynced_bytes = 16 << 20
 
-fn Saving.add(edit self, band: Band) {
-  @encoder.add(band, piece => @file.add(piece))
+fn Saving.add(edit self, strip: Strip) {
+  @image.add(strip, piece => @file.add(piece))
   if @file.position() - @synced > max_unsynced_bytes {
     @file.sync()
     @synced = @file.position()
   }
 }
 
+spec fn has_finished(sheet: Sheet) -> Bool {
+  any Png.finish(image, _) returned _ { image.is_unmixed and identical(image.sheet, sheet) }
+}
+
 // The cores take turns to write, while the others go on painting.
-fn save_image(path: Path, scene: Scene, painter: Painter?) {
+fn save_image(path: Path, sheet: Sheet) {
+  claim if succeeds { has_finished(sheet) }
+
   file_changes.save_by_writer(path, file => {
-    encoder = Encoder.start(scene.width, scene.height, u16(scene.dpi), piece => file.add(piece))
+    image = Png.start(sheet, piece => file.add(piece))
     var saved = cores.fold(
-      band_numbers(scene),
+      sheet.tops(),
       :in_order,
-      Saving { encoder, file: file.take() },
-      number => paint_band(scene, painter, number),
-      (edit saving, take band) => saving.add(band),
+      Saving { image, file: file.take() },
+      top => sheet.strip(top),
+      (edit saving, take strip) => saving.add(strip),
     )
 
     file = take saved.file
-    saved.encoder.finish(piece => file.add(piece))
+    saved.image.finish(piece => file.add(piece))
   })
 }
 
-// Only one core can write to a pipe or a device, so this paints a few bands and then writes them.
-fn stream_image(out: Path?, scene: Scene, painter: Painter?) {
-  io.save_or_print(out, add => {
-    var encoder = Encoder.start(scene.width, scene.height, u16(scene.dpi), add)
-    for numbers in band_numbers(scene).chunks(4 * cores.count()) {
-      for band in parallel.map(numbers, number => paint_band(scene, painter, number)) {
-        encoder.add(band, add)
-      }
-    }
+// Only one core can write to a pipe or a device, so this paints a few strips and then writes them.
+fn stream_image(sheet: Sheet, add: fn([u8]) fails io.Error) {
+  claim if succeeds { has_finished(sheet) }
 
-    encoder.finish(add)
-  })
+  var image = Png.start(sheet, add)
+  for tops in sheet.tops().chunks(4 * cores.count()) {
+    invariant image.is_unmixed and identical(image.sheet, sheet)
+
+    for strip in parallel.map(tops, top => sheet.strip(top)) {
+      invariant image.is_unmixed and identical(image.sheet, sheet)
+
+      image.add(strip, add)
+    }
+  }
+
+  image.finish(add)
 }
 
 fn write_image(out: Path?, scene: Scene, is_plain: Bool) {
+  // It only succeeds once this scene's image is finished, so `Png.finish`'s claims are about it.
+  claim if succeeds {
+    any Png.finish(image, _) returned _ {
+      image.is_unmixed
+        and identical(image.sheet.scene, scene)
+        and (not is_plain or image.sheet.is_exact())
+    }
+  }
+
   if is_plain { cores.at_most(1) }
-  painter = if is_plain { none } else { Painter.of(scene) }
+  sheet = Sheet.of(scene, is_plain)
   if out is some(path) and is_file_or_missing(path) {
-    save_image(path, scene, painter)
+    save_image(path, sheet)
   } else {
-    stream_image(out, scene, painter)
+    io.save_or_print(out, add => stream_image(sheet, add))
   }
 }
 
