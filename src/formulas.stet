@@ -24,10 +24,17 @@ pub fn steps_of(actions: [Action]) -> List<Step> {
     if step is :spread(spread) { has_ink(actions, spread.ink) }
   }
 
+  // Nor do they lose any.
+  claim every action in actions {
+    if action is :drop(drop) {
+      any step in result { step is :spread(spread) and spread.ink == drop.ink }
+    }
+  }
+
   actions.flat_map(action => steps_for(action))
 }
 
-spec fn has_ink(actions: [Action], color: Color) -> Bool {
+pub spec fn has_ink(actions: [Action], color: Color) -> Bool {
   any action in actions { action is :drop(drop) and drop.ink == color }
 }
 

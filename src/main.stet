@@ -144,6 +144,15 @@ fn is_file_or_missing(path: Path) -> Bool {
 }
 
 fn render(recipe_path: Path?, options: Render) {
+  // It only succeeds once it has written the recipe that it read, with the options that it was
+  // given.
+  claim if succeeds { write_image returned _ }
+  claim before write_image(_, scene, is_plain) {
+    is_plain == options.plain and any parse_recipe(_) returned recipe {
+      Scene.of(recipe, options.dpi, options.smooth) is some(wanted) and identical(scene, wanted)
+    }
+  }
+
   source = read_source(recipe_path, options.out.path()) catch io.Error(e) {
     fail Failure.bad_request("{e}")
   }

@@ -1,12 +1,18 @@
 // What a sheet looks like, in the terms that the claims use. None of this is built. The plain
 // version and the vector one are each tied to it.
-import ./formulas { Point, Step }
+import ./formulas { Point, Step, has_ink, steps_of }
 import ./lines { Lines, color_in }
-import ./recipe { Color }
+import ./recipe { Color, Recipe }
 import ./scene { Scene, cell_center }
 
 pub spec fn is_ink_or_paper(steps: [Step], paper: Color, color: Int) -> Bool {
   color == paper or any step in steps { step is :spread(spread) and spread.ink == color }
+}
+
+// The steps' inks are those of the recipe's drops.
+pub proof fn inks_are_the_recipes(recipe: Recipe, color: Color) {
+  claim is_ink_or_paper(steps_of(recipe.actions), recipe.paper, color)
+    == (color == recipe.paper or has_ink(recipe.actions, color))
 }
 
 // How far a point has got on its way back.

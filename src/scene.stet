@@ -28,8 +28,16 @@ pub fn Scene.of(recipe: Recipe, dpi: Dpi, smoothing: Smoothing) -> Scene? {
   claim if result is some(scene) {
     identical(scene.steps, formulas.steps_of(recipe.actions))
       and scene.paper == recipe.paper
+      and scene.dpi == dpi
       and scene.smoothing == smoothing
   }
+
+  // It prints at the sheet's size, to the nearest pixel.
+  claim if result is some(scene) {
+    spans(scene.width, dpi, recipe.width) and spans(scene.height, dpi, recipe.height)
+  }
+
+  claim if result is none { spans(0, dpi, recipe.width) or spans(0, dpi, recipe.height) }
 
   Scene {
     steps: formulas.steps_of(recipe.actions),
@@ -41,7 +49,13 @@ pub fn Scene.of(recipe: Recipe, dpi: Dpi, smoothing: Smoothing) -> Scene? {
   }
 }
 
+spec fn spans(pixels: Int, dpi: Dpi, length: Length) -> Bool {
+  (F64(pixels) - length / 25.4 * F64(dpi)).abs() <= 0.500_001
+}
+
 fn pixels_along(length: Length, dpi: Dpi) -> Pixels? {
+  claim spans(result else 0, dpi, length)
+
   count = (length * F64(dpi) / mm_per_inch).round().to_int() else panic("a length is finite")
   if count == 0 { none } else { Pixels(count) }
 }
