@@ -72,3 +72,72 @@ test "a box gets a color only if all of it has that color" (
     }
   }
 }
+
+fn chart_over(steps: [Step], low: Point, span: Point, size: Int) -> Chart {
+  Chart.of(steps, 0, Grid.over(low, low.plus(span), size), 1 << 30)
+    else panic("the budget is ample")
+}
+
+// Tries each corner of every cell, from just inside it, which is where a seam would be missed.
+fn check_every_cell(chart: Chart, steps: [Step]) {
+  grid = chart.grid
+  (columns, inset) = (grid.columns * side, 0.497 / grid.cells_per_mm)
+  corners = List.filled_by(4 * columns * grid.rows * side, i => {
+    toward = Point { x: F32(i % 2 * 2 - 1), y: F32(i / 2 % 2 * 2 - 1) }
+    grid.cell_center(i / 4 % columns, i / 4 / columns).moved(toward, inset)
+  })
+
+  for points in corners.chunks(row_lanes) {
+    for k, ink in chart.inks_at(k => points[k]) {
+      if ink != afloat { expect ink == color_at(steps, 0, points[k]) }
+    }
+  }
+}
+
+test "every cell of a chart has its traced color, right into its corners" (
+  blobs: Blobs,
+  is_far: Bool,
+) {
+  origin: F32 = if is_far { -9000.0 } else { 0.0 }
+  steps = steps_of(blobs, origin)
+  check_every_cell(
+    chart_over(steps, Point { x: origin, y: origin }, Point { x: 9.0, y: 9.0 }, 12),
+    steps,
+  )
+}
+
+test "regions keep their own colors from one band to the next" {
+  blobs = List.filled_by(7, i => Blob { x: i % 2, y: 2 * i, radius: 1 + i % 2 })
+  steps = steps_of(blobs, 0.0)
+  chart = chart_over(steps, Point { x: 0.0, y: 0.0 }, Point { x: 0.4, y: 14.0 }, 150)
+  expect chart.grid.band_count() == 3
+  check_every_cell(chart, steps)
+}
+
+test "a square's clearance is its distance from the nearest one with a seam" (blobs: Blobs) {
+  chart = chart_over(steps_of(blobs, 0.0), Point { x: 0.0, y: 0.0 }, Point { x: 14.0, y: 9.0 }, 150)
+  columns = chart.grid.columns
+  crossed = List
+    .filled_by(chart.squares.size, at => at)
+    .filter(at => chart.squares[at] & detail_mask >= doubt)
+  for at, square in chart.squares {
+    moves = crossed.map(
+      other => max((at % columns - other % columns).abs(), (at / columns - other / columns).abs())
+    )
+    expect moves.min() == Int(square >> clearance_shift)
+  }
+}
+
+test "a point that's off the chart, or isn't a number, is in doubt" {
+  chart = Chart.bare(0, Point { x: 0.0, y: 0.0 }, Point { x: 8.0, y: 8.0 })
+  odd: F32 = each(-0.1, 17.0, -1e30, 1e30, F32.infinity(), -F32.infinity(), F32.infinity() * 0.0)
+  point = each(Point { x: odd, y: 4.0 }, Point { x: 4.0, y: odd })
+  expect chart.inks_at(k => if k == 0 { point } else { Point { x: 4.0, y: 4.0 } })[..2]
+    == [afloat, 0]
+
+  var centers = Points {}, inks = [afloat; row_lanes]
+  centers.put(0, point)
+  centers.put(1, Point { x: 4.0, y: 4.0 })
+  chart.land_boxes(centers, Points {}, edit inks)
+  expect inks[..2] == [afloat, 0]
+}

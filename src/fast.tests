@@ -105,3 +105,64 @@ test "a mean is rounded to the nearest whole number" {
     expect sums.means(count)[0] == (total + count / 2) / count * 0x01_0101
   }
 }
+
+// Tries what `Painter.is_exact` supposes of the patches, on a grid of tiles that needn't be
+// aligned, and returns how many quarters got a color.
+fn check_quarters(painter: Painter, left: Size, top: Size, size: Size) -> Int {
+  var tiles = [Spot(0); row_lanes], colored = 0
+  for k in 0..row_lanes { tiles[k] = u32(k / 8 * 3 * 0x1_0000 + k % 8 * 5) }
+  for quarter, inks in painter.quarter_inks(left, top, tiles, size) {
+    for k, ink in inks {
+      if ink >= torn { continue }
+      colored += 1
+      scene = painter.scene
+      (side, count) = (scene.smoothing, scene.smoothing * size)
+      x = (left + k % 8 * 5 + quarter % 2 * size) * side
+      y = (top + k / 8 * 3 + quarter / 2 * size) * side
+      for (across, down) in [(0, 0), (count - 1, 0), (0, count - 1), (count - 1, count - 1)] {
+        point = cell_center(i32(x + across), i32(y + down), scene.pitch())
+        expect plain.color_at(scene.steps, scene.paper, point) == ink
+      }
+    }
+  }
+
+  colored
+}
+
+type QuarterSize = Int where 1 <= it <= tile_size / 2
+type FewMoves = List<Move> where it.size <= 6
+
+test "a quarter gets a color only if its points have that color" (
+  moves: FewMoves,
+  size: QuarterSize,
+  smoothing: Smoothing,
+) {
+  scene = scene_of(small_sheet(50, 30, 0, actions_of(moves)), 254, smoothing)
+  _ = check_quarters(Painter.prepared_for(scene, 100_000), 1, 0, size)
+}
+
+// A painter that never took a shortcut would meet every claim, and be several times slower.
+test "most quarters of a gentle pattern get a color" {
+  recipe = notation.parse("""
+    sheet 5 3
+    ink red #aa0000
+    drop red at 2 1 radius 1
+    comb at 0 0 angle 70 distance 0.5 width 1 gap 3 wave 0.2 every 5
+    swirl at 3 2 radius 1 turns 0.05 width 2
+    drop red at 4 2 radius 0.4
+    """)
+  expect check_quarters(Painter.prepared_for(scene_of(recipe, 254, 2), 8_000_000), 0, 0, 2) > 128
+}
+
+test "a sheet that's wider than a panel has no break in it" {
+  set_time_limit(120s)
+  columns = max_panel_columns + each(0, 1)
+  recipe = notation.parse("""
+    sheet {F64(columns) / 10.0} 0.2
+    ink red #aa0000
+    drop red at 153.6 0 radius 0.3
+    drop red at 307.2 0 radius 0.2
+    """)
+  scene = scene_of(recipe, 254, 1)
+  expect scene.width == columns and whole(scene) == plain.rows(scene, 0, 2)
+}

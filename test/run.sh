@@ -33,3 +33,10 @@ cmp saved.png large.png
 "$PROGRAM" render recipe -o /dev/stdout > redirected.png
 cmp saved.png redirected.png
 "$PROGRAM" render recipe -o /dev/null
+
+# A save that fails partway, while other cores are still painting, leaves the old image.
+code=0
+(trap '' XFSZ; ulimit -f 4096; exec "$PROGRAM" render larger -o large.png --dpi 2400) 2> err || code=$?
+test "$code" = 3
+grep -q "couldn't write the image" err
+cmp saved.png large.png
