@@ -108,6 +108,28 @@ test "a patch holds its points, through a step that bends it" (
   _ = check_patch(actions, i32(column), i32(row), pitch_of(coarseness))
 }
 
+// From meters away, a point's distance is rounded by a good part of the gap between two points.
+type Meters = Int where 1 <= it <= 9
+
+test "a patch holds its points, on the ring of a distant drop or swirl" (
+  meters: Meters,
+  angle: Heading,
+  beyond: Place,
+  swirl: (Place, Span)?,
+  coarseness: Coarseness,
+) {
+  (distance, radians) = (1000.0 * F64(meters), F64(angle).to_radians())
+  center = Position { x: distance * radians.cos(), y: distance * radians.sin() }
+  radius = distance + offset(beyond) / 4.0
+  action: Action = if swirl is some((turns, width)) {
+    :swirl(Swirl { center, radius, turns: F64(turns) / 1000.0, width: length(width) })
+  } else {
+    :drop(Drop { ink: 7, center, radius })
+  }
+
+  _ = check_patch([action], 0, 0, pitch_of(coarseness))
+}
+
 test "a gentle step hardly blurs a patch" {
   step: Nearby = each(
     :drop(-20, -20, 10),
