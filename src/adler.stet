@@ -43,7 +43,6 @@ pub proof fn sums_join(sums: Sums, bytes: [u8], more: Sums, later: [u8], size: S
   claim sums.then(more, size).are_of(bytes + later)
 
   sums_of_sums_join(bytes, later)
-  product_reduces(size, bytes.sum())
 }
 
 // Returns the checksum of a stream of this size that has these sums. Its `low` starts at 1.
@@ -65,8 +64,6 @@ pub simd fn Sums.of(bytes: [u8]) -> Sums {
 
   var sums = Sums.new()
   for number in 0..bytes.size.ceil_div(lanes * max_rows) {
-    invariant sums.are_of(bytes[..min(number * lanes * max_rows, bytes.size)])
-
     part = bytes.chunk_up_to(number, lanes * max_rows)
     more = Sums.of_part(part)
     proof sums_join(sums, bytes[..number * lanes * max_rows], more, part, part.size)
@@ -83,7 +80,6 @@ inline fn Sums.of_part(part: [u8]) -> Sums {
 
   row_count = part.size / lanes
   var lows = [u32(0); lanes], highs = [u32(0); lanes]
-  proof empty_lanes_add_nothing(lows, lanes)
   for row in 0..row_count {
     invariant every k in 0..lanes { lows[k] <= 255 * row and highs[k] <= 255 * max_rows * row }
     invariant lows.sum() == part[..row * lanes].sum()
@@ -91,11 +87,6 @@ inline fn Sums.of_part(part: [u8]) -> Sums {
 
     spec (old_lows, old_highs, bytes) = (lows, highs, part[row * lanes..(row + 1) * lanes])
     for k in 0..lanes {
-      invariant every lane in 0..lanes {
-        lows[lane] == old_lows[lane] + (if lane < k { bytes[lane] } else { 0 })
-          and highs[lane] == old_highs[lane] + (if lane < k { lows[lane] } else { 0 })
-      }
-
       lows[k] = lows[k] +% u32(part[row * lanes + k])
       highs[k] = highs[k] +% lows[k]
     }
@@ -132,11 +123,6 @@ spec fn high_of(lows: [u32; lanes], highs: [u32; lanes], count: Int) -> Int {
     - (count - 1) * Int(lows[count - 1])
 }
 
-proof fn empty_lanes_add_nothing(zeros: [u32; lanes], count: Int) {
-  require 0 <= count <= lanes, every zero in zeros { zero == 0 }
-  claim high_of(zeros, zeros, count) == 0
-}
-
 proof fn lanes_add_a_row(
   old_lows: [u32; lanes],
   old_highs: [u32; lanes],
@@ -167,9 +153,4 @@ proof fn sums_of_sums_join(bytes: [u8], later: [u8]) {
     == sum_of_sums(bytes) + sum_of_sums(later) + later.size * bytes.sum()
 
   if later.size > 0 { sums_of_sums_join(bytes, later[..later.size - 1]) }
-}
-
-proof fn product_reduces(a: Int, b: Int) {
-  require a >= 0, b >= 0
-  claim a % modulus * (b % modulus) % modulus == a * b % modulus
 }

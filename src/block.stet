@@ -45,10 +45,6 @@ pub inline fn Block.undo(edit self, steps: [Step]) {
   var landed = [false; lanes / group]
   for at, step in reverse steps {
     invariant every k in 0..lanes {
-      if landed[k / group] { @inks[k] != afloat }
-    }
-
-    invariant every k in 0..lanes {
       identical(traced(steps[..at], @trace(k)), traced(steps, (old self).trace(k)))
     }
 
@@ -77,8 +73,6 @@ pub inline fn Block.undo(edit self, steps: [Step]) {
       :sway(sway) => @carry(point => sway.undo(point))
       :twist(twist) => @untwist(twist)
     }
-
-    prove every k in 0..lanes { identical(@trace(k), before.trace(k).before(step)) }
   }
 }
 
@@ -146,13 +140,6 @@ pub simd fn colors_at(steps: [Step], paper: Color, points: [Point]) -> List<u32>
   simd512.enable()
   var colors = List<u32>(), start = Block {}
   for number in 0..points.size.ceil_div(lanes) {
-    invariant colors.size == min(number * lanes, points.size)
-    invariant every i in 0..colors.size {
-      colors[i] == traced(steps, :adrift(points[i])).color(paper)
-    }
-
-    invariant every k in 0..lanes { start.inks[k] == afloat }
-
     batch = points.chunk_up_to(number, lanes)
     for k in 0..lanes { start.put(k, batch[min(k, batch.size - 1)]) }
 

@@ -168,19 +168,10 @@ pub fn Painter.paint(self, top: Size, count: Size) -> Lines {
 
   var lines = Lines.black(@scene.width, count), left: Size = 0
   columns = @scene.width.ceil_div(@scene.width.ceil_div(max_panel_columns))
-  prove columns <= max_panel_columns
   while left < @scene.width {
-    invariant lines.width == @scene.width and lines.count == count and left <= @scene.width
-    invariant every y in 0..count {
-      every x in 0..left {
-        is_right(@scene, @is_exact(), x, top + y, color_in(lines.bytes, lines.width, x, y))
-      }
-    }
-
     width = min(columns, @scene.width - left)
     panel = @paint_panel(left, top, width.round_up(tile_size))
     for row in 0..count {
-      invariant lines.width == @scene.width and lines.count == count
       invariant every y in 0..count {
         every x in 0..if y < row { left + width } else { left } {
           is_right(@scene, @is_exact(), x, top + y, color_in(lines.bytes, lines.width, x, y))
@@ -237,8 +228,6 @@ simd fn divide_all(tiles: [Spot], size: u16, edit quarters: [Spot]) {
 
   (right, down) = (u32(size), u32(size) << 16)
   for k, tile in tiles {
-    invariant every i in 0..4 * k { quarters[i] == quarter_of(tiles[i / 4], size, i % 4) }
-
     quarters[4 * k] = tile
     quarters[4 * k + 1] = tile | right
     quarters[4 * k + 2] = tile | down
@@ -261,7 +250,7 @@ simd fn Painter.quarter<size>(self, tiles: [Spot], edit panel: Panel) -> List<Sp
   var spots = [Spot(0); row_lanes], credit = 0
   quarter_points = (size * @scene.smoothing).pow(2)
   for number in 0..tiles.size.ceil_div(row_lanes) {
-    invariant panel.has_place_of(old panel) and kept <= unsettled.size
+    // Each pixel is right, or is in a quarter that's been kept, or in a tile that's still to come.
     invariant @is_dividing(
       panel,
       unsettled[..kept],
@@ -284,7 +273,6 @@ simd fn Painter.quarter<size>(self, tiles: [Spot], edit panel: Panel) -> List<Sp
     kept_before = kept
     for k, tile in batch {
       invariant panel.has_place_of(old panel) and kept <= unsettled.size
-      invariant @is_dividing(panel, unsettled[..kept], rest[k..], size)
 
       tile_inks = [inks[0][k], inks[1][k], inks[2][k], inks[3][k]]
       spec (unfilled, listed) = (panel, unsettled[..kept])
@@ -349,12 +337,6 @@ simd fn Painter.quarter_inks(
   patches.quarter_extents(count, edit extents)
   var inks = [patches.inks; 4]
   for quarter in 0..4 {
-    invariant every other in 0..4 {
-      every ink in inks[other] {
-        ink >= torn or is_ink_or_paper(@scene.steps, @scene.paper, ink)
-      }
-    }
-
     patches.quarter_centers(quarter, count, edit centers)
     @chart.land_boxes(centers, extents, edit inks[quarter])
   }
@@ -369,8 +351,6 @@ inline fn Panel.fill_quarters<size>(edit self, tile: Spot, inks: [u32; 4]) {
 
   at = @index_of(tile)
   for row in 0..2 * size {
-    invariant @is_filled_from(old self, tile, inks, size, row)
-
     edit line = @pixels[at + row * @width..][..2 * size]
     line[..size].copy_from([inks[row / size * 2]; size])
     line[size..].copy_from([inks[row / size * 2 + 1]; size])
@@ -442,6 +422,7 @@ simd fn Painter.trace_pixels(self, spots: [Spot], edit panel: Panel) {
   var all_sums = List<Sums>(), doubts = Doubts {}, batch = [Spot(0); lanes]
   all_sums.reserve(spots.size.ceil_div(lanes))
   for number in 0..spots.size.ceil_div(lanes) {
+    // Each of a pixel's points has been counted once, either in its sums or among the doubts.
     invariant all_sums.size == number
     invariant every i in 0..min(number * lanes, spots.size) {
       all_sums[i / lanes].total(i % lanes) + @owed(doubts, i)
@@ -457,7 +438,6 @@ simd fn Painter.trace_pixels(self, spots: [Spot], edit panel: Panel) {
 
   @settle_doubts(doubts, edit all_sums)
   for number, sums in all_sums {
-    invariant panel.has_place_of(old panel)
     invariant every spot: Spot {
       if panel.has_tile(spot, 1) {
         panel.color(spot)
@@ -471,7 +451,6 @@ simd fn Painter.trace_pixels(self, spots: [Spot], edit panel: Panel) {
 
     colors = sums.means(u32(@scene.smoothing * @scene.smoothing))
     for k, spot in spots.chunk_up_to(number, lanes) {
-      invariant panel.has_place_of(old panel)
       invariant every other: Spot {
         if panel.has_tile(other, 1) {
           panel.color(other)
@@ -583,15 +562,6 @@ inline fn Painter.sum_row(
 
   var inks = @chart.inks_at(k => block.point(start + k))
   for k in 0..row_lanes {
-    invariant every lane in 0..row_lanes {
-      inks[lane]
-        == if lane < k {
-          @known_ink(block.trace(start + lane))
-        } else {
-          @chart.ink_at(block.point(start + lane))
-        }
-    }
-
     invariant every lane in 0..lanes {
       sums.total(lane)
         == (old sums).total(lane)
@@ -658,10 +628,6 @@ inline fn Sums.means(self, count: u32) -> [u32; lanes] {
   (half, inverse) = (count / 2, (0xffff + count) / count)
   var colors = [u32(0); lanes]
   for k in 0..lanes {
-    invariant every lane in 0..k {
-      if is_total_of(@total(lane), count) { colors[lane] == mean_of(@total(lane), count) }
-    }
-
     red = (((@red_blues[k] >> 16) + half) * inverse) & 0xff_0000
     green = (((@greens[k] + half) * inverse) >> 8) & 0xff00
     colors[k] = red | green | ((((@red_blues[k] & 0xffff) + half) * inverse) >> 16)

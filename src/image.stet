@@ -51,13 +51,6 @@ fn plain_lines(scene: Scene, top: Size, count: Size) -> Lines {
 
   var painted = Lines.black(scene.width, count)
   for row in 0..count {
-    invariant painted.width == scene.width and painted.count == count
-    invariant every y in 0..row {
-      every x in 0..scene.width {
-        is_right(scene, true, x, top + y, color_in(painted.bytes, scene.width, x, y))
-      }
-    }
-
     colors = plain.rows(scene, top + row, 1).map(color => u32(color))
     prove every x, color in colors { is_right(scene, true, x, top + row, color) }
     painted.put(row, 0, colors)

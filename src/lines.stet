@@ -68,8 +68,6 @@ simd fn pack(colors: [u32], edit bytes: [u8]) {
   claim every k, color in colors { color_from(bytes, 3 * k) == color % 0x100_0000 }
 
   for k in 0..colors.size {
-    invariant every i in 0..k { color_from(bytes, 3 * i) == colors[i] % 0x100_0000 }
-
     bytes[3 * k] = u8.wrap(colors[k] >> 16)
     bytes[3 * k + 1] = u8.wrap(colors[k] >> 8)
     bytes[3 * k + 2] = u8.wrap(colors[k])

@@ -60,9 +60,7 @@ pub fn color_at(steps: [Step], paper: Color, start: Point) -> Color {
   claim result == traced(steps, :adrift(start)).color(paper)
 
   var point = start
-  for at, step in reverse steps {
-    invariant identical(traced(steps[..at], :adrift(point)), traced(steps, :adrift(start)))
-
+  for step in reverse steps {
     match step {
       :spread(spread) => {
         if spread.covers(point) { return spread.ink }

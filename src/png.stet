@@ -88,8 +88,8 @@ pub fn Encoder.add<E>(edit self, band: Band, add: fn([u8]) fails E) {
   @is_open = false
   var at: Size = 0
   while at < bytes.size {
-    invariant at <= bytes.size and @stream.total == old @stream.total
-    invariant @stream.holds(head, @lines + bytes[..at])
+    // The stream has the earlier bands, and this much of the new one.
+    invariant at <= bytes.size and @stream.holds(head, @lines + bytes[..at])
 
     at += @stream.add_some(bytes[at..], proof_only(head), proof_only(@lines + bytes[..at]), add)
   }
@@ -175,16 +175,13 @@ fn Stream.add_some<E>(
   }
 
   prove @written < @block_end and @holds(head, lines)
-  spec header = header_of(@partial.size + @block_end - @written, is_last: false)
   piece = bytes.first_items(@block_end - @written)
-  proof crc.crc32_of_concatenation(0, "IDAT".bytes + header + @partial, piece)
   @block_crc = crc.crc32(@block_crc, piece)
   @written += piece.size
   @partial = proof_only(@partial + piece)
   @output.send(piece, add)
   if @written == @block_end {
     @output.send(@block_crc.be_bytes(), add)
-    prove @output.sent == head + body_of(@blocks) + chunk_of("IDAT", header + @partial)
     (@blocks, @partial) = (proof_only(@blocks + [@partial]), proof_only([]))
   }
 
@@ -200,7 +197,6 @@ fn block_header(size: u16, is_last: Bool) -> List<u8> {
 fn chunk(kind: Str, contents: [u8]) -> List<u8> {
   claim result == chunk_of(kind, contents)
 
-  proof crc.crc32_of_concatenation(0, kind, contents)
   checksum = crc.crc32(crc.crc32(0, kind), contents)
   concat([u32(contents.size).be_bytes(), kind, contents, checksum.be_bytes()])
 }

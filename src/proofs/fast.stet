@@ -121,7 +121,7 @@ proof fn multiplying_divides(sum: Int, count: Int) {
     cases count
   }
 
-  claim 0 <= (sum + count / 2) * ((0xffff + count) / count) < 1 << 24 by { cases count }
+  claim 0 <= (sum + count / 2) * ((0xffff + count) / count) < 1 << 24
 }
 
 proof fn bytes_join(red: Int, green: Int, blue: Int) {
@@ -151,7 +151,6 @@ proof fn point_is_right(painter: Painter, start: Point) {
 
   model.tracing_goes_on(painter.drops, painter.strokes, :adrift(start))
   model.tracing_finds_an_ink(scene.steps, start)
-  model.tracing_finds_an_ink(painter.strokes, start)
 }
 
 proof fn traced_pixel_is_right(painter: Painter, left: Size, top: Size, spot: Spot) {
@@ -227,14 +226,10 @@ proof fn quarters_fit(panel: Panel, tile: Spot, size: Int, quarter: Int) {
   }
 
   prove column_of(quarter_of(tile, size, quarter))
-      == column_of(tile) + if quarter % 2 == 1 { size } else { 0 } by {
-    cases size
-  }
+    == column_of(tile) + if quarter % 2 == 1 { size } else { 0 }
 
   prove row_of(quarter_of(tile, size, quarter))
-      == row_of(tile) + if quarter >= 2 { size } else { 0 } by {
-    cases size
-  }
+    == row_of(tile) + if quarter >= 2 { size } else { 0 }
 }
 
 spec fn covers(tiles: [Spot], size: Int, spot: Spot) -> Bool {
@@ -354,9 +349,7 @@ proof fn filling_loses_nothing(
 
   claim painter.is_dividing(panel, after, tiles[1..], size)
 
-  prove every quarter in 0..4 { panel.has_tile(quarter_of(tiles[0], size, quarter), size) } by {
-    quarters_fit(panel, tiles[0], size, quarter)
-  }
+  prove every quarter in 0..4 { panel.has_tile(quarter_of(tiles[0], size, quarter), size) }
 
   prove every spot: Spot {
     if holds(tiles[0], 2 * size, spot) and inks[quarter_with(tiles[0], size, spot)] >= torn {
