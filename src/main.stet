@@ -78,6 +78,7 @@ fn Saving.add(edit self, strip: Strip) {
   }
 }
 
+// A PNG has been finished that has this sheet's strips, and no others.
 spec fn has_finished(sheet: Sheet) -> Bool {
   any Png.finish(image, _) returned _ { image.is_unmixed and identical(image.sheet, sheet) }
 }

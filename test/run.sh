@@ -36,7 +36,8 @@ cmp saved.png redirected.png
 
 # A save that fails partway, while other cores are still painting, leaves the old image.
 code=0
-(trap '' XFSZ; ulimit -f 4096; exec "$PROGRAM" render larger -o large.png --dpi 2400) 2> err || code=$?
+(trap '' XFSZ; ulimit -f 4096; exec "$PROGRAM" render larger -o large.png --dpi 2400) 2> err \
+  || code=$?
 test "$code" = 3
 grep -q "couldn't write the image" err
 cmp saved.png large.png
