@@ -3,7 +3,6 @@
 // Before that, it carries whole tiles back as patches, to skip those that are all one color.
 part proofs/fast
 
-import arrays
 import masks
 import cpu/simd512
 import ./block { Block, afloat, colors_at, lanes, row_lanes }
@@ -329,8 +328,12 @@ simd fn Painter.quarter_inks(
   (side, pitch) = (i32(@scene.smoothing), @scene.pitch())
   (x, y, count) = (i32(left) * side, i32(top) * side, F32(2 * size * side))
   var patches = Patches.new(), centers = Points {}, extents = Points {}
-  columns = arrays.map(tiles, tile => x + i32(tile & 0xffff) * side)
-  rows = arrays.map(tiles, tile => y + i32(tile >> 16) * side)
+  var columns = [i32(0); row_lanes], rows = [i32(0); row_lanes]
+  for k in 0..row_lanes {
+    columns[k] = x + i32(tiles[k] & 0xffff) * side
+    rows[k] = y + i32(tiles[k] >> 16) * side
+  }
+
   patches.start(columns, rows, count, pitch)
 
   patches.undo(@strokes)
