@@ -1,6 +1,7 @@
 // These tests run the real main on a simulated machine.
 import server/scenarios {
-  CommandResult, check_all_or_nothing, read_file, read_file_bytes, run_command, write_file,
+  CommandResult, check_all_or_nothing, main_host, read_file, read_file_bytes, run_command,
+  write_file,
 }
 import ./png_reader { Image, read_png }
 
@@ -79,6 +80,15 @@ test "a refused request says why, and leaves every file alone" with scenarios {
     expect run_command("render corner -o nowhere/a.png")
       == refusal(3, "couldn't write the image: \"nowhere/a.png\": no such file or folder")
     expect read_file("old.png") == "old" and read_file("corner") == corner
+  })
+}
+
+test "an image in a folder that I may not enter is one that can't be written" with scenarios {
+  with_tool(() => {
+    write_file("locked/a.png", "old")
+    main_host().edit_disk(disk => disk.denied.push("locked"))
+    expect run_command("render corner -o locked/a.png")
+      == refusal(3, "couldn't write the image: \"locked/a.png\": access is denied")
   })
 }
 
