@@ -92,6 +92,30 @@ test "an image in a folder that I may not enter is one that can't be written" wi
   })
 }
 
+test "whatever is wrong with a file, the exit code says which file it was" with scenarios {
+  with_tool(() => {
+    write_file("locked/a", corner)
+    write_file("folder/a", corner)
+    main_host().edit_disk(disk => disk.denied.push("locked"))
+    name = each("locked/a", "folder", "nowhere/a", "old.png/a", "a".repeat(300)[..])
+    expect run_command("render {name} -o old.png").exit_code == 2
+    expect run_command("render corner -o {name}").exit_code == 3
+    expect run_command("render - -o {name}", input: corner).exit_code == 3
+  })
+}
+
+test "whichever call the disk fails, the exit code says which file it was" with scenarios {
+  with_tool(() => {
+    main_host().edit_disk(disk => { disk.failing_calls = [each(0..20)] })
+    outcome = run_command("render corner -o old.png")
+    if outcome.stderr.is_empty() {
+      expect outcome.exit_code == 0 and saved_image("old.png").width == 5
+    } else {
+      expect outcome.exit_code == if outcome.stderr.contains("\"corner\"") { 2 } else { 3 }
+    }
+  })
+}
+
 test "whatever fails, the image is the old one or the whole new one" with scenarios {
   with_tool(() => check_all_or_nothing("render corner -o old.png"))
 }
