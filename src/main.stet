@@ -43,13 +43,15 @@ Render is cli.Cli { out as "-o --out IMAGE" }
 // Each case holds the message for the user.
 type Failure = bad_recipe(Text) | bad_request(Text) | write_failed(Text)
 
+fn unwritten_image(e: io.Error) -> Failure { :write_failed("couldn't write the image: {e}") }
+
 // Refuses to read the file that the image will replace, even through standard input.
 fn read_source(path: Path?, out: Path?) -> List<u8> {
   redirected = if path is none { io.open_stdin() } else { none }
   source = if path is some(named) { io.stat(named) } else { redirected?.stat() }
   if source is some(recipe)
       and out is some(target)
-      and io.stat(target) is some(image)
+      and (io.stat(target) catch e { fail unwritten_image(e) }) is some(image)
       and recipe.is_same_file(image) {
     fail Failure.bad_request("the image would replace its own recipe")
   }
@@ -162,9 +164,7 @@ fn render(recipe_path: Path?, options: Render) {
   scene = Scene.of(recipe, options.dpi, options.smooth)
     else fail Failure.bad_request("the sheet is narrower than a pixel at {options.dpi} dpi")
 
-  write_image(options.out.path(), scene, options.plain) catch e {
-    fail Failure.write_failed("couldn't write the image: {e}")
-  }
+  write_image(options.out.path(), scene, options.plain) catch e { fail unwritten_image(e) }
 }
 
 fn sample(seed: Int, options: Sample) {
