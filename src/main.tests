@@ -83,6 +83,14 @@ test "a refused request says why, and leaves every file alone" with scenarios {
   })
 }
 
+test "a recipe that's piped in isn't replaced by its image" with scenarios {
+  with_tool(() => {
+    expect run_command("render - -o corner", input: corner)
+      == refusal(2, "the image would replace its own recipe")
+    expect read_file("corner") == corner
+  })
+}
+
 test "an image in a folder that I may not enter is one that can't be written" with scenarios {
   with_tool(() => {
     write_file("locked/a.png", "old")
