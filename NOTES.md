@@ -4,6 +4,9 @@
 - SPEC.md says that a pixel is colored by running its position backward through the recipe. Does
   every position have to make the whole trip? I took it that one may share the result of another, or
   of its tile, where the answer is certain to be the same. The image is identical either way.
+- Should an image refuse to replace any file that isn't a PNG? Today only the recipe that was read
+  is safe. So `render a.txt -o b.txt` replaces b.txt, and `sed … a.txt | marble render - -o a.txt`
+  replaces a.txt, since that isn't the text that came through the pipe.
 
 ## Rules that must always hold
 1. My image is identical to the one I'd get by tracing each pixel alone with the same formulas.
@@ -26,4 +29,6 @@
   of the same name, is a mistake. Only the first mistake is reported.
 - A sample's pattern grows with its sheet, and keeps about a hundred drops and strokes. Stone, which
   isn't combed, has about three hundred drops.
-- An image replaces any file of its name, apart from the recipe that it's made from.
+- An image replaces any file of its name, apart from the recipe that it's made from. That's any file
+  that ends with the very text that was read, so an exact copy counts too. The same goes for a file
+  that standard output is sent to.

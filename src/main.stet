@@ -43,20 +43,21 @@ Render is cli.Cli { out as "-o --out IMAGE" }
 // Each case holds the message for the user.
 type Failure = bad_recipe(Text) | bad_request(Text) | write_failed(Text)
 
-fn unwritten_image(e: io.Error) -> Failure { :write_failed("couldn't write the image: {e}") }
+fn read_source(path: Path?) -> List<u8> {
+  io.reader_or_stdin(path).read_all() catch e { fail Failure.bad_request("{e}") }
+}
 
-// Refuses to read the file that the image will replace, even through standard input.
-fn read_source(path: Path?, out: Path?) -> List<u8> {
-  redirected = if path is none { io.open_stdin() } else { none }
-  source = if path is some(named) { io.stat(named) } else { redirected?.stat() }
-  if source is some(recipe)
-      and out is some(target)
-      and (io.stat(target) catch e { fail unwritten_image(e) }) is some(image)
-      and recipe.is_same_file(image) {
-    fail Failure.bad_request("the image would replace its own recipe")
+// A pipe doesn't say which file its bytes came from, so this goes by what the file holds. Only its
+// end has to match, since a script may have read the first lines of standard input itself.
+fn holds_recipe(path: Path, source: [u8]) -> Bool {
+  {
+    found = io.stat(path) else return false
+    found.kind is :file
+      and found.size >= source.size
+      and io.open(path).read_exact(found.size - source.size, source.size) == source
+  } catch io.Error { reason: :denied, .. } {
+    false  // The recipe was read, so it isn't in a file that can't be.
   }
-
-  if redirected is some(file) { file.read_all() } else { io.reader_or_stdin(path).read_all() }
 }
 
 fn parse_recipe(bytes: [u8]) -> Recipe {
@@ -156,15 +157,21 @@ fn render(recipe_path: Path?, options: Render) {
     }
   }
 
-  source = read_source(recipe_path, options.out.path()) catch io.Error(e) {
-    fail Failure.bad_request("{e}")
-  }
-
+  source = read_source(recipe_path)
   recipe = parse_recipe(source)
   scene = Scene.of(recipe, options.dpi, options.smooth)
     else fail Failure.bad_request("the sheet is narrower than a pixel at {options.dpi} dpi")
 
-  write_image(options.out.path(), scene, options.plain) catch e { fail unwritten_image(e) }
+  out = options.out.path()
+  {
+    if holds_recipe(out else "/dev/stdout", source) {
+      fail Failure.bad_request("the image would replace its own recipe")
+    }
+
+    write_image(out, scene, options.plain)
+  } catch io.Error(e) {
+    fail Failure.write_failed("couldn't write the image: {e}")
+  }
 }
 
 fn sample(seed: Int, options: Sample) {

@@ -91,6 +91,23 @@ test "a recipe that's piped in isn't replaced by its image" with scenarios {
   })
 }
 
+test "any other file is replaced, even one that's nearly the recipe" with scenarios {
+  with_tool(() => {
+    write_file("old.png", each("", "{corner}\n", corner[1..], corner.replace("0.4", "0.5")))
+    expect run_command("render corner -o old.png") == CommandResult {}
+    expect saved_image("old.png").width == 5
+  })
+}
+
+test "an old image is replaced even if it can't be read" with scenarios {
+  with_tool(() => {
+    write_file("old.png", "x".repeat(corner.size))
+    main_host().run_function(() => file_details.chmod("old.png", 0x80) catch e { panic("{e}") })
+    expect run_command("render corner -o old.png") == CommandResult {}
+    expect saved_image("old.png").width == 5
+  })
+}
+
 test "an image in a folder that I may not enter is one that can't be written" with scenarios {
   with_tool(() => {
     write_file("locked/a.png", "old")
