@@ -41,3 +41,12 @@ code=0
 test "$code" = 3
 grep -q "couldn't write the image" err
 cmp saved.png large.png
+
+# A render that's stopped takes its unfinished image with it.
+mkdir stopped
+"$PROGRAM" sample 1 --width 700 --height 500 > poster
+"$PROGRAM" render poster -o stopped/poster.png --plain --smooth 1 &
+for _ in $(seq 200); do test -n "$(ls -A stopped)" && break; sleep 0.05; done
+kill $!
+wait $! || true
+test -z "$(ls -A stopped)"
