@@ -32,3 +32,5 @@
 - An image replaces any file of its name, apart from the recipe that it's made from. That's any file
   that ends with the very text that was read, so an exact copy counts too. The same goes for a file
   that standard output is sent to.
+- A render that's told to stop gets five seconds to remove its unfinished image. After that, a second
+  Ctrl-C, `kill -9` or a power cut, it stays in a hidden file until that name is next rendered.

@@ -5,7 +5,9 @@ import file_changes { Writer }
 import file_details
 import io
 import parallel
+import sockets
 import system
+import tasks
 import ./image { Png, Sheet, Strip }
 import ./notation
 import ./palettes { Palette }
@@ -86,6 +88,11 @@ spec fn has_finished(sheet: Sheet) -> Bool {
   any Png.finish(image, _) returned _ { image.is_unmixed and identical(image.sheet, sheet) }
 }
 
+// Painting never waits, so it has to ask whether a signal has canceled it.
+fn fail_if_canceled(path: Path) {
+  if not tasks.yield_now() { fail io.error(path, :canceled) }
+}
+
 // The cores take turns to write, while the others go on painting.
 fn save_image(path: Path, sheet: Sheet) {
   claim if succeeds { has_finished(sheet) }
@@ -96,7 +103,10 @@ fn save_image(path: Path, sheet: Sheet) {
       sheet.tops(),
       :in_order,
       Saving { image, file: file.take() },
-      top => sheet.strip(top),
+      top => {
+        fail_if_canceled(path)
+        sheet.strip(top)
+      },
       (edit saving, take strip) => saving.add(strip),
     )
 
@@ -135,15 +145,31 @@ fn write_image(out: Path?, scene: Scene, is_plain: Bool) {
 
   if is_plain { cores.at_most(1) }
   sheet = Sheet.of(scene, is_plain)
-  if out is some(path) and is_file_or_missing(path) {
-    save_image(path, sheet)
+  if out is some(path) and is_file_or_missing(path, follow: true) {
+    // A save that fails removes its unfinished file, and one that's killed by a signal can't.
+    (_, received) = sockets.until_signal([:int, :term, :hup], 5s, () => replace_file(path, sheet))
+    if received is some(signal) { Signals.exit_with_signal(signal) }
   } else {
     io.save_or_print(out, add => stream_image(sheet, add))
   }
 }
 
-fn is_file_or_missing(path: Path) -> Bool {
-  found = file_details.metadata(path, follow: false) else return true
+// A link may lead to a standard stream, which `save_or_print` knows how to write.
+fn replace_file(path: Path, sheet: Sheet) {
+  claim if succeeds { has_finished(sheet) }
+
+  if is_file_or_missing(path, follow: false) {
+    save_image(path, sheet)
+  } else {
+    io.save_or_print(path, add => stream_image(sheet, piece => {
+      fail_if_canceled(path)
+      add(piece)
+    }))
+  }
+}
+
+fn is_file_or_missing(path: Path, follow: Bool) -> Bool {
+  found = file_details.metadata(path, follow) else return true
   found.kind is :file
 }
 
