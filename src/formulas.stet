@@ -50,6 +50,12 @@ pub proof fn still_stroke_changes_nothing(without: [Action], with_stroke: [Actio
   claim identical(steps_of(with_stroke), steps_of(without))
 }
 
+// Wherever a recipe is cut in two, the first part's steps all come before the second's.
+pub proof fn steps_keep_their_order(actions: [Action], cut: Size) {
+  require cut <= actions.size
+  claim identical(steps_of(actions), steps_of(actions[..cut]) + steps_of(actions[cut..]))
+}
+
 // A stroke of no distance makes no step, so not even rounding can change the sheet.
 fn steps_for(action: Action) -> List<Step> {
   match action {
