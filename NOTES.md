@@ -7,6 +7,9 @@
 - Should an image refuse to replace any file that isn't a PNG? Today only the recipe that was read
   is safe. So `render a.txt -o b.txt` replaces b.txt, and `sed … a.txt | marble render - -o a.txt`
   replaces a.txt, since that isn't the text that came through the pipe.
+- Should a wave that's too steep to trace be refused? Today it's rendered with no warning, and rule 4
+  fails for it. Even on a stroke that barely moves, `wave 1000 every 1` gives about 1% of the pixels
+  the wrong ink, and `wave 10000 every 0.01` about 90%. With `wave 30 every 5`, none were wrong.
 
 ## Rules that must always hold
 1. My image is identical to the one I'd get by tracing each pixel alone with the same formulas.
