@@ -91,6 +91,26 @@ test "a recipe that's piped in isn't replaced by its image" with scenarios {
   })
 }
 
+fn not_a_png(name: Str) -> CommandResult {
+  refusal(2, "\"{name}\" isn't a PNG, so the image won't replace it")
+}
+
+test "a slip after -o doesn't destroy another recipe" with scenarios {
+  with_tool(() => {
+    a = "sheet 30 20\npaper #f3ead3\nink madder #9c2b24\ndrop madder at 15 10 radius 6\n"
+    b = "sheet 20 30\nink gold #d9a441\ndrop gold at 10 15 radius 5\n"
+    write_file("a.txt", a)
+    write_file("b.txt", b)
+    expect run_command("render a.txt -o b.txt") == not_a_png("b.txt")
+    expect run_command("render b.txt -o proof.txt") == CommandResult {}
+    expect run_command("render - -o a.txt", input: a.replace("#f3ead3", "#ffffff"))
+      == not_a_png("a.txt")
+    expect run_command("render a.txt -o proof.txt") == CommandResult {}
+    expect read_file("a.txt") == a and read_file("b.txt") == b
+    expect saved_image("proof.txt").width == 354
+  })
+}
+
 test "any other file is replaced, even one that's nearly the recipe" with scenarios {
   with_tool(() => {
     write_file("old.png", each("", "{corner}\n", corner[1..], corner.replace("0.4", "0.5")))
