@@ -13,6 +13,8 @@ const corner = """
   drop red at 0 0 radius 0.2
   """
 
+const signature: [u8] = [0x89, 0x50, 0x4e, 0x47, 0x0d, 0x0a, 0x1a, 0x0a]
+
 fn with_tool(scene: fn()) {
   scenarios.run(main, autostart: false, files: [("corner", corner), ("old.png", "old")], scene)
 }
@@ -108,6 +110,34 @@ test "a slip after -o doesn't destroy another recipe" with scenarios {
     expect run_command("render a.txt -o proof.txt") == CommandResult {}
     expect read_file("a.txt") == a and read_file("b.txt") == b
     expect saved_image("proof.txt").width == 354
+  })
+}
+
+// Random bytes would never begin as a PNG does, so these begin with some or all of its signature.
+type SignatureBytes = Int where 0 <= it <= 8
+
+test "a file is replaced only if it's empty or a PNG, whatever it's called" (
+  matching: SignatureBytes,
+  rest: List<u8>,
+) with scenarios {
+  with_tool(() => {
+    contents = concat([signature[..matching], rest])
+    write_file("kept.png", contents)
+    write_file("kept.txt", contents)
+    write_file("target", contents)
+    main_host().run_function(() => {
+      file_details.make_symlink("target", "link") catch e { panic("{e}") }
+    })
+
+    for (name, file) in [("kept.png", "kept.png"), ("kept.txt", "kept.txt"), ("link", "target")] {
+      outcome = run_command("render corner -o {name}")
+      if contents.is_empty() or contents.starts_with(signature) {
+        expect outcome == CommandResult {} and saved_image(file).width == 5
+      } else {
+        expect read_file_bytes(file) == contents
+        expect outcome == not_a_png(name)
+      }
+    }
   })
 }
 

@@ -1,0 +1,76 @@
+#!/usr/bin/env python3
+# Sends an image to each kind of file, by each way of reaching it. A file that -o names is replaced
+# only if it's empty or a PNG, and a standard stream is written whatever its file holds.
+import itertools
+import os
+import subprocess
+import sys
+import tempfile
+import time
+from pathlib import Path
+
+PROGRAM = os.environ["PROGRAM"]
+RECIPE = Path("recipe").resolve()
+RECIPE.write_text("sheet 3 2\nink red #aa0000\ndrop red at 1 1 radius 1\n")
+IMAGE = subprocess.check_output([PROGRAM, "render", RECIPE, "-o", "-"])
+SIGNATURE = b"\x89PNG\r\n\x1a\n"
+
+IMAGES = [b"", SIGNATURE, SIGNATURE + b"and anything else"]
+OTHERS = [b"sheet 9 9\n", b"\n", b"\0" * 8, b" " + IMAGE, SIGNATURE[:7], SIGNATURE[:7] + b"\r"]
+
+# A file still counts as named if a stream is sent to it as well.
+NAMES = ["file", "link", "far_link", "file >> file", "link >> file", "far_link 1<> file"]
+STREAMS = [
+    *(f"{name} >> file" for name in ["-", "/dev/stdout", "/dev/fd/1", "/proc/self/fd/1", "stdout"]),
+    *(f"{name} 2>> file" for name in ["/dev/stderr", "/dev/fd/2", "/proc/self/fd/2"]),
+]
+
+
+def new_folder(contents):
+    folder = Path(tempfile.mkdtemp(dir="."))
+    (folder / "file").write_bytes(contents)
+    for link, target in ("link", "file"), ("far_link", "link"), ("stdout", "/dev/stdout"):
+        (folder / link).symlink_to(target)
+    return folder
+
+
+def start(folder, recipe, arguments):
+    command = f'exec "$PROGRAM" render "{recipe}" -o {arguments}'
+    return subprocess.Popen(command, shell=True, cwd=folder, stderr=subprocess.PIPE, text=True)
+
+
+def check(render, folder, exit_code, contents):
+    _, message = render.communicate()
+    if (folder / "file").read_bytes() != contents:
+        problems.append(f"the file is wrong, with exit code {render.returncode}: {render.args}")
+    elif render.returncode != exit_code or (exit_code == 2) != ("isn't a PNG" in message):
+        problems.append(f"exit code {render.returncode}, {message!r}: {render.args}")
+    elif len(os.listdir(folder)) != 4:
+        problems.append(f"a file was left behind: {render.args}")
+
+
+problems = []
+for contents, out in itertools.product(OTHERS, NAMES):
+    folder = new_folder(contents)
+    check(start(folder, RECIPE, out), folder, 2, contents)
+
+for contents, out in itertools.product(IMAGES, ["file", "link", "far_link"]):
+    folder = new_folder(contents)
+    check(start(folder, RECIPE, out), folder, 0, IMAGE)
+
+for contents, out in itertools.product(IMAGES + OTHERS, STREAMS):
+    folder = new_folder(contents)
+    check(start(folder, RECIPE, out), folder, 0, contents + IMAGE)
+
+# A file that's saved while the image is being painted is as safe as one that was there before.
+SLOW = Path("slow").resolve()
+SLOW.write_text("sheet 10 20\n" + "comb at 0 0 angle 33 distance 9 width 1 gap 1\n" * 400)
+for out in "file", "link":
+    folder = new_folder(b"")
+    render = start(folder, SLOW, f"{out} --plain")
+    while len(os.listdir(folder)) == 4 and render.poll() is None:
+        time.sleep(0.002)
+    (folder / "file").write_bytes(OTHERS[0])
+    check(render, folder, 2, OTHERS[0])
+
+sys.exit("\n".join(problems) or 0)
