@@ -4,9 +4,6 @@
 - SPEC.md says that a pixel is colored by running its position backward through the recipe. Does
   every position have to make the whole trip? I took it that one may share the result of another, or
   of its tile, where the answer is certain to be the same. The image is identical either way.
-- Should an image refuse to replace any file that isn't a PNG? Today only the recipe that was read
-  is safe. So `render a.txt -o b.txt` replaces b.txt, and `sed … a.txt | marble render - -o a.txt`
-  replaces a.txt, since that isn't the text that came through the pipe.
 - Should a wave that's too steep to trace be refused? Today it's rendered with no warning, and rule 4
   fails for it. Even on a stroke that barely moves, `wave 1000 every 1` gives about 1% of the pixels
   the wrong ink, and `wave 10000 every 0.01` about 90%. With `wave 30 every 5`, none were wrong.
@@ -18,6 +15,7 @@
 4. Ink ends up where my drops and strokes would have carried it: tracing backward undoes each one.
 5. The same seed always gives me the same sample recipe, and I can always render it.
 6. I get a whole image that prints at my sheet's size, or I'm told why not and lose no file.
+7. An image never replaces a named file of mine that holds anything but a PNG.
 
 ## Other rules
 - The bath has no walls. Drops and strokes may lie off the sheet, and strokes can pull in ink or bare
@@ -32,8 +30,13 @@
   of the same name, is a mistake. Only the first mistake is reported.
 - A sample's pattern grows with its sheet, and keeps about a hundred drops and strokes. Stone, which
   isn't combed, has about three hundred drops.
-- An image replaces any file of its name, apart from the recipe that it's made from. That's any file
-  that ends with the very text that was read, so an exact copy counts too. The same goes for a file
-  that standard output is sent to.
+- A mistake in the recipe is reported first, then "the image would replace its own recipe", and then
+  a file that isn't a PNG. The recipe is any file that ends with the very text that was read, so an
+  exact copy counts too. The same goes for a file that standard output is sent to.
+- The file that `-o` names, directly or through links, is checked before the image is painted and
+  again afterward. One that can't be read is left alone even if it's empty.
+- Standard output and standard error are written even if they're sent to a file that isn't a PNG.
+  They're known by name: `-`, /dev/stdout, /dev/stderr, 1 or 2 in /dev/fd or /proc/self/fd, or a link
+  straight to one of those paths. Any other way to that file counts as naming it.
 - A render that's told to stop gets five seconds to remove its unfinished image. After that, a second
   Ctrl-C, `kill -9` or a power cut, it stays in a hidden file until that name is next rendered.

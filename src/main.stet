@@ -11,6 +11,7 @@ import tasks
 import ./image { Png, Sheet, Strip }
 import ./notation
 import ./palettes { Palette }
+import ./png
 import ./recipe { Recipe }
 import ./samples { Millimeters, Pattern }
 import ./scene { Dpi, Scene, Smoothing }
@@ -60,6 +61,33 @@ fn holds_recipe(path: Path, source: [u8]) -> Bool {
   } catch io.Error { reason: :denied, .. } {
     false  // The recipe was read, so it isn't in a file that can't be.
   }
+}
+
+// Fails unless an image may take the place of whatever is at this path.
+fn check_replaceable(path: Path) {
+  found = io.stat(path) else return
+  if found.kind is :file and not names_standard_stream(path) and not is_empty_or_png(path) {
+    fail Failure.bad_request("\"{path}\" isn't a PNG, so the image won't replace it")
+  }
+}
+
+fn is_empty_or_png(path: Path) -> Bool {
+  file = io.open(path)
+  file.read_exact(0, 1) is none or file.read_exact(0, png.signature.size) == png.signature
+}
+
+const standard_streams: List<Text> = [
+  "/dev/stdout", "/dev/fd/1", "/proc/self/fd/1", "/dev/stderr", "/dev/fd/2", "/proc/self/fd/2",
+]
+
+// This goes by the name, because a file is no less the user's if a stream is also sent to it.
+fn names_standard_stream(path: Path) -> Bool {
+  if standard_streams.has(path.display()) { return true }
+  target = file_details.link_target(path) catch io.Error { reason: :invalid | :denied, .. } {
+    return false  // It's no link, or it's another descriptor.
+  }
+
+  standard_streams.has(target.utf8_lossy())
 }
 
 fn parse_recipe(bytes: [u8]) -> Recipe {
@@ -112,6 +140,7 @@ fn save_image(path: Path, sheet: Sheet) {
 
     file = take saved.file
     saved.image.finish(piece => file.add(piece))
+    check_replaceable(path)
   })
 }
 
@@ -154,17 +183,23 @@ fn write_image(out: Path?, scene: Scene, is_plain: Bool) {
   }
 }
 
-// A link may lead to a standard stream, which `save_or_print` knows how to write.
+// A link may lead to a standard stream, which `save_or_print` knows how to write. Painting can take
+// minutes, so both ways check the file again when it's done.
 fn replace_file(path: Path, sheet: Sheet) {
   claim if succeeds { has_finished(sheet) }
 
+  check_replaceable(path)
   if is_file_or_missing(path, follow: false) {
     save_image(path, sheet)
   } else {
-    io.save_or_print(path, add => stream_image(sheet, piece => {
-      fail_if_canceled(path)
-      add(piece)
-    }))
+    io.save_or_print(path, add => {
+      stream_image(sheet, piece => {
+        fail_if_canceled(path)
+        add(piece)
+      })
+
+      check_replaceable(path)
+    })
   }
 }
 

@@ -16,7 +16,7 @@ const corner = """
 const signature: [u8] = [0x89, 0x50, 0x4e, 0x47, 0x0d, 0x0a, 0x1a, 0x0a]
 
 fn with_tool(scene: fn()) {
-  scenarios.run(main, autostart: false, files: [("corner", corner), ("old.png", "old")], scene)
+  scenarios.run(main, autostart: false, files: [("corner", corner), ("old.png", signature)], scene)
 }
 
 fn saved_image(name: Str) -> Image {
@@ -81,7 +81,7 @@ test "a refused request says why, and leaves every file alone" with scenarios {
       == refusal(2, "the image would replace its own recipe")
     expect run_command("render corner -o nowhere/a.png")
       == refusal(3, "couldn't write the image: \"nowhere/a.png\": no such file or folder")
-    expect read_file("old.png") == "old" and read_file("corner") == corner
+    expect read_file_bytes("old.png") == signature and read_file("corner") == corner
   })
 }
 
@@ -141,20 +141,30 @@ test "a file is replaced only if it's empty or a PNG, whatever it's called" (
   })
 }
 
-test "any other file is replaced, even one that's nearly the recipe" with scenarios {
+test "a file that's only nearly the recipe isn't called the recipe" with scenarios {
   with_tool(() => {
-    write_file("old.png", each("", "{corner}\n", corner[1..], corner.replace("0.4", "0.5")))
-    expect run_command("render corner -o old.png") == CommandResult {}
-    expect saved_image("old.png").width == 5
+    nearly = each("{corner}\n", corner[1..], corner.replace("0.4", "0.5"))
+    write_file("old.png", nearly)
+    expect run_command("render corner -o old.png") == not_a_png("old.png")
+    expect read_file("old.png") == nearly
   })
 }
 
-test "an old image is replaced even if it can't be read" with scenarios {
+test "a mistake in the recipe is reported ahead of a file that isn't a PNG" with scenarios {
   with_tool(() => {
-    write_file("old.png", "x".repeat(corner.size))
+    expect run_command("render - -o corner", input: "sheet 2")
+      == refusal(1, "line 1: expected `sheet WIDTH HEIGHT`")
+  })
+}
+
+test "a file that can't be read is left alone, whatever it holds" with scenarios {
+  with_tool(() => {
+    contents = concat([signature[..each(0, 8)], "x".repeat(each(0, corner.size))])
+    write_file("old.png", contents)
     main_host().run_function(() => file_details.chmod("old.png", 0x80) catch e { panic("{e}") })
-    expect run_command("render corner -o old.png") == CommandResult {}
-    expect saved_image("old.png").width == 5
+    expect run_command("render corner -o old.png")
+      == refusal(3, "couldn't write the image: \"old.png\": access is denied")
+    expect read_file_bytes("old.png") == contents
   })
 }
 

@@ -5,7 +5,7 @@ import ./adler { Sums }
 import ./lines { Lines, Side, are_lines, line_size, lines_join }
 import ./png_format { are_blocks, body_of, chunk_of, file_of, four_bytes, head_of, header_of }
 
-const signature: [u8] = [0x89, 'P', 'N', 'G', '\r', '\n', 0x1a, '\n']
+pub const signature: [u8] = [0x89, 'P', 'N', 'G', '\r', '\n', 0x1a, '\n']
 const eight_bit_rgb: [u8] = [8, 2, 0, 0, 0]
 const perceptual_intent: [u8] = [0]
 const unit_is_meter: [u8] = [1]

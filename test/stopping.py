@@ -28,7 +28,7 @@ def start(arguments, ignored=(), **streams):
 
 def new_folder():
     folder = Path(tempfile.mkdtemp(dir="."))
-    (folder / "old.png").write_text("old")
+    (folder / "old.png").write_bytes(b"\x89PNG\r\n\x1a\nold")
     (folder / "link.png").symlink_to("old.png")
     (folder / "dangling.png").symlink_to("missing.png")
     return folder
