@@ -85,6 +85,40 @@ test "a refused request says why, and leaves every file alone" with scenarios {
   })
 }
 
+test "a wave that's too steep to trace is a mistake" with scenarios {
+  with_tool(() => {
+    stroke = each(
+      "stylus at 100 70 angle 37 distance 0.000001 width 3 wave 10000 every 0.01",
+      "stylus at 100 70 angle 37 distance 0.000001 width 3 wave 1000 every 1",
+      "comb at 0 0 angle 90 distance 6 width 1 gap 8 wave -20.01 every 5",
+    )
+
+    write_file("steep.txt", "{madder_drop}\n{stroke}\n")
+    expect run_command("render steep.txt -o steep.png")
+      == refusal(1, "line 4: a wave's swing can be at most 4 times its length")
+    expect read_file_bytes("steep.png") is none
+  })
+}
+
+const madder_drop = "sheet 40 30\nink madder #9c2b24\ndrop madder at 20 15 radius 9"
+
+test "a wave may swing exactly 4 times its length, or more on a still stroke" with scenarios {
+  with_tool(() => {
+    write_file("empty.png", "")
+    write_file(
+      "waves.txt",
+      """
+        {madder_drop}
+        comb at 0 0 angle 90 distance 6 width 1 gap 8 wave 20 every 5
+        stylus at 20 15 angle 0 distance 2 width 3 wave -0.28 every 0.07
+        stylus at 20 15 angle 37 distance 0 width 3 wave 10000 every 0.01
+        """,
+    )
+    expect run_command("render waves.txt -o empty.png --dpi 30") == CommandResult {}
+    expect saved_image("empty.png").width == 47
+  })
+}
+
 test "a recipe that's piped in isn't replaced by its image" with scenarios {
   with_tool(() => {
     expect run_command("render - -o corner", input: corner)
