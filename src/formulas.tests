@@ -1,5 +1,6 @@
 // These tests run each action forward, in 64-bit floats and with none of the code's helpers, and
 // check that the formulas bring the point back.
+import ./notation
 import ./recipe { Offset }
 
 fn dropped(drop: Drop, x: F64, y: F64) -> (F64, F64) {
@@ -123,6 +124,25 @@ test "a wavy stroke is undone" (
   start: (Place, Place),
 ) {
   expect_wavy_undone(drag, swing, length, start)
+}
+
+// The ranges above leave out most of the waves that a recipe can ask for. This tries them all, and
+// allows a pixel at 300 dpi.
+test "any wave that's accepted leaves the ink in place, on a stroke that barely moves" (
+  x: Place,
+  y: Place,
+  angle: Heading,
+  wave: Wave,
+  start: (Place, Place),
+) {
+  for swing in [wave.swing, wave.length, 4.0 * wave.length, 100.0 * wave.length] {
+    stylus = "stylus at {x} {y} angle {angle} distance 0.000001 width 3"
+    recipe = notation.parse("sheet 9 9\n{stylus} wave {swing} every {wave.length}") catch _ {
+      continue
+    }
+
+    expect_undone(recipe.actions[0], start, tolerance: 25.4 / 300.0)
+  }
 }
 
 type QuarterTurns = Int where -12 <= it <= 12

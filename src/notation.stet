@@ -26,10 +26,25 @@ type Draft {
   inks: Map<Text, Color> = Map(),
   actions: List<Action> = [],
 }
+  claim has_no_steep_wave(@actions)
 
 const white: Color = 0xffffff
 
+spec fn has_no_steep_wave(actions: [Action]) -> Bool {
+  every action in actions {
+    if action is :stroke(stroke) { keeps_wave_limit(stroke) }
+  }
+}
+
+spec fn keeps_wave_limit(stroke: Stroke) -> Bool {
+  if stroke.distance != 0.0 and stroke.wave is some(wave) {
+    wave.swing.abs() <= 4.0 * wave.length
+  }
+}
+
 pub fn parse(text: Str) -> Recipe {
+  claim if succeeds { has_no_steep_wave(result.actions) }
+
   var draft = Draft {}
   for index, line in text.trim_prefix("\u{feff}").lines() {
     (content, _) = line.cut_text("//")
@@ -84,6 +99,8 @@ fn Draft.read_drop(self, words: [Str]) -> Drop {
 }
 
 fn read_stroke(command: Command, words: [Str]) -> Stroke {
+  claim if succeeds { keeps_wave_limit(result) }
+
   [_, "at", x, y, "angle", angle, "distance", distance, "width", width, ..] =
     words else fail command.misused()
   var rest = words[10..], gap: Length? = none

@@ -90,6 +90,42 @@ test "a comb has a gap, and a stylus has none" {
     == "`361` has to be from -360 to 360 degrees"
 }
 
+// These are in hundredths of a millimeter, so the test's own arithmetic is exact.
+type Wavelength = Int where 1 <= it <= 1_000_000
+type Swing = Int where 0 <= it <= 1_000_000
+
+fn millimeters(hundredths: Int) -> Text { "{hundredths / 100}.{(hundredths % 100).zero_pad(2)}" }
+
+test "a wave is refused just when it swings over 4 times its length, on a stroke that moves" (
+  length: Wavelength,
+  any_swing: Swing,
+) {
+  for swing in [any_swing, 4 * length - 1, 4 * length, 4 * length + 1].filter(n => n <= 1_000_000) {
+    for (name, gap, sign) in [
+      ("stylus", "", ""),
+      ("stylus", "", "-"),
+      ("comb", "gap 2", ""),
+      ("comb", "gap 2", "-"),
+    ] {
+      wave = "wave {sign}{millimeters(swing)} every {millimeters(length)}"
+      for (distance, moves) in [("6", true), ("-0.000001", true), ("0", false), ("-0.0", false)] {
+        expect complaint("{name} at 1 2 angle 3 distance {distance} width 1 {gap} {wave}")
+          == if moves and swing > 4 * length {
+            "a wave's swing can be at most 4 times its length"
+          } else {
+            "accepted"
+          }
+      }
+    }
+  }
+}
+
+test "a stroke of no distance still keeps its wave's numbers in range" {
+  still = "stylus at 0 0 angle 0 distance 0 width 1"
+  expect complaint("{still} wave 10001 every 1") == "`10001` has to be from -10000 to 10000 mm"
+  expect complaint("{still} wave 1 every 0") == "`0` has to be from 0.01 to 10000 mm"
+}
+
 test "reads a swirl" {
   expect parse(every_command).actions[5]
     == :swirl(Swirl { center: Position { x: 1.0, y: 2.0 }, radius: 3.0, turns: -0.5, width: 5.0 })
