@@ -4,9 +4,6 @@
 - SPEC.md says that a pixel is colored by running its position backward through the recipe. Does
   every position have to make the whole trip? I took it that one may share the result of another, or
   of its tile, where the answer is certain to be the same. The image is identical either way.
-- Should a wave that's too steep to trace be refused? Today it's rendered with no warning, and rule 4
-  fails for it. Even on a stroke that barely moves, `wave 1000 every 1` gives about 1% of the pixels
-  the wrong ink, and `wave 10000 every 0.01` about 90%. With `wave 30 every 5`, none were wrong.
 
 ## Rules that must always hold
 1. My image is identical to the one I'd get by tracing each pixel alone with the same formulas.

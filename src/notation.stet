@@ -37,9 +37,7 @@ spec fn has_no_steep_wave(actions: [Action]) -> Bool {
 }
 
 spec fn keeps_wave_limit(stroke: Stroke) -> Bool {
-  if stroke.distance != 0.0 and stroke.wave is some(wave) {
-    wave.swing.abs() <= 4.0 * wave.length
-  }
+  if stroke.distance != 0.0 and stroke.wave is some(wave) { wave.swing.abs() <= 4.0 * wave.length }
 }
 
 pub fn parse(text: Str) -> Recipe {
@@ -119,7 +117,7 @@ fn read_stroke(command: Command, words: [Str]) -> Stroke {
     else => fail command.misused()
   }
 
-  Stroke {
+  stroke = Stroke {
     through: read_position(x, y),
     angle: Degrees.of(read_number(angle)) else fail out_of_range(angle, "-360 to 360 degrees"),
     distance: read_offset(distance),
@@ -127,7 +125,19 @@ fn read_stroke(command: Command, words: [Str]) -> Stroke {
     gap,
     wave,
   }
+
+  if stroke.distance != 0.0 and wave is some(track) and not is_traceable(track) {
+    fail BadLine { message: "a wave's swing can be at most {max_steepness} times its length" }
+  }
+
+  stroke
 }
+
+// A wave magnifies the rounding of a position, and a steep one does so enough to scatter the ink.
+// This is a power of two, so multiplying by it is exact, and a wave right at the limit is accepted.
+const max_steepness = 4.0
+
+fn is_traceable(wave: Wave) -> Bool { wave.swing.abs() <= max_steepness * wave.length }
 
 fn read_swirl(words: [Str]) -> Swirl {
   [_, "at", x, y, "radius", radius, "turns", turns, "width", width] =

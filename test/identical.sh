@@ -30,7 +30,7 @@ drop black at 10000 0 radius 10000
 drop red at 5000 0 radius 2000
 drop black at 0 0 radius 0.01
 swirl at -10000 10000 radius 10000 turns -100 width 0.01
-comb at 10000 -10000 angle 360 distance 10000 width 0.01 gap 10000 wave 1 every 0.01
+comb at 10000 -10000 angle 360 distance 10000 width 0.01 gap 10000 wave 0.04 every 0.01
 stylus at 0 0 angle -77 distance -10000 width 0.01
 END
 compare --dpi 2400 --smooth 4
