@@ -119,6 +119,28 @@ test "a wave may swing exactly 4 times its length, or more on a still stroke" wi
   })
 }
 
+test "a comment stops at a lone carriage return" with scenarios {
+  with_tool(() => {
+    disk = "// A disk\rsheet 20 20 // small\rink black #000000\rdrop black at 10 10 radius 5\r"
+    write_file("feeds.txt", disk.replace("\r", "\n"))
+    expect run_command("render - -o disk.png --dpi 25", input: disk) == CommandResult {}
+    expect run_command("render feeds.txt -o feeds.png --dpi 25") == CommandResult {}
+
+    image = saved_image("disk.png")
+    expect (image.pixels[0], image.pixels[10 * image.width + 10]) == (0xffffff, 0x000000)
+    expect image == saved_image("feeds.png")
+  })
+}
+
+test "a line's number counts all three endings" with scenarios {
+  with_tool(() => {
+    mixed = "sheet 20 20 // small\rink black #000000\r\n\n\rdrop blue at 10 10 radius 5\n"
+    expect run_command("render - -o mixed.png", input: mixed)
+      == refusal(1, "line 5: no ink named `blue` is above this line")
+    expect read_file_bytes("mixed.png") is none
+  })
+}
+
 test "a recipe that's piped in isn't replaced by its image" with scenarios {
   with_tool(() => {
     expect run_command("render - -o corner", input: corner)
