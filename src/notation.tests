@@ -12,6 +12,42 @@ test "reads a recipe with comments, blank lines and Windows line ends" {
   }
 }
 
+table Line  | content: Str                            | has_drop: Bool {
+  empty     | ""                                      | false
+  blank     | " \t"                                   | false
+  comment   | "// drop red at 1 1 radius 1"           | false
+  drop      | "drop red at 1 1 radius 1"              | true
+  commented | "drop red at 1 1 radius 1 // a comment" | true
+}
+
+table Ending | content: Str {
+  lf         | "\n"
+  cr         | "\r"
+  cr_lf      | "\r\n"
+}
+
+test "every line is read and counted, however each one ends" (
+  first_ending: Ending,
+  lines: List<(Line, Ending)>,
+) {
+  var text = "sheet 9 9 // small{first_ending.content}ink red #ff0000{first_ending.content}"
+  var line_count = 2, drop_count = 0
+  for (line, ending) in lines {
+    completes_cr_lf = text.ends_with("\r") and line is :empty and ending is :lf
+    if not completes_cr_lf { line_count += 1 }
+    if line.has_drop { drop_count += 1 }
+    text.add("{line.content}{ending.content}")
+  }
+
+  for last_ending in ["", "\n", "\r", "\r\n"] {
+    expect parse("{text}{Line.drop.content}{last_ending}").actions.size == drop_count + 1
+    expect parse("{text}sheet 9 9{last_ending}") fails Mistake {
+      line_number: line_count + 1,
+      message: "the sheet already has a size",
+    }
+  }
+}
+
 expect parse("sheet 1 1").paper == 0xffffff
 
 expect parse("") fails Mistake {
