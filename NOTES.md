@@ -13,6 +13,7 @@
 5. The same seed always gives me the same sample recipe, and I can always render it.
 6. I get a whole image that prints at my sheet's size, or I'm told why not and lose no file.
 7. An image never replaces a named file of mine that holds anything but a PNG.
+8. My recipe gives the same image, or the same mistake, whichever way its lines end.
 
 ## Other rules
 - The bath has no walls. Drops and strokes may lie off the sheet, and strokes can pull in ink or bare

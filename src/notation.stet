@@ -43,8 +43,9 @@ spec fn keeps_wave_limit(stroke: Stroke) -> Bool {
 pub fn parse(text: Str) -> Recipe {
   claim if succeeds { has_no_steep_wave(result.actions) }
 
+  with_line_feeds = text.replace("\r\n", "\n").replace("\r", "\n")
   var draft = Draft {}
-  for index, line in text.trim_prefix("\u{feff}").lines() {
+  for index, line in with_line_feeds.trim_prefix("\u{feff}").lines() {
     (content, _) = line.cut_text("//")
     draft.add(content.words().list()) catch e {
       fail Mistake { line_number: index + 1, message: e.message }
