@@ -1,10 +1,5 @@
 # Notes
 
-## Open questions
-- SPEC.md says that a pixel is colored by running its position backward through the recipe. Does
-  every position have to make the whole trip? I took it that one may share the result of another, or
-  of its tile, where the answer is certain to be the same. The image is identical either way.
-
 ## Rules that must always hold
 1. My image is identical to the one I'd get by tracing each pixel alone with the same formulas.
 2. Before edge smoothing, every pixel is one of my recipe's inks or the color of my paper.
@@ -16,6 +11,9 @@
 8. My recipe gives the same image, or the same mistake, whichever way its lines end.
 
 ## Other rules
+- A position may share the result of another, or of its tile, so long as the image is identical to
+  the plain one.
+- It's enough that the two versions' identity is in the end tested, so long as README.md says so.
 - The bath has no walls. Drops and strokes may lie off the sheet, and strokes can pull in ink or bare
   paper from beyond its edges.
 - A stroke runs right across the bath. Its distance is how far it carries the ink, and not a length
