@@ -355,7 +355,5 @@ proof fn filling_loses_nothing(
     if holds(tiles[0], 2 * size, spot) and inks[quarter_with(tiles[0], size, spot)] >= torn {
       covers(after, size, spot)
     }
-  } by {
-    quarters_fit(panel, tiles[0], size, quarter_with(tiles[0], size, spot))
   }
 }
