@@ -9,6 +9,9 @@
 6. I get a whole image that prints at my sheet's size, or I'm told why not and lose no file.
 7. An image never replaces a named file of mine that holds anything but a PNG.
 8. My recipe gives the same image, or the same mistake, whichever way its lines end.
+9. My recipe and its expansion give the same image, byte for byte.
+10. A sprinkle's drops never change because I edit another line, unless I resize the sheet that it
+    covers.
 
 ## Other rules
 - A position may share the result of another, or of its tile, so long as the image is identical to
@@ -24,8 +27,14 @@
 - The limits on lengths and resolution aren't from SPEC.md. They keep points apart as 32-bit floats.
 - The words on a recipe's line come in a fixed order. A second `sheet` or `paper`, or a second ink
   of the same name, is a mistake. Only the first mistake is reported.
-- A sample's pattern grows with its sheet, and keeps about a hundred drops and strokes. Stone, which
-  isn't combed, has about three hundred drops.
+- A count or a seed is written in digits alone, so `3.0`, `+3` and `1e3` are mistakes.
+- A sprinkle's R1 and R2 are compared as they're written, before any rounding.
+- A sprinkle with no `over` has the same drops as one that's over the sheet's own corners.
+- `expand` keeps a byte-order mark that begins the recipe.
+- Without `--scale`, a sample's pattern grows with its sheet, and keeps about a hundred drops and
+  strokes. Stone, which isn't combed, has about three hundred drops.
+- With `--scale`, a sample's combs are those of the same seed's 210 by 148 sample, scaled. Its ink
+  may be thrown beyond the sheet's edges, and those drops count toward the 20000.
 - A mistake in the recipe is reported first, then "the image would replace its own recipe", and then
   a file that isn't a PNG. The recipe is any file that ends with the very text that was read, so an
   exact copy counts too. The same goes for a file that standard output is sent to.
