@@ -1,4 +1,5 @@
 // Reads a recipe from text, which has one command on each line.
+import ./batches { Batch, Count, Row, max_drops }
 import ./recipe {
   Action, Color, Degrees, Drop, Length, Offset, Position, Recipe, Stroke, Swirl, Turns, Wave,
 }
@@ -14,17 +15,20 @@ table Command | form: Str {
   paper       | "paper #RRGGBB"
   ink         | "ink NAME #RRGGBB"
   drop        | "drop INK at X Y radius R"
+  row         | "row INK count N radius R from X1 Y1 to X2 Y2"
   stylus      | "stylus at X Y angle A distance D width W [wave S every L]"
   comb        | "comb at X Y angle A distance D width W gap G [wave S every L]"
   swirl       | "swirl at X Y radius R turns T width W"
 }
 
-// What the lines so far have said.
+// What the lines so far have said. Each batch is kept under the index of its line.
 type Draft {
   size: (Length, Length)? = none,
   paper: Color? = none,
   inks: Map<Text, Color> = Map(),
   actions: List<Action> = [],
+  batches: Map<Int, Batch> = Map(),
+  batched_drops: Count = 0,
 }
   claim has_no_steep_wave(@actions)
 
@@ -40,24 +44,56 @@ spec fn keeps_wave_limit(stroke: Stroke) -> Bool {
   if stroke.distance != 0.0 and stroke.wave is some(wave) { wave.swing.abs() <= 4.0 * wave.length }
 }
 
+// A recipe that has batches is read from its expansion, so the two can't have different drops.
 pub fn parse(text: Str) -> Recipe {
   claim if succeeds { has_no_steep_wave(result.actions) }
 
-  with_line_feeds = text.replace("\r\n", "\n").replace("\r", "\n")
+  draft = Draft.of(text)
+  if not draft.batches.is_empty() { return parse(expand(text)) }
+  (width, height) = draft.sheet()
+  Recipe { width, height, paper: draft.paper else white, actions: draft.actions }
+}
+
+// Returns the recipe with each batch's line replaced by its comment and its drops.
+pub fn expand(text: Str) -> Text {
+  draft = Draft.of(text)
+  _ = draft.sheet()
+  var expansion: Text = if text.starts_with(byte_order_mark) { byte_order_mark } else { "" }
+  for index, line in with_line_feeds(text).lines() {
+    if draft.batches.get(index) is some(batch) {
+      if line.cut_text("//").1 is some(comment) { expansion.add("//{comment}\n") }
+      for drop in batch.drop_lines() { expansion.add("{drop}\n") }
+    } else {
+      expansion.add("{line}\n")
+    }
+  }
+
+  expansion
+}
+
+const byte_order_mark = "\u{feff}"
+
+fn with_line_feeds(text: Str) -> Text {
+  text.trim_prefix(byte_order_mark).replace("\r\n", "\n").replace("\r", "\n")
+}
+
+fn Draft.of(text: Str) -> Draft {
   var draft = Draft {}
-  for index, line in with_line_feeds.trim_prefix("\u{feff}").lines() {
+  for index, line in with_line_feeds(text).lines() {
     (content, _) = line.cut_text("//")
-    draft.add(content.words().list()) catch e {
+    draft.add(index, content.words().list()) catch e {
       fail Mistake { line_number: index + 1, message: e.message }
     }
   }
 
-  (width, height) = draft.size
-    else fail Mistake { line_number: none, message: "there's no line `{Command.sheet.form}`" }
-  Recipe { width, height, paper: draft.paper else white, actions: draft.actions }
+  draft
 }
 
-fn Draft.add(edit self, words: [Str]) {
+fn Draft.sheet(self) -> (Length, Length) {
+  @size else fail Mistake { line_number: none, message: "there's no line `{Command.sheet.form}`" }
+}
+
+fn Draft.add(edit self, index: Int, words: [Str]) {
   name = words.first() else return
   command = Command.from_name(name) else {
     names = Command.all.map(known => known.name).join(", ")
@@ -84,6 +120,7 @@ fn Draft.add(edit self, words: [Str]) {
       @inks[ink] = read_color(color)
     }
     :drop => @actions.push(:drop(@read_drop(words)))
+    :row => @add_batch(index, @read_row(words))
     :stylus | :comb => @actions.push(:stroke(read_stroke(command, words)))
     :swirl => @actions.push(:swirl(read_swirl(words)))
   }
@@ -93,8 +130,35 @@ fn Command.misused(self) -> BadLine { BadLine { message: "expected `{@form}`" } 
 
 fn Draft.read_drop(self, words: [Str]) -> Drop {
   [_, name, "at", x, y, "radius", radius] = words else fail Command.drop.misused()
-  ink = @inks.get(name) else fail BadLine { message: "no ink named `{name}` is above this line" }
-  Drop { ink, center: read_position(x, y), radius: read_length(radius) }
+  Drop { ink: @ink_named(name), center: read_position(x, y), radius: read_length(radius) }
+}
+
+fn Draft.ink_named(self, name: Str) -> Color {
+  @inks.get(name) else fail BadLine { message: "no ink named `{name}` is above this line" }
+}
+
+fn Draft.add_batch(edit self, index: Int, take batch: Batch) {
+  @batched_drops = Count.of(@batched_drops + batch.count) else fail too_many_drops()
+  @batches[index] = batch
+}
+
+fn too_many_drops() -> BadLine {
+  BadLine { message: "a recipe's sprinkles and rows can make at most {max_drops} drops in all" }
+}
+
+fn Draft.read_row(self, words: [Str]) -> Batch {
+  [_, ink, "count", count, "radius", radius, "from", x1, y1, "to", x2, y2] =
+    words else fail Command.row.misused()
+  _ = @ink_named(ink)
+  Batch {
+    ink,
+    count: read_count(count),
+    layout: :row(Row {
+      radius: read_length(radius),
+      from: read_position(x1, y1),
+      to: read_position(x2, y2),
+    }),
+  }
 }
 
 fn read_stroke(command: Command, words: [Str]) -> Stroke {
@@ -161,6 +225,16 @@ fn read_color(word: Str) -> Color {
 
 fn read_number(word: Str) -> F64 {
   word.to_float() else fail BadLine { message: "`{word}` isn't a number" }
+}
+
+// A count that's too long for an Int is still a whole number, and over the limit.
+fn read_count(word: Str) -> Count {
+  if not word.bytes.all(byte => byte.is_digit()) {
+    fail BadLine { message: "`{word}` has to be a whole number from 0" }
+  }
+
+  count = word.parse_digits(10) else fail too_many_drops()
+  Count.of(count) else fail too_many_drops()
 }
 
 fn out_of_range(word: Str, range: Str) -> BadLine {

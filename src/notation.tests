@@ -97,6 +97,7 @@ const every_command = """
   stylus at 1 2 angle 3 distance -4 width 5 wave -7 every 8
   comb at 1 2 angle 3 distance -4 width 5 gap 6 wave -7 every 8
   swirl at 1 2 radius 3 turns -0.5 width 5
+  row red count 2 radius 1 from 2 3 to 4 5
   """
 
 test "reads strokes" {
@@ -175,4 +176,58 @@ test "a damaged recipe is read or refused, and never panics" (position: u16, new
   index = Int(position) % bytes.size
   if new_byte is some(byte) { bytes[index] = byte } else { bytes.truncate(index) }
   _ = parse(bytes.utf8_lossy()) catch mistake { expect not mistake.message.is_empty() }
+}
+
+const heading = "sheet 9 9\nink red #ff0000\n"
+
+test "a row's drops come at its place in the recipe" {
+  (first, last) = ("drop red at 7 7 radius 1", "stylus at 1 2 angle 3 distance -4 width 5")
+  drops = "drop red at 0 1 radius 2\ndrop red at 0.5 0 radius 2\ndrop red at 1 -1 radius 2"
+  expect parse("{heading}{first}\nrow red count 3 radius 2.0004 from 0 1 to 1 -1\n{last}")
+    == parse("{heading}{first}\n{drops}\n{last}")
+}
+
+test "a row follows the rules for a drop" {
+  expect complaint("row red count 1 radius 1 from 0 0 to 1") == "expected `{Command.row.form}`"
+  expect complaint("row blue count 0 radius 1 from 0 0 to 1 1")
+    == "no ink named `blue` is above this line"
+  expect complaint("row red count 0 radius 0.0099 from 0 0 to 1 1")
+    == "`0.0099` has to be from 0.01 to 10000 mm"
+  expect complaint("row red count 1 radius 1 from 0 0 to 1 10000.0001")
+    == "`10000.0001` has to be from -10000 to 10000 mm"
+  expect complaint("row red count 7 radius {each("0.01", "10000")} from -10000 10000 to 10000 0.1")
+    == "accepted"
+}
+
+test "a count is a whole number" {
+  count = each("2.5", "-1", "3.0", "+3", "1e3", "many")
+  expect complaint("row red count {count} radius 1 from 0 0 to 9 9")
+    == "`{count}` has to be a whole number from 0"
+}
+
+const over_the_limit = "a recipe's sprinkles and rows can make at most 20000 drops in all"
+
+test "a count that's over the limit is told so, however large it is" {
+  count = each("20001", "9223372036854775807", "9".repeat(400)[..])
+  expect complaint("row red count {count} radius 1 from 0 0 to 9 9") == over_the_limit
+}
+
+type Thousands = Int where 0 <= it <= 12
+
+test "the line that passes 20000 drops is a mistake, and typed drops don't count" (
+  rows: List<(Thousands, Bool)>,
+) {
+  var text: Text = heading, total = 0
+  for i, (thousands, has_one_more) in rows {
+    count = 1000 * thousands + Int(has_one_more)
+    total += count
+    text.add("drop red at 1 1 radius 1\nrow red count {count} radius 1 from 0 0 to 9 9\n")
+    if total > 20_000 {
+      expect parse("{text}splash") fails Mistake { line_number: 2 * i + 4, message: over_the_limit }
+      return
+    }
+  }
+
+  text.add("row red count {20_000 - total} radius 1 from 0 0 to 9 9")
+  expect Draft.of(text).batched_drops == 20_000
 }
