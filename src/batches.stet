@@ -1,4 +1,5 @@
 // The lines that make many drops at once, and where each of those drops goes.
+import random
 import ./recipe { Length, Position }
 
 // A recipe's batches may make this many drops in all.
@@ -6,9 +7,19 @@ pub const max_drops = 20_000
 
 pub type Count = Int where 0 <= it <= max_drops
 
+pub const max_seed = 999_999_999
+
+pub type Seed = Int where 0 <= it <= max_seed
+
 pub data Batch { ink: Text, count: Count, layout: Layout }
 
-pub type Layout = row(Row)
+pub type Layout = sprinkle(Sprinkle) | row(Row)
+
+// Without a rectangle of its own, a sprinkle covers the sheet.
+pub data Sprinkle { smallest: Length, largest: Length, seed: Seed, over: Rectangle? }
+
+// These are opposite corners, in any order.
+pub data Rectangle { from: Position, to: Position }
 
 pub data Row { radius: Length, from: Position, to: Position }
 
@@ -16,19 +27,29 @@ pub data Row { radius: Length, from: Position, to: Position }
 data Disk { x: F64, y: F64, radius: F64 }
 
 // Returns the batch's drops as lines of a recipe.
-pub fn Batch.drop_lines(self) -> List<Text> {
+pub fn Batch.drop_lines(self, sheet: Rectangle) -> List<Text> {
   claim result.size == @count
 
   List.filled_by(@count, number => {
-    Disk { x, y, radius } = @disk(number)
+    Disk { x, y, radius } = @disk(number, sheet)
     "drop {@ink} at {decimal(x)} {decimal(y)} radius {decimal(radius)}"
   })
 }
 
-fn Batch.disk(self, number: Int) -> Disk {
+fn Batch.disk(self, number: Int, sheet: Rectangle) -> Disk {
   match @layout {
+    :sprinkle(sprinkle) => sprinkle.disk(number, sheet)
     :row(row) => row.disk(share: if number == 0 { 0.0 } else { F64(number) / F64(@count - 1) })
   }
+}
+
+// Each drop has a stream of random numbers to itself, so it doesn't depend on how many there are.
+fn Sprinkle.disk(self, number: Int, sheet: Rectangle) -> Disk {
+  Rectangle { from, to } = (@over else sheet)
+  var rng = random.stream(@seed, number)
+  x = between(min(from.x, to.x), max(from.x, to.x), rng.float())
+  y = between(min(from.y, to.y), max(from.y, to.y), rng.float())
+  Disk { x, y, radius: between(@smallest, @largest, rng.float()) }
 }
 
 fn Row.disk(self, share: F64) -> Disk {

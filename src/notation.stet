@@ -1,5 +1,5 @@
 // Reads a recipe from text, which has one command on each line.
-import ./batches { Batch, Count, Row, max_drops }
+import ./batches { Batch, Count, Rectangle, Row, Seed, Sprinkle, max_drops, max_seed }
 import ./recipe {
   Action, Color, Degrees, Drop, Length, Offset, Position, Recipe, Stroke, Swirl, Turns, Wave,
 }
@@ -15,6 +15,7 @@ table Command | form: Str {
   paper       | "paper #RRGGBB"
   ink         | "ink NAME #RRGGBB"
   drop        | "drop INK at X Y radius R"
+  sprinkle    | "sprinkle INK count N radius R1 to R2 seed S [over X1 Y1 to X2 Y2]"
   row         | "row INK count N radius R from X1 Y1 to X2 Y2"
   stylus      | "stylus at X Y angle A distance D width W [wave S every L]"
   comb        | "comb at X Y angle A distance D width W gap G [wave S every L]"
@@ -57,12 +58,13 @@ pub fn parse(text: Str) -> Recipe {
 // Returns the recipe with each batch's line replaced by its comment and its drops.
 pub fn expand(text: Str) -> Text {
   draft = Draft.of(text)
-  _ = draft.sheet()
+  (width, height) = draft.sheet()
+  sheet = Rectangle { from: Position { x: 0.0, y: 0.0 }, to: Position { x: width, y: height } }
   var expansion: Text = if text.starts_with(byte_order_mark) { byte_order_mark } else { "" }
   for index, line in with_line_feeds(text).lines() {
     if draft.batches.get(index) is some(batch) {
       if line.cut_text("//").1 is some(comment) { expansion.add("//{comment}\n") }
-      for drop in batch.drop_lines() { expansion.add("{drop}\n") }
+      for drop in batch.drop_lines(sheet) { expansion.add("{drop}\n") }
     } else {
       expansion.add("{line}\n")
     }
@@ -120,6 +122,7 @@ fn Draft.add(edit self, index: Int, words: [Str]) {
       @inks[ink] = read_color(color)
     }
     :drop => @actions.push(:drop(@read_drop(words)))
+    :sprinkle => @add_batch(index, @read_sprinkle(words))
     :row => @add_batch(index, @read_row(words))
     :stylus | :comb => @actions.push(:stroke(read_stroke(command, words)))
     :swirl => @actions.push(:swirl(read_swirl(words)))
@@ -144,6 +147,33 @@ fn Draft.add_batch(edit self, index: Int, take batch: Batch) {
 
 fn too_many_drops() -> BadLine {
   BadLine { message: "a recipe's sprinkles and rows can make at most {max_drops} drops in all" }
+}
+
+fn Draft.read_sprinkle(self, words: [Str]) -> Batch {
+  [_, ink, "count", count, "radius", smallest, "to", largest, "seed", seed, ..] =
+    words else fail Command.sprinkle.misused()
+  over: Rectangle? = match words[10..] {
+    [] => none
+    ["over", x1, y1, "to", x2, y2] => Rectangle {
+      from: read_position(x1, y1),
+      to: read_position(x2, y2),
+    }
+    else => fail Command.sprinkle.misused()
+  }
+
+  _ = @ink_named(ink)
+  sprinkle = Sprinkle {
+    smallest: read_length(smallest),
+    largest: read_length(largest),
+    seed: read_seed(seed),
+    over,
+  }
+
+  if sprinkle.smallest > sprinkle.largest {
+    fail BadLine { message: "the first radius, `{smallest}`, is above the second, `{largest}`" }
+  }
+
+  Batch { ink, count: read_count(count), layout: :sprinkle(sprinkle) }
 }
 
 fn Draft.read_row(self, words: [Str]) -> Batch {
@@ -235,6 +265,11 @@ fn read_count(word: Str) -> Count {
 
   count = word.parse_digits(10) else fail too_many_drops()
   Count.of(count) else fail too_many_drops()
+}
+
+fn read_seed(word: Str) -> Seed {
+  if word.parse_digits(10) is some(number) and Seed.of(number) is some(seed) { return seed }
+  fail BadLine { message: "`{word}` has to be a whole number from 0 to {max_seed}" }
 }
 
 fn out_of_range(word: Str, range: Str) -> BadLine {

@@ -98,6 +98,7 @@ const every_command = """
   comb at 1 2 angle 3 distance -4 width 5 gap 6 wave -7 every 8
   swirl at 1 2 radius 3 turns -0.5 width 5
   row red count 2 radius 1 from 2 3 to 4 5
+  sprinkle red count 2 radius 1 to 2 seed 3 over 4 5 to 6 7
   """
 
 test "reads strokes" {
@@ -215,13 +216,14 @@ test "a count that's over the limit is told so, however large it is" {
 type Thousands = Int where 0 <= it <= 12
 
 test "the line that passes 20000 drops is a mistake, and typed drops don't count" (
-  rows: List<(Thousands, Bool)>,
+  counts: List<(Thousands, Bool)>,
 ) {
   var text: Text = heading, total = 0
-  for i, (thousands, has_one_more) in rows {
+  for i, (thousands, has_one_more) in counts {
     count = 1000 * thousands + Int(has_one_more)
     total += count
-    text.add("drop red at 1 1 radius 1\nrow red count {count} radius 1 from 0 0 to 9 9\n")
+    (name, rest) = if i % 2 == 0 { ("sprinkle", "to 2 seed 3") } else { ("row", "from 0 0 to 9 9") }
+    text.add("drop red at 1 1 radius 1\n{name} red count {count} radius 1 {rest}\n")
     if total > 20_000 {
       expect parse("{text}splash") fails Mistake { line_number: 2 * i + 4, message: over_the_limit }
       return
@@ -230,4 +232,54 @@ test "the line that passes 20000 drops is a mistake, and typed drops don't count
 
   text.add("row red count {20_000 - total} radius 1 from 0 0 to 9 9")
   expect Draft.of(text).batched_drops == 20_000
+}
+
+test "says what's wrong with a sprinkle" {
+  start = "sprinkle red count 0 radius"
+  for rest in ["1 to 2", "1 seed 3", "1 to 2 seed 3 over", "1 to 2 seed 3 over 0 0 to 1 1 more"] {
+    expect complaint("{start} {rest}") == "expected `{Command.sprinkle.form}`"
+  }
+
+  for seed in ["-1", "1000000000", "1.5", "99999999999999999999"] {
+    expect complaint("{start} 1 to 2 seed {seed}")
+      == "`{seed}` has to be a whole number from 0 to 999999999"
+  }
+
+  expect complaint("{start} 1.0002 to 1.0001 seed 3")
+    == "the first radius, `1.0002`, is above the second, `1.0001`"
+  expect complaint("{start} 0 to 2 seed 3") == "`0` has to be from 0.01 to 10000 mm"
+  expect complaint("{start} 1 to 10001 seed 3") == "`10001` has to be from 0.01 to 10000 mm"
+  expect complaint("{start} 1 to 2 seed 3 over 0 0 to -10001 0")
+    == "`-10001` has to be from -10000 to 10000 mm"
+  expect complaint("sprinkle blue count 0 radius 1 to 2 seed 3")
+    == "no ink named `blue` is above this line"
+  expect complaint("sprinkle red count 20001 radius 1 to 2 seed 3") == over_the_limit
+}
+
+test "a sprinkle covers the sheet, wherever the sheet's line comes" {
+  (ink, sprinkle) = ("ink red #ff0000", "sprinkle red count 5 radius 1 to 2 seed 3")
+  wanted = parse("sheet 80 60\n{ink}\n{sprinkle} over 0 0 to 80 60")
+  expect parse("sheet 80 60\n{ink}\n{sprinkle}") == wanted
+  expect parse("{ink}\n{sprinkle}\nsheet 80 60") == wanted
+  expect parse("{ink}\n{sprinkle} over 0 0 to 80 60\nsheet 7 700").actions == wanted.actions
+}
+
+table Neighbor | content: Str {
+  blank        | ""
+  comment      | "// sprinkle red count 1 radius 1 to 2 seed 3"
+  drop         | "drop red at 1 1 radius 1"
+  stylus       | "stylus at 1 2 angle 3 distance -4 width 5"
+  row          | "row red count 2 radius 1 from 0 0 to 9 9"
+  same_seed    | "sprinkle red count 2 radius 1 to 2 seed 3"
+  other_seed   | "sprinkle red count 1 radius 3 to 4 seed 4 over 1 2 to 3 4 // a comment"
+}
+
+type Neighbors = List<Neighbor> where it.size <= 5
+
+test "no other line changes a sprinkle's drops" (above: Neighbors, below: Neighbors) {
+  sprinkle = "ink blue #0000ff\nsprinkle blue count 3 radius 1 to 2 seed 3\n"
+  (before, after) = (above.map(line => line.content), below.map(line => line.content))
+  actions = parse("{heading}{before.join("\n")}\n{sprinkle}{after.join("\n")}").actions
+  expect actions.filter(action => action is :drop(drop) and drop.ink == 0x0000ff)
+    == parse("{heading}{sprinkle}").actions
 }
