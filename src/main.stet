@@ -9,7 +9,7 @@ import sockets
 import system
 import tasks
 import ./image { Png, Sheet, Strip }
-import ./notation
+import ./notation { Mistake }
 import ./palettes { Palette }
 import ./png
 import ./recipe { Recipe }
@@ -19,6 +19,7 @@ import ./scene { Dpi, Scene, Smoothing }
 // Makes marbled endpapers from recipes of ink drops and comb strokes.
 type Command =
   | render(recipe: cli.FileOrDash, Render)  // turn a recipe into a PNG (- is standard input)
+  | expand(recipe: cli.FileOrDash)          // print a recipe with its sprinkles and rows as drops
   | sample(seed: Int, Sample)               // make up a recipe, and print it
 
 data Render {
@@ -90,12 +91,18 @@ fn names_standard_stream(path: Path) -> Bool {
   standard_streams.has(target.utf8_lossy())
 }
 
+fn recipe_text(bytes: [u8]) -> Str {
+  bytes.utf8() else fail Failure.bad_recipe("the recipe isn't UTF-8 text")
+}
+
+fn failure_for(mistake: Mistake) -> Failure {
+  place = if mistake.line_number is some(number) { "line {number}: " } else { "" }
+  :bad_recipe("{place}{mistake.message}")
+}
+
 fn parse_recipe(bytes: [u8]) -> Recipe {
-  text = bytes.utf8() else fail Failure.bad_recipe("the recipe isn't UTF-8 text")
-  notation.parse(text) catch mistake {
-    place = if mistake.line_number is some(number) { "line {number}: " } else { "" }
-    fail Failure.bad_recipe("{place}{mistake.message}")
-  }
+  text = recipe_text(bytes)
+  notation.parse(text) catch mistake { fail failure_for(mistake) }
 }
 
 type Saving { image: Png, file: Writer, synced: Size = 0 }
@@ -235,15 +242,25 @@ fn render(recipe_path: Path?, options: Render) {
   }
 }
 
+fn expand(recipe_path: Path?) {
+  source = read_source(recipe_path)
+  text = recipe_text(source)
+  print_recipe(notation.expand(text) catch mistake { fail failure_for(mistake) })
+}
+
 fn sample(seed: Int, options: Sample) {
   Sample { pattern, palette, width, height } = options
-  text = samples.recipe_text(samples.Request { seed, pattern, palette, width, height })
+  print_recipe(samples.recipe_text(samples.Request { seed, pattern, palette, width, height }))
+}
+
+fn print_recipe(text: Str) {
   io.write_stdout(text) catch e { fail Failure.write_failed("couldn't write the recipe: {e}") }
 }
 
 fn run(command: Command) {
   match command {
     :render(recipe, options) => render(recipe.path(), options)
+    :expand(recipe) => expand(recipe.path())
     :sample(seed, options) => sample(seed, options)
   }
 }

@@ -260,3 +260,91 @@ test "whichever call the disk fails, the exit code says which file it was" with 
 test "whatever fails, the image is the old one or the whole new one" with scenarios {
   with_tool(() => check_all_or_nothing("render corner -o old.png"))
 }
+
+test "expands rows, and leaves the other lines as they're written" with scenarios {
+  with_tool(() => {
+    write_file(
+      "rows.txt",
+      "// Rows\r\nsheet 40 30\rink gold #d9a441\n\n"
+        + "  row gold count 4 radius 2 from 0 10 to 10 -10   // a  slant\n"
+        + "drop  gold at 1.23456 2 radius 3 // typed\n"
+        + "row gold count 1 radius 1.23449 from -0.0004 5 to 9 9\n"
+        + "row gold count 0 radius 1 from 0 0 to 9 9 // none\n"
+        + "stylus at 0 15 angle 0 distance 8 width 2",
+    )
+    stdout = """
+      // Rows
+      sheet 40 30
+      ink gold #d9a441
+
+      // a  slant
+      drop gold at 0.000 10.000 radius 2.000
+      drop gold at 3.333 3.333 radius 2.000
+      drop gold at 6.667 -3.333 radius 2.000
+      drop gold at 10.000 -10.000 radius 2.000
+      drop  gold at 1.23456 2 radius 3 // typed
+      drop gold at 0.000 5.000 radius 1.234
+      // none
+      stylus at 0 15 angle 0 distance 8 width 2
+
+      """
+    expect run_command("expand rows.txt") == CommandResult { stdout }
+  })
+}
+
+test "expands standard input, with numbers at the ends of their ranges" with scenarios {
+  with_tool(() => {
+    input = """
+      ink gold #d9a441
+      sprinkle gold count 0 radius 1 to 2 seed 0
+      sprinkle gold count 2 radius 0.01 to 0.01 seed 999999999 over -10000 7.5 to -10000 7.5
+      sheet 40 30
+      row gold count 3 radius 4 from 10000 0 to -10000 1
+
+      """
+    stdout = """
+      ink gold #d9a441
+      drop gold at -10000.000 7.500 radius 0.010
+      drop gold at -10000.000 7.500 radius 0.010
+      sheet 40 30
+      drop gold at 10000.000 0.000 radius 4.000
+      drop gold at 0.000 0.500 radius 4.000
+      drop gold at -10000.000 1.000 radius 4.000
+
+      """
+    expect run_command("expand -", input: input) == CommandResult { stdout }
+  })
+}
+
+const gold_sheet = "sheet 40 30\nink gold #d9a441\n"
+
+test "expand refuses a recipe just as render does" with scenarios {
+  with_tool(() => {
+    row = "row gold count 3 radius 1 from 0 0 to 9 9\n"
+    write_file("radii", "{gold_sheet}{row}sprinkle gold count 0 radius 2 to 1.99 seed 3\n")
+    write_file("fraction", "{gold_sheet}row gold count 2.5 radius 1 from 0 0 to 9 9\n")
+    write_file("sheetless", "ink gold #d9a441\n{row}")
+    write_file("binary", [u8(0xff)])
+    write_file(
+      "over",
+      """
+        {gold_sheet}sprinkle gold count 15000 radius 0.1 to 0.2 seed 3
+        row gold count 5001 radius 0.05 from 0 0 to 40 30
+        drop blue at 9 9 radius 1
+        """,
+    )
+
+    for (name, exit_code, message) in [
+      ("radii", 1, "line 4: the first radius, `2`, is above the second, `1.99`"),
+      ("fraction", 1, "line 3: `2.5` has to be a whole number from 0"),
+      ("sheetless", 1, "there's no line `sheet WIDTH HEIGHT`"),
+      ("binary", 1, "the recipe isn't UTF-8 text"),
+      ("over", 1, "line 4: a recipe's sprinkles and rows can make at most 20000 drops in all"),
+      ("x", 2, "\"x\": no such file or folder"),
+    ] {
+      expect run_command("expand {name}") == refusal(u8(exit_code), message)
+      expect run_command("render {name} -o a.png") == refusal(u8(exit_code), message)
+      expect read_file_bytes("a.png") is none
+    }
+  })
+}

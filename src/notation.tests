@@ -283,3 +283,23 @@ test "no other line changes a sprinkle's drops" (above: Neighbors, below: Neighb
   expect actions.filter(action => action is :drop(drop) and drop.ink == 0x0000ff)
     == parse("{heading}{sprinkle}").actions
 }
+
+test "an expansion is the same recipe, and has nothing left to expand" (
+  lines: Neighbors,
+  ending: Ending,
+  has_mark: Bool,
+) {
+  body = lines.map(line => "{line.content}\n").join("")
+  text = "{byte_order_mark.repeat(Int(has_mark))}{heading}{body}".replace("\n", ending.content)
+  expansion = expand(text)
+  expect parse(expansion) == parse(text) and expand(expansion) == expansion
+  if lines.all(line => line is not :row | :same_seed | :other_seed) {
+    expect expansion == text.replace(ending.content, "\n")
+  }
+}
+
+test "a replaced line's comment is kept from its first slashes to its end" {
+  expect expand("{heading}\trow red count 0 radius 1 from 0 0 to 9 9/// é // \t\r")
+    == "{heading}/// é // \t\n"
+  expect expand("{heading}row red count 0 radius 1 from 0 0 to 9 9 //") == "{heading}//\n"
+}
