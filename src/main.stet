@@ -8,12 +8,13 @@ import parallel
 import sockets
 import system
 import tasks
+import ./batches { max_drops }
 import ./image { Png, Sheet, Strip }
 import ./notation { Mistake }
 import ./palettes { Palette }
 import ./png
 import ./recipe { Recipe }
-import ./samples { Millimeters, Pattern }
+import ./samples { Millimeters, Pattern, Scale, usual_height, usual_width }
 import ./scene { Dpi, Scene, Smoothing }
 
 // Makes marbled endpapers from recipes of ink drops and comb strokes.
@@ -30,16 +31,21 @@ data Render {
 }
 
 data Sample {
-  pattern: Pattern?,          // by default, the seed chooses
-  palette: Palette?,          // by default, the seed chooses
-  width: Millimeters = 210,   // the sheet's width
-  height: Millimeters = 148,  // the sheet's height
+  pattern: Pattern?,  // by default, the seed chooses
+  palette: Palette?,  // by default, the seed chooses
+  width: Millimeters = usual_width,  // the sheet's width
+  height: Millimeters = usual_height,  // the sheet's height
+  scale: Scale?,  // the pattern's size on any sheet, in percent of its size on the default one
 }
 
 Command is cli.Cli
 
 Sample is cli.Cli {
-  pattern as "--pattern", palette as "--palette", width as "--width MM", height as "--height MM"
+  pattern as "--pattern",
+  palette as "--palette",
+  width as "--width MM",
+  height as "--height MM",
+  scale as "--scale P"
 }
 
 Render is cli.Cli { out as "-o --out IMAGE" }
@@ -249,8 +255,13 @@ fn expand(recipe_path: Path?) {
 }
 
 fn sample(seed: Int, options: Sample) {
-  Sample { pattern, palette, width, height } = options
-  print_recipe(samples.recipe_text(samples.Request { seed, pattern, palette, width, height }))
+  Sample { pattern, palette, width, height, scale } = options
+  request = samples.Request { seed, pattern, palette, width, height, scale }
+  text = samples.recipe_text(request) catch e {
+    fail Failure.bad_request("this sample needs {e.needed} drops, and the limit is {max_drops}")
+  }
+
+  print_recipe(text)
 }
 
 fn print_recipe(text: Str) {

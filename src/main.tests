@@ -348,3 +348,22 @@ test "expand refuses a recipe just as render does" with scenarios {
     }
   })
 }
+
+test "a scaled sample renders as it's printed" with scenarios {
+  with_tool(() => {
+    printed = run_command("sample 7 --width 100 --height 50 --scale 400").stdout
+    expect printed.contains("\nsprinkle vein count ")
+    expect run_command("render - -o a.png --dpi 5", input: printed) == CommandResult {}
+    expect saved_image("a.png").width == 20
+  })
+}
+
+test "a scale is refused if it's out of range, or needs too many drops" with scenarios {
+  with_tool(() => {
+    expect run_command("sample 4 --pattern stone --width 700 --height 500 --scale 25")
+      == refusal(2, "this sample needs 51892 drops, and the limit is 20000")
+    expect run_command("sample 4 --scale {each(24, 401)}")
+      == refusal(2, "--scale: has to be from 25 to 400 (see --help)")
+    expect run_command("sample 4 --scale 99.5").exit_code == 2
+  })
+}
