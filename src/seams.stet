@@ -218,20 +218,32 @@ inline fn Seam.pushed(self, splash: Splash) -> (Seam, Bool) {
   nearer = nearness.mul_add(40.0, 1.1)
   bend = 0.58 * difference * per_d * reach_squared * nearer
 
-  // Undoing the drop rounds the offset, the scale and the result, and this function rounds too.
-  sizes = (d_squared * per_d).mul_add(2.25, 2.0 * @center.rough_length())
-  own_size = (stretch * new_width).mul_add(32.0, 20.0 * old_squared.mul_add(per_old, old_width))
-  slop = ((sizes + own_size) * stretch).mul_add(nearer, 20.0 * splash.radius)
+  // Undoing the drop rounds the offset and the scale, by 1.75 roundoffs of the offset together. It
+  // rounds the position that it gives, and so does this function. That adds up over thousands of
+  // drops, so it's reckoned in x and in y, and only the part that's across a side moves that side.
+  (size, shift) = (old_squared.mul_add(per_old, old_width), difference * d_squared * per_d)
+  furthest = @center.abs().plus(Point { x: size + shift, y: size + shift }).scaled(1.000_01)
+  positions = Point { x: power_of_two_in(furthest.x), y: power_of_two_in(furthest.y) }
+  error = positions.scaled(2.0).moved(offset.abs(), 1.8)
+
+  // The rest may go in any direction. The push changes that error, and the shift and the seam's own
+  // sides are rounded.
+  own_size = (stretch * new_width).mul_add(32.0, 20.0 * size)
+  slop = own_size.mul_add(stretch, difference * (error.x + error.y)).mul_add(nearer, 20.0 * shift)
 
   margin = slop.mul_add(roundoff, bend)
-  longer = margin.mul_add(per_new, lean + 1.000_001)
-  area = (margin * new_squared).mul_add(per_new, @area) * longer
+  (endways, sideways) = (error.dot(along.abs()), error.dot(along.turned().abs()))
+  longer = (endways * per_new).mul_add(roundoff, margin).mul_add(per_new, lean + 1.000_001)
+  area = (margin * new_squared).mul_add(per_new, sideways.mul_add(roundoff, @area)) * longer
   fits = (bend <= (0.12 * new_width).max_ignoring_nan(splash.tolerance))
     & (nearness <= 0.25)
     & (d_squared >= 0.25 * splash.core * splash.core)
     & (@area <= 2.0 * old_squared)
   (Seam { center, along: along.scaled(longer), area }, fits)
 }
+
+// Rounding any number up to this one changes it by at most a roundoff of the result.
+inline fn power_of_two_in(number: F32) -> F32 { F32.from_bits(number.bits() & 0x7f80_0000) }
 
 // Returns at least 1 / sqrt(number), and at most 8% more.
 inline fn rough_inverse_root(number: F32) -> F32 {

@@ -84,6 +84,42 @@ test "a pushed seam covers where each of its points goes" (
   }
 }
 
+// Returns the floats around a point, out to several steps each way.
+fn floats_around(point: Point) -> List<Point> {
+  List.filled_by(81, i => Point {
+    x: F32.from_bits(u32(Int(point.x.bits()) + i % 9 - 4)),
+    y: F32.from_bits(u32(Int(point.y.bits()) + i / 9 - 4)),
+  })
+}
+
+// These are spread over several powers of two, and come close to each.
+type Octave = Int where 3 <= it <= 12
+
+fn coordinate(octave: Octave, beyond: Near) -> F32 {
+  F32(1 << octave) * (1.0 + F32(beyond) / 401.0)
+}
+
+// The seam is a few floats across and the drop is far from it, so rounding is all that widens it.
+test "a pushed seam covers each float that's traced back into it" (
+  x: (Octave, Near),
+  y: (Octave, Near),
+  from: (Near, Near),
+  along: (Eighths, Eighths),
+  radius: Radius,
+) {
+  center = Point { x: coordinate(x.0, x.1), y: coordinate(y.0, y.1) }
+  unit = roundoff * center.rough_length()
+  half = Point { x: F32(along.0) + 0.1, y: F32(along.1) }.scaled(0.4 * unit)
+  seam = Seam { center, along: half, area: half.length_squared() * 0.6 }
+  drop_center = Point { x: F32(from.0), y: F32(from.1) }.scaled(center.rough_length() / 97.0)
+  drop = Spread { ink: 0, center: drop_center, radius_squared: F32(radius * radius) }
+  (pushed, fits) = seam.pushed(Splash.of(drop, 0.0001))
+  if not fits { return }
+  for point in floats_around(pushed.center) {
+    if seam.covers(drop.undo(point)) { expect pushed.covers(point) }
+  }
+}
+
 const crowd = [Blob { x: 0, y: 0, radius: 5 }, Blob { x: 5, y: 0, radius: 4 }]
 
 test "seams are thin" {
