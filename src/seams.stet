@@ -4,6 +4,9 @@
 // That's so before the first drop, and each drop keeps it so: its rim gets rectangles, and those
 // that were there are pushed aside as the ink is. Each then grows by as much as the push could have
 // bent it, and by as much as rounding could move a point that's traced back through the drop.
+//
+// Over hundreds of drops, seams crowd together and overlap, and then each is divided again and
+// again. So from time to time, those that overlap are joined.
 import masks
 import math { pi }
 import parallel
@@ -21,7 +24,7 @@ pub fn Seam.half_width(self) -> F32 { @area / @half_length() }
 const group_count = 16
 
 // Bounds the memory. A bath with more seams than this is all but covered by them.
-const max_group_size = 1 << 16
+const max_group_size = 1 << 19
 
 // Returns what `keep` makes of each group of seams, or none if finding them takes more than
 // `budget` pushes of one seam by one drop. A seam strays about `tolerance` from its curve.
@@ -40,15 +43,26 @@ pub fn find<T: Owned>(
   found
 }
 
+// A group's seams are joined when they've grown by half, and by this many more.
+const min_crowd = 2048
+
+// Trying to join a seam takes about as long as this many pushes.
+const pushes_per_join = 128
+
 fn follow_rims(drops: [Spread], group: Int, tolerance: F32, budget: Int) -> List<Seam>? {
-  var seams = Seams { budget }
+  var seams = Seams { budget }, crowded = min_crowd
   for index, drop in drops {
     splash = Splash.of(drop, tolerance)
     seams.push_aside(splash)
     if index % group_count == group { seams.add_rim(splash) }
 
-    // This gives up early, if the seams so far and as many for each later drop would be too many.
     later = drops.size - 1 - index
+    if seams.count > crowded and later > pushes_per_join {
+      seams.join_overlaps(tolerance)
+      crowded = min_crowd + seams.count * 3 / 2
+    }
+
+    // This gives up early, if the seams so far and as many for each later drop would be too many.
     expected = F64(seams.count) * F64(later) * (1.0 + 0.5 * F64(later) / F64(index + group_count))
     if seams.is_spent() or expected > F64(seams.budget) { return none }
   }
@@ -184,6 +198,66 @@ fn Seams.divide(edit self, first: Size, mask: u64, splash: Splash) {
   }
 }
 
+// Sorts the seams into squares, and joins each to one of the last few in its square if that covers
+// little more than they did apart.
+fn Seams.join_overlaps(edit self, tolerance: F32) {
+  per_square = 1.0 / (64.0 * tolerance)
+  var placed = List.filled_by(@count, i => (square_of(@get(i).center.scaled(per_square)), @get(i)))
+  placed.sort_by_int(((square, _)) => square)
+  @budget -= pushes_per_join * @count
+  @count = 0
+
+  var first = 0
+  for i, (square, seam) in placed {
+    if i > 0 and square != placed[i - 1].0 { first = @count }
+    @join_or_add(seam, max(first, @count - 16))
+  }
+}
+
+fn square_of(point: Point) -> Int {
+  (point.y.floor().to_int_clamped(-(1 << 24), 1 << 24) << 26)
+    + point.x.floor().to_int_clamped(-(1 << 24), 1 << 24)
+}
+
+fn Seams.join_or_add(edit self, seam: Seam, first: Size) {
+  for i in first..@count {
+    kept = @get(i)
+    (larger, smaller) = if kept.area > seam.area { (kept, seam) } else { (seam, kept) }
+    both = larger.joined(smaller)
+    if both.area <= smaller.area.mul_add(0.5, larger.area) {
+      @put(i, both)
+      return
+    }
+  }
+
+  @add(seam)
+}
+
+// Returns a seam that covers both, and runs the same way as this one.
+fn Seam.joined(self, other: Seam) -> Seam {
+  (length, width) = (@half_length(), @half_width())
+  direction = @along.scaled(1.0 / length)
+  offset = other.center.minus(@center)
+  across = other.along.turned().scaled(other.area / other.along.length_squared())
+  (back, front) = span_on(direction, length, offset, other.along, across)
+  (left, right) = span_on(direction.turned(), width, offset, other.along, across)
+
+  slop = roundoff * (2.0 * @center.rough_length() + 16.0 * (front - back + right - left))
+  (half_length, half_width) = (0.5 * (front - back) + slop, 0.5 * (right - left) + slop)
+  shift = direction.scaled(0.5 * (back + front)).moved(direction.turned(), 0.5 * (left + right))
+  Seam {
+    center: @center.plus(shift),
+    along: direction.scaled(half_length),
+    area: half_length * half_width,
+  }
+}
+
+// Returns the part of an axis that a rectangle spans, widened to go `half` to each side of zero.
+fn span_on(axis: Point, half: F32, center: Point, along: Point, across: Point) -> (F32, F32) {
+  (middle, reach) = (center.dot(axis), along.dot(axis).abs() + across.dot(axis).abs())
+  (min(middle - reach, -half), max(middle + reach, half))
+}
+
 // Returns a seam that covers where the drop pushes this one, and whether it's fit to use.
 //
 // The drop moves a point from distance d out to f = sqrt(d² + r²). That stretches the ink by f / d
@@ -235,7 +309,7 @@ inline fn Seam.pushed(self, splash: Splash) -> (Seam, Bool) {
   (endways, sideways) = (error.dot(along.abs()), error.dot(along.turned().abs()))
   longer = (endways * per_new).mul_add(roundoff, margin).mul_add(per_new, lean + 1.000_001)
   area = (margin * new_squared).mul_add(per_new, sideways.mul_add(roundoff, @area)) * longer
-  fits = (bend <= (0.12 * new_width).max_ignoring_nan(splash.tolerance))
+  fits = (bend <= (0.02 * new_width).max_ignoring_nan(splash.tolerance))
     & (nearness <= 0.25)
     & (d_squared >= 0.25 * splash.core * splash.core)
     & (@area <= 2.0 * old_squared)

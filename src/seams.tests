@@ -120,6 +120,48 @@ test "a pushed seam covers each float that's traced back into it" (
   }
 }
 
+data Strip { x: Near, y: Near, along: (Eighths, Eighths), width: Radius }
+
+fn Strip.seam(self, origin: F32, size: F32) -> Seam {
+  along = Point { x: F32(@along.0) + 0.1, y: F32(@along.1) }.scaled(size)
+  Seam {
+    center: Point { x: origin, y: origin }.moved(Point { x: F32(@x), y: F32(@y) }, size / 32.0),
+    along,
+    area: along.length_squared() * F32(@width * @width) / 32.0,
+  }
+}
+
+// The corners aren't rounded, since a seam may be only a few floats across.
+fn Seam.holds(self, inner: Seam) -> Bool {
+  (x, y) = (F64(inner.along.x), F64(inner.along.y))
+  share = F64(inner.area) / (x * x + y * y)
+  [(-1.0, -share), (-1.0, share), (1.0, -share), (1.0, share)].all(((ahead, aside)) => {
+    dx = F64(inner.center.x) - F64(@center.x) + ahead * x - aside * y
+    dy = F64(inner.center.y) - F64(@center.y) + ahead * y + aside * x
+    (along_x, along_y) = (F64(@along.x), F64(@along.y))
+    (dx * along_x + dy * along_y).abs() <= along_x * along_x + along_y * along_y
+      and (dy * along_x - dx * along_y).abs() <= F64(@area)
+  })
+}
+
+test "a joined seam covers both of its parts" (one: Strip, other: Strip) {
+  for (origin, size) in [(0.0, 1.0), (0.0, 0.001), (9000.0, 1.0), (-9000.0, 0.001)] {
+    (first, second) = (one.seam(F32(origin), F32(size)), other.seam(F32(origin), F32(size)))
+    expect first.joined(second).holds(first) and first.joined(second).holds(second)
+  }
+}
+
+test "joining loses no part of any seam, and leaves no copies" (strips: List<Strip>) {
+  before = strips.first_items(12).map(strip => strip.seam(50.0, 0.1))
+  var seams = Seams { budget: 1 << 30 }
+  for seam in before + before { seams.add(seam) }
+  seams.join_overlaps(0.02)
+
+  after = List.filled_by(seams.count, i => seams.get(i))
+  expect after.size <= before.size
+  for seam in before { expect after.any(kept => kept.holds(seam)) }
+}
+
 const crowd = [Blob { x: 0, y: 0, radius: 5 }, Blob { x: 5, y: 0, radius: 4 }]
 
 test "seams are thin" {

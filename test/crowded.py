@@ -1,0 +1,52 @@
+#!/usr/bin/env python3
+# Checks the charts of thousands of drops in the built program. The plain version would take minutes
+# on these, so each is compared with the same recipe after a stroke on the empty bath. That changes
+# no color, and keeps the drops from being charted.
+# To search further, give it a first seed and a count.
+import os
+import random
+import subprocess
+import sys
+import time
+
+
+def marble(*arguments, recipe=""):
+    command = [os.environ["PROGRAM"], *map(str, arguments)]
+    return subprocess.run(command, input=recipe.encode(), stdout=subprocess.PIPE, check=True).stdout
+
+
+# Returns how many times as fast the charted recipe was.
+def compare(recipe, *options):
+    images, times = [], []
+    for text in recipe, "stylus at 0 0 angle 0 distance 1 width 1\n" + recipe:
+        start = time.monotonic()
+        images.append(marble("render", "-", "-o", "-", *options, recipe=text))
+        times.append(time.monotonic() - start)
+    assert images[0] == images[1], f"the images differ, with {options}:\n{recipe}"
+    return times[1] / times[0]
+
+
+# Some of the drops are meters away, where they round every point coarsely.
+def crowded_recipe(rng):
+    side = rng.choice([30, 100, 3000])
+    lines = [f"sheet {side} {side}"] + [f"ink ink{i} #{rng.randrange(1 << 24):06x}" for i in range(8)]
+    for i in range(8):
+        radius = side * rng.uniform(0.003, 0.04)
+        x, y = rng.uniform(-10000, 10000), rng.uniform(-10000, 10000)
+        over = f"over {x:.2f} {y:.2f} to {x:.2f} 0" if side > 30 and rng.random() < 0.15 else ""
+        lines.append(
+            f"sprinkle ink{i} count {rng.randint(130, 230)} radius {radius / 3:.3f} to {radius:.3f}"
+            f" seed {rng.randrange(1000)} {over}"
+        )
+    lines.append(f"comb at 0 0 angle 70 distance {side / 9:.2f} width {side / 50} gap {side / 5}")
+    return "\n".join(lines), ["--dpi", round(1000 * 25.4 / side), "--smooth", rng.choice([3, 4])]
+
+
+first, count = map(int, sys.argv[1:] or [0, 4])
+for seed in range(first, first + count):
+    recipe, options = crowded_recipe(random.Random(seed))
+    compare(recipe, *options)
+
+# A painter that gave up on its charts would pass all of that.
+stone = marble("sample", first, "--pattern", "stone", "--scale", 45).decode()
+assert compare(stone) > 2, "a fine stone isn't being charted"
