@@ -10,7 +10,7 @@ import ./formulas { Point, Spread, Step, roundoff }
 import ./model { is_ink_or_paper, traced }
 import ./patches { Points }
 import ./recipe { Color }
-import ./seams { Seam }
+import ./seams { Seam, Search }
 import ./stencil { Mark, all_cells, left_cells, side, top_cells }
 
 // A cell holds a code of four bits, which is an index into the chart's inks. The last code is for
@@ -91,19 +91,43 @@ const band_rows = 32
 // How far a seam may stray from its curve, in cells. Finer seams take longer to find.
 const tolerance_in_cells: F32 = 0.08
 
-// Returns none unless every step is a drop, most of their inks have codes, and their seams can be
-// found within the budget.
-pub fn Chart.of(steps: [Step], paper: Color, grid: Grid, budget: Int) -> Chart? {
-  claim if result is some(chart) { chart.has_only_inks_of(steps, paper) }
+// Returns a chart of the steps before each of these ends, as far as their seams can be found within
+// the budget. There are no charts unless every step is a drop, and most of their inks have codes.
+pub fn charts_of(
+  steps: [Step],
+  ends: [Size],
+  paper: Color,
+  grid: Grid,
+  budget: Int,
+) -> List<Chart> {
+  require every end in ends { end <= steps.size }
+  claim result.size <= ends.size
+  claim every i, chart in result { chart.has_only_inks_of(steps[..ends[i]], paper) }
 
-  drops = steps.filter_map(step => if step is :spread(drop) { drop } else { none })
+  drops = drops_in(steps)
   inks = first_inks(drops, paper)
   if 2 * drops.count(drop => inks.has(drop.ink)) < drops.size or drops.size < steps.size {
-    return none
+    return []
   }
 
-  tolerance = tolerance_in_cells / grid.cells_per_mm
-  marks = try seams.find(drops, tolerance, budget, group => marks_by_band(group, grid))
+  var search = Search(drops, tolerance_in_cells / grid.cells_per_mm, budget), charts = List<Chart>()
+  for end in ends {
+    marks = search.go_to(end, group => marks_by_band(group, grid)) else break
+    charts.push(Chart.of(steps[..end], paper, grid, marks))
+  }
+
+  charts
+}
+
+fn drops_in(steps: [Step]) -> List<Spread> {
+  steps.filter_map(step => if step is :spread(drop) { drop } else { none })
+}
+
+// Takes the marks of the steps' seams, by group and then by band.
+fn Chart.of(steps: [Step], paper: Color, grid: Grid, marks: [List<List<Mark>>]) -> Chart {
+  claim result.has_only_inks_of(steps, paper)
+
+  inks = first_inks(drops_in(steps), paper)
   var squares = List.filled(grid.columns * grid.rows, u32(0))
   bounds = List.filled_by(grid.band_count() + 1, i => min(i * band_rows, grid.rows) * grid.columns)
   band_details = parallel.map_parts(edit squares, bounds, (number, edit band) => {
@@ -153,7 +177,7 @@ fn first_inks(drops: [Spread], paper: Color) -> [u32; code_count] {
 pub fn Chart.bare(paper: Color, low: Point, high: Point) -> Chart {
   claim result.has_only_inks_of([], paper)
 
-  Chart.of([], paper, Grid.over(low, high, 1), budget: 0) else panic("there are no seams to find")
+  Chart.of([], paper, Grid.over(low, high, 1), marks: [])
 }
 
 fn Grid.band_count(self) -> Int { @rows.ceil_div(band_rows) }

@@ -13,11 +13,15 @@ fn steps_of(blobs: [Blob], origin: F32) -> List<Step> {
   }))
 }
 
+fn chart_on(steps: [Step], grid: Grid) -> Chart {
+  charts_of(steps, [steps.size], 0, grid, 1 << 30).first() else panic("the budget is ample")
+}
+
 // Checks lines of points that run on past the chart, and returns the share that were in doubt.
 fn check_chart(steps: [Step], origin: F32, size: Int) -> F64 {
   low = Point { x: origin, y: origin }
   grid = Grid.over(low, Point { x: origin + 8.0, y: origin + 14.0 }, size)
-  chart = Chart.of(steps, 0, grid, 1 << 30) else panic("the budget is ample")
+  chart = chart_on(steps, grid)
   var doubts = 0
   for line in 0..16 {
     points = List.filled_by(row_lanes, k => {
@@ -54,7 +58,7 @@ test "a box gets a color only if all of it has that color" (
 ) {
   steps = steps_of(blobs, 0.0)
   grid = Grid.over(Point { x: 0.0, y: 0.0 }, Point { x: 8.0, y: 8.0 }, 300)
-  chart = Chart.of(steps, 0, grid, 1 << 30) else panic("the budget is ample")
+  chart = chart_on(steps, grid)
   extent = Point { x: F32(wide) / 4.0, y: F32(high) / 4.0 }
   var centers = Points {}, extents = Points {}, inks = [afloat; row_lanes]
   for k in 0..row_lanes {
@@ -74,8 +78,7 @@ test "a box gets a color only if all of it has that color" (
 }
 
 fn chart_over(steps: [Step], low: Point, span: Point, size: Int) -> Chart {
-  Chart.of(steps, 0, Grid.over(low, low.plus(span), size), 1 << 30)
-    else panic("the budget is ample")
+  chart_on(steps, Grid.over(low, low.plus(span), size))
 }
 
 // Tries each corner of every cell, from just inside it, which is where a seam would be missed.

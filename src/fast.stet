@@ -5,7 +5,7 @@ part proofs/fast
 
 import masks
 import cpu/simd512
-import ./block { Block, afloat, colors_at, lanes, row_lanes }
+import ./block { Block, afloat, lanes, row_lanes }
 import ./chart { Chart, Grid }
 import ./formulas { Point, Step }
 import ./lines { Lines, color_in }
@@ -17,11 +17,20 @@ import ./patches { Patch, Patches, Points, torn }
 import ./plain
 import ./recipe { Color }
 import ./scene { Scene, cell_center }
+import ./stages { Stage }
 
 // The chart stands for `drops`, which come before the `strokes`. Those may include more drops.
-pub type Painter { pub readonly scene: Scene, drops: List<Step>, strokes: List<Step>, chart: Chart }
+// The stages chart fewer of the drops, for the points that it leaves in doubt.
+pub type Painter {
+  pub readonly scene: Scene,
+  drops: List<Step>,
+  strokes: List<Step>,
+  chart: Chart,
+  stages: List<Stage> = [],
+}
   claim identical(@scene.steps, @drops + @strokes)
   claim @chart.has_only_inks_of(@drops, @scene.paper)
+  claim stages.have_only_inks_of(@stages, @drops, @scene.paper)
 
 // Returns the pixels of `count` rows, starting at row `top`. They're the same however many points
 // the painter is prepared for. This reads back the bands that main would write, for the tests to
@@ -46,7 +55,9 @@ pub fn rows(scene: Scene, top: Size, count: Size, planned_points: u32) -> List<C
 pub spec fn Painter.is_exact(self) -> Bool {
   opaque
 
-  @chart.is_true_to(@drops, @scene.paper) and every ask: Ask { @patch_is_true(ask) }
+  @chart.is_true_to(@drops, @scene.paper)
+    and stages.are_true_to(@stages, @drops, @scene.paper)
+    and every ask: Ask { @patch_is_true(ask) }
 }
 
 // If the patches give a quarter of a tile a color, then each of its points that's on the sheet
@@ -100,8 +111,10 @@ fn Painter.prepared_for(scene: Scene, points: Int) -> Painter {
 
   // If the seams would take a good part of the time that they could save, nothing is charted.
   budget = points / 20 * drop_count
-  if Chart.of(drops, scene.paper, Grid.over(low, high, size), budget) is some(chart) {
-    return Painter { scene, drops, strokes: scene.steps[drop_count..], chart }
+  ends = stages.ends_for(drop_count)
+  var found = stages.of(drops, ends, scene.paper, Grid.over(low, high, size), budget)
+  if found.pop() is some(Stage { end, chart }) {
+    return Painter { scene, drops: drops[..end], strokes: scene.steps[end..], chart, stages: found }
   }
 
   Painter { scene, drops: [], strokes: scene.steps, chart: Chart.bare(scene.paper, low, high) }
@@ -610,7 +623,7 @@ inline fn Painter.settle_doubts(self, doubts: Doubts, edit all_sums: [Sums]) {
       == (old all_sums)[pixel / lanes].total(pixel % lanes) + @owed(doubts, pixel)
   }
 
-  for i, color in colors_at(@drops, @scene.paper, doubts.points) {
+  for i, color in stages.colors_at(@stages, @drops, @scene.paper, doubts.points) {
     invariant every pixel in 0..all_sums.size * lanes {
       all_sums[pixel / lanes].total(pixel % lanes)
         == (old all_sums)[pixel / lanes].total(pixel % lanes)

@@ -26,18 +26,27 @@ const group_count = 16
 // Bounds the memory. A bath with more seams than this is all but covered by them.
 const max_group_size = 1 << 19
 
-// Returns what `keep` makes of each group of seams, or none if finding them takes more than
-// `budget` pushes of one seam by one drop. A seam strays about `tolerance` from its curve.
-pub fn find<T: Owned>(
-  drops: [Spread],
-  tolerance: F32,
-  budget: Int,
-  keep: pure fn([Seam]) -> T,
-) -> List<T>? {
-  groups = parallel.filled_by(group_count, group => {
-    follow_rims(drops, group, tolerance, budget / group_count).map(seams => keep(seams))
+// The seams of the first `done` drops. A seam strays about `tolerance` from its curve.
+pub type Search { drops: List<Spread>, tolerance: F32, groups: List<Seams>, done: Size = 0 }
+
+// The budget is for all of the drops, and counts pushes of one seam by one drop.
+pub fn Search.new(take drops: List<Spread>, tolerance: F32, budget: Int) -> Search {
+  groups = List.filled(group_count, Seams { budget: budget / group_count })
+  Search { drops, tolerance, groups }
+}
+
+// Goes on through the drops before `end`, and returns what `keep` makes of each group of seams.
+// Returns none if it's over budget, and then the search is of no more use.
+pub fn Search.go_to<T: Owned>(edit self, end: Size, keep: pure fn([Seam]) -> T) -> List<T>? {
+  require @done <= end <= @drops.size
+
+  (drops, start, tolerance) = (@drops[..], @done, @tolerance)
+  bounds = List.filled_by(group_count + 1, group => group)
+  groups = parallel.map_parts(edit @groups, bounds, (group, edit own) => {
+    own[0].follow_rims(drops, start, end, group, tolerance).map(seams => keep(seams))
   })
 
+  @done = end
   var found = List<T>()
   for group in take groups { found.push(try group) }
   found
@@ -49,25 +58,30 @@ const min_crowd = 2048
 // Trying to join a seam takes about as long as this many pushes.
 const pushes_per_join = 128
 
-fn follow_rims(drops: [Spread], group: Int, tolerance: F32, budget: Int) -> List<Seam>? {
-  var seams = Seams { budget }, crowded = min_crowd
-  for index, drop in drops {
-    splash = Splash.of(drop, tolerance)
-    seams.push_aside(splash)
-    if index % group_count == group { seams.add_rim(splash) }
+fn Seams.follow_rims(
+  edit self,
+  drops: [Spread],
+  start: Size,
+  end: Size,
+  group: Int,
+  tolerance: F32,
+) -> List<Seam>? {
+  for index in start..end {
+    splash = Splash.of(drops[index], tolerance)
+    @push_aside(splash)
+    if index % group_count == group { @add_rim(splash) }
 
     later = drops.size - 1 - index
-    if seams.count > crowded and later > pushes_per_join {
-      seams.join_overlaps(tolerance)
-      crowded = min_crowd + seams.count * 3 / 2
+    if @count > min_crowd + @last_joined * 3 / 2 and later > pushes_per_join {
+      @join_overlaps(tolerance)
     }
 
     // This gives up early, if the seams so far and as many for each later drop would be too many.
-    expected = F64(seams.count) * F64(later) * (1.0 + 0.5 * F64(later) / F64(index + group_count))
-    if seams.is_spent() or expected > F64(seams.budget) { return none }
+    expected = F64(@count) * F64(later) * (1.0 + 0.5 * F64(later) / F64(index + group_count))
+    if @is_spent() or expected > F64(@budget) { return none }
   }
 
-  List.filled_by(seams.count, i => seams.get(i))
+  List.filled_by(@count, i => @get(i))
 }
 
 // A drop tears the ink at its center open into a ring. So a seam that's wholly within `core` of the
@@ -110,7 +124,12 @@ inline fn Bundle.put(edit self, k: Size, seam: Seam) {
   @areas[k] = seam.area
 }
 
-type Seams { bundles: List<Bundle> = [], count: Size = 0, budget: Int }
+type Seams {
+  bundles: List<Bundle> = [],
+  count: Size = 0,
+  last_joined: Size = 0,  // This is how many were left when they were last joined.
+  budget: Int,
+}
 
 fn Seams.is_spent(self) -> Bool { @budget < 0 or @count > max_group_size }
 fn Seams.get(self, i: Size) -> Seam { @bundles[i / lanes].get(i % lanes) }
@@ -212,6 +231,8 @@ fn Seams.join_overlaps(edit self, tolerance: F32) {
     if i > 0 and square != placed[i - 1].0 { first = @count }
     @join_or_add(seam, max(first, @count - 16))
   }
+
+  @last_joined = @count
 }
 
 fn square_of(point: Point) -> Int {

@@ -16,9 +16,13 @@ fn drops_of(blobs: [Blob], origin: F32) -> List<Spread> {
   })
 }
 
+fn find(drops: [Spread], tolerance: F32, budget: Int) -> List<Seam>? {
+  var search = Search(drops, tolerance, budget)
+  search.go_to(drops.size, group => group.list())?.flatten()
+}
+
 fn all_seams(drops: [Spread], tolerance: F32) -> List<Seam> {
-  groups = find(drops, tolerance, 1 << 30, group => group.list()) else panic("the budget is ample")
-  groups.flatten()
+  find(drops, tolerance, 1 << 30) else panic("the budget is ample")
 }
 
 fn Seam.covers(self, point: Point) -> Bool {
@@ -169,7 +173,7 @@ test "seams are thin" {
   expect seams.sum(seam => 4.0 * F64(seam.area)) < 1.2  // The rims are about 80 mm long.
 }
 
-expect find(drops_of(crowd, 0.0), 0.005, 100, group => group.size) is none
+expect find(drops_of(crowd, 0.0), 0.005, 100) is none
 
 test "the rough inverse root is never too low" {
   for i in 0..3000 {

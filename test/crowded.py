@@ -47,6 +47,18 @@ for seed in range(first, first + count):
     recipe, options = crowded_recipe(random.Random(seed))
     compare(recipe, *options)
 
+# At this resolution, the larger drops' seams are over budget, so only the first stage is charted.
+compare(
+    """
+    sheet 100 100
+    ink red #aa0000
+    ink blue #0000aa
+    sprinkle red count 420 radius 0.1 to 0.3 seed 1
+    sprinkle blue count 380 radius 1 to 5 seed 2
+    """,
+    "--dpi", 50,
+)
+
 # A painter that gave up on its charts would pass all of that.
 stone = marble("sample", first, "--pattern", "stone", "--scale", 45).decode()
 assert compare(stone) > 2, "a fine stone isn't being charted"

@@ -33,7 +33,11 @@ spec fn Painter.known_ink(self, trace: Trace) -> u32 {
 // not its chart is true.
 spec fn Painter.color_after(self, trace: Trace) -> u32 {
   ink = @known_ink(trace)
-  if ink == afloat { traced(@drops, trace).color(@scene.paper) } else { ink }
+  if ink == afloat { @doubts_color(trace) } else { ink }
+}
+
+spec fn Painter.doubts_color(self, trace: Trace) -> u32 {
+  stages.color_of(@stages, @drops, @scene.paper, trace)
 }
 
 spec fn Painter.point_of(self, left: Int, top: Int, spot: Spot, number: Int) -> Point {
@@ -100,7 +104,7 @@ spec fn Painter.owed_by(self, points: [Point], pixels: [u32], pixel: Int) -> Int
   point = points.last() else return 0
   owner = pixels.last() else return 0
   @owed_by(points[..points.size - 1], pixels[..pixels.size - 1], pixel)
-    + if owner == pixel { weight(traced(@drops, :adrift(point)).color(@scene.paper)) } else { 0 }
+    + if owner == pixel { weight(@doubts_color(:adrift(point))) } else { 0 }
 }
 
 spec fn Painter.owes_alike_outside(
@@ -151,6 +155,12 @@ proof fn point_is_right(painter: Painter, start: Point) {
 
   model.tracing_goes_on(painter.drops, painter.strokes, :adrift(start))
   model.tracing_finds_an_ink(scene.steps, start)
+  stages.color_is_right(
+    painter.stages,
+    painter.drops,
+    scene.paper,
+    traced(painter.strokes, :adrift(start)),
+  )
 }
 
 proof fn traced_pixel_is_right(painter: Painter, left: Size, top: Size, spot: Spot) {
