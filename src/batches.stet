@@ -36,6 +36,22 @@ pub fn Batch.drop_lines(self, sheet: Rectangle) -> List<Text> {
   })
 }
 
+// A sprinkle's drops depend on nothing outside its line, except a sheet that it covers. Raising its
+// count keeps the earlier ones.
+pub proof fn sprinkle_keeps_its_drops(
+  before: Batch,
+  sheet_before: Rectangle,
+  after: Batch,
+  sheet_after: Rectangle,
+) {
+  require before.layout is :sprinkle(sprinkle)
+    and (sprinkle.over is not none or identical(sheet_after, sheet_before))
+  require after.ink == before.ink,
+    identical(after.layout, before.layout),
+    after.count >= before.count
+  claim after.drop_lines(sheet_after)[..before.count] == before.drop_lines(sheet_before)
+}
+
 fn Batch.disk(self, number: Int, sheet: Rectangle) -> Disk {
   match @layout {
     :sprinkle(sprinkle) => sprinkle.disk(number, sheet)

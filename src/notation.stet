@@ -32,6 +32,7 @@ type Draft {
   batched_drops: Count = 0,
 }
   claim has_no_steep_wave(@actions)
+  claim @batches.values().sum(batch => batch.count) <= @batched_drops <= 20_000
 
 const white: Color = 0xffffff
 
@@ -48,6 +49,9 @@ spec fn keeps_wave_limit(stroke: Stroke) -> Bool {
 // A recipe that has batches is read from its expansion, so the two can't have different drops.
 pub fn parse(text: Str) -> Recipe {
   claim if succeeds { has_no_steep_wave(result.actions) }
+  claim if succeeds and Draft.of(text) returns draft and not draft.batches.is_empty() {
+    expand(text) returns expansion and parse(expansion) returns same and identical(result, same)
+  }
 
   draft = Draft.of(text)
   if not draft.batches.is_empty() { return parse(expand(text)) }
