@@ -1,5 +1,9 @@
 # Notes
 
+## Open question
+- Does "five times as fast" cover the curl too? The ticket times a bouquet and a stone, which meet
+  it, as do the other combed patterns. A fine 700 by 500 curl is only about 3.6 times as fast.
+
 ## Rules that must always hold
 1. My image is identical to the one I'd get by tracing each pixel alone with the same formulas.
 2. Before edge smoothing, every pixel is one of my recipe's inks or the color of my paper.
@@ -34,7 +38,8 @@
 - Without `--scale`, a sample's pattern grows with its sheet, and keeps about a hundred drops and
   strokes. Stone, which isn't combed, has about three hundred drops.
 - With `--scale`, a sample's combs are those of the same seed's 210 by 148 sample, scaled. Its ink
-  may be thrown beyond the sheet's edges, and those drops count toward the 20000.
+  covers at least 115 mm each way at scale 100, so it goes beyond a small or narrow sheet's edges.
+  Those drops count toward the 20000. Even the smallest curl has a swirl.
 - A mistake in the recipe is reported first, then "the image would replace its own recipe", and then
   a file that isn't a PNG. The recipe is any file that ends with the very text that was read, so an
   exact copy counts too. The same goes for a file that standard output is sent to.
