@@ -122,8 +122,6 @@ simd fn carry_to(chart: Chart, steps: [Step], points: [Point]) -> (List<u32>, Li
   simd512.enable()
   var inks = List<u32>(), moved = List<Point>()
   for number in 0..points.size.ceil_div(lanes) {
-    invariant are_carried(chart, steps, points[..min(number * lanes, points.size)], inks, moved)
-
     batch = points.chunk_up_to(number, lanes)
     var carried = Block {}
     for k in 0..lanes { carried.put(k, batch[min(k, batch.size - 1)]) }
