@@ -7,7 +7,6 @@ import os
 import random
 import subprocess
 import sys
-import time
 
 
 def marble(*arguments, recipe=""):
@@ -15,15 +14,15 @@ def marble(*arguments, recipe=""):
     return subprocess.run(command, input=recipe.encode(), stdout=subprocess.PIPE, check=True).stdout
 
 
-# Returns how many times as fast the charted recipe was.
+# Returns the charted recipe's processor time, as a share of the other's.
 def compare(recipe, *options):
     images, times = [], []
     for text in recipe, "stylus at 0 0 angle 0 distance 1 width 1\n" + recipe:
-        start = time.monotonic()
+        start = os.times().children_user
         images.append(marble("render", "-", "-o", "-", *options, recipe=text))
-        times.append(time.monotonic() - start)
+        times.append(os.times().children_user - start)
     assert images[0] == images[1], f"the images differ, with {options}:\n{recipe}"
-    return times[1] / times[0]
+    return times[0] / times[1]
 
 
 # Some of the drops are meters away, where they round every point coarsely.
@@ -61,4 +60,4 @@ compare(
 
 # A painter that gave up on its charts would pass all of that.
 stone = marble("sample", first, "--pattern", "stone", "--scale", 45).decode()
-assert compare(stone) > 2, "a fine stone isn't being charted"
+assert compare(stone) < 0.5, "a fine stone isn't being charted"
