@@ -1,8 +1,10 @@
 # Notes
 
 ## Open question
-- Does "five times as fast" cover the curl too? The ticket times a bouquet and a stone, which meet
-  it, as do the other combed patterns. A fine 700 by 500 curl is only about 3.6 times as fast.
+- Should a sprinkle or a row come back from an image as it was written? Today it comes back as its
+  drops, without its seed or its line's spacing, and every line ends in a line feed. The kept recipe
+  is part of the file, so keeping the very text would break rules 8 and 9. To have it, those rules
+  would have to be about the pixels alone when `--keep-recipe` is given.
 
 ## Rules that must always hold
 1. My image is identical to the one I'd get by tracing each pixel alone with the same formulas.
@@ -16,6 +18,10 @@
 9. My recipe and its expansion give the same image, byte for byte.
 10. A sprinkle's drops never change because I edit another line, unless I resize the sheet that it
     covers.
+11. The recipe that I get back from an image, rendered with the same options, gives the same file,
+    byte for byte.
+12. Keeping the recipe never changes a pixel, or the size at which the sheet prints.
+13. Without `--keep-recipe`, nothing of my recipe is stored in the image.
 
 ## Other rules
 - A position may share the result of another, or of its tile, so long as the image is identical to
@@ -34,12 +40,19 @@
 - A count or a seed is written in digits alone, so `3.0`, `+3` and `1e3` are mistakes.
 - A sprinkle's R1 and R2 are compared as they're written, before any rounding.
 - A sprinkle with no `over` has the same drops as one that's over the sheet's own corners.
-- `expand` keeps a byte-order mark that begins the recipe.
+- `expand` keeps a byte-order mark that begins the recipe, and so does `--keep-recipe`.
+- A stroke that moves no distance is kept in an image like any other line. Rule 3 is about the ink.
+- `recipe` prints a kept recipe that's whole, even if the image's pixels are damaged or cut off. A
+  PNG that's broken before its pixels, and yields no recipe, is called damaged, since one may have
+  been stored.
+- `recipe` reads a pipe to its end if it carries a PNG, so that whatever writes to it doesn't fail.
+- A PNG that has a kept recipe is replaced like any other.
 - Without `--scale`, a sample's pattern grows with its sheet, and keeps about a hundred drops and
   strokes. Stone, which isn't combed, has about three hundred drops.
 - With `--scale`, a sample's combs are those of the same seed's 210 by 148 sample, scaled. Its ink
   covers at least 115 mm each way at scale 100, so it goes beyond a small or narrow sheet's edges.
   Those drops count toward the 20000. Even the smallest curl has a swirl.
+- The target of five times as fast, for fine samples, doesn't cover the curl.
 - A mistake in the recipe is reported first, then "the image would replace its own recipe", and then
   a file that isn't a PNG. The recipe is any file that ends with the very text that was read, so an
   exact copy counts too. The same goes for a file that standard output is sent to.
