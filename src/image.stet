@@ -7,8 +7,8 @@ import ./plain
 import ./png { Band, Encoder }
 import ./scene { Scene }
 
-// The plain version has no painter.
-pub type Sheet { pub readonly scene: Scene, painter: Painter? }
+// The plain version has no painter. `kept` is the recipe to store in the image, if any.
+pub type Sheet { pub readonly scene: Scene, pub readonly kept: Text?, painter: Painter? }
   claim if @painter is some(painter) { identical(painter.scene, @scene) }
 
 // No shortcut gives a wrong color. The plain version takes none.
@@ -16,11 +16,11 @@ pub spec fn Sheet.is_exact(self) -> Bool {
   if @painter is some(painter) { painter.is_exact() } else { true }
 }
 
-pub fn Sheet.of(scene: Scene, is_plain: Bool) -> Sheet {
-  claim identical(result.scene, scene)
+pub fn Sheet.of(scene: Scene, kept: Text?, is_plain: Bool) -> Sheet {
+  claim identical(result.scene, scene) and result.kept == kept
   claim if is_plain { result.is_exact() }
 
-  Sheet { scene, painter: if is_plain { none } else { Painter.of(scene) } }
+  Sheet { scene, kept, painter: if is_plain { none } else { Painter.of(scene) } }
 }
 
 // A band, and where it belongs.
@@ -65,7 +65,7 @@ pub type Png {
   pub readonly is_unmixed: ProofOnly<Bool> = proof_only(true),  // No strip was from another sheet.
   encoder: Encoder,
 }
-  claim @encoder.is_for(@sheet.scene.width, @sheet.scene.height, @sheet.scene.dpi)
+  claim @encoder.is_for(@sheet.scene.width, @sheet.scene.height, @sheet.scene.dpi, @sheet.kept)
   claim if @encoder.is_open and @is_unmixed {
     every row in 0..@encoder.row_count {
       every column in 0..@encoder.width {
@@ -85,7 +85,7 @@ pub fn Png.start<E>(sheet: Sheet, add: fn([u8]) fails E) -> Png {
   scene = sheet.scene
   Png {
     sheet: proof_only(sheet),
-    encoder: Encoder.start(scene.width, scene.height, u16(scene.dpi), add),
+    encoder: Encoder.start(scene.width, scene.height, u16(scene.dpi), sheet.kept, add),
   }
 }
 
@@ -105,9 +105,10 @@ pub fn Png.add<E>(edit self, strip: Strip, add: fn([u8]) fails E) {
 pub fn Png.finish<E>(edit self, add: fn([u8]) fails E) {
   spec scene = (old @sheet).scene
 
-  // What was sent is a whole PNG, of the sheet's size and resolution.
+  // What was sent is a whole PNG, of the sheet's size and resolution, with its kept recipe or none.
   claim if succeeds {
-    @encoder.has_sent_png() and @encoder.is_for(scene.width, scene.height, scene.dpi)
+    @encoder.has_sent_png()
+      and @encoder.is_for(scene.width, scene.height, scene.dpi, (old @sheet).kept)
   }
 
   // Without smoothing, each of its pixels is an ink or the paper.

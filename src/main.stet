@@ -28,6 +28,7 @@ data Render {
   dpi: Dpi = 300,         // pixels per inch
   smooth: Smoothing = 3,  // average N by N points in each pixel, or 1 for hard edges
   plain: Bool,            // trace each pixel alone, which is slow and gives the same image
+  keep_recipe: Bool,      // store the recipe in the PNG
 }
 
 data Sample {
@@ -111,6 +112,11 @@ fn parse_recipe(bytes: [u8]) -> Recipe {
   notation.parse(text) catch mistake { fail failure_for(mistake) }
 }
 
+fn expand_recipe(bytes: [u8]) -> Text {
+  text = recipe_text(bytes)
+  notation.expand(text) catch mistake { fail failure_for(mistake) }
+}
+
 type Saving { image: Png, file: Writer, synced: Size = 0 }
 
 // A large image goes to the disk while it's being painted, so that the save's own sync is short.
@@ -175,18 +181,19 @@ fn stream_image(sheet: Sheet, add: fn([u8]) fails io.Error) {
   image.finish(add)
 }
 
-fn write_image(out: Path?, scene: Scene, is_plain: Bool) {
+fn write_image(out: Path?, scene: Scene, kept: Text?, is_plain: Bool) {
   // It only succeeds once this scene's image is finished, so `Png.finish`'s claims are about it.
   claim if succeeds {
     any Png.finish(image, _) returned _ {
       image.is_unmixed
         and identical(image.sheet.scene, scene)
+        and image.sheet.kept == kept
         and (not is_plain or image.sheet.is_exact())
     }
   }
 
   if is_plain { cores.at_most(1) }
-  sheet = Sheet.of(scene, is_plain)
+  sheet = Sheet.of(scene, kept, is_plain)
   if out is some(path) and is_file_or_missing(path, follow: true) {
     // A save that fails removes its unfinished file, and one that's killed by a signal can't.
     (_, received) = sockets.until_signal([:int, :term, :hup], 5s, () => replace_file(path, sheet))
@@ -225,9 +232,22 @@ fn render(recipe_path: Path?, options: Render) {
   // It only succeeds once it has written the recipe that it read, with the options that it was
   // given.
   claim if succeeds { write_image returned _ }
-  claim before write_image(_, scene, is_plain) {
+  claim before write_image(_, scene, _, is_plain) {
     is_plain == options.plain and any parse_recipe(_) returned recipe {
       Scene.of(recipe, options.dpi, options.smooth) is some(wanted) and identical(scene, wanted)
+    }
+  }
+
+  // A recipe is stored only on request, and then it's the expansion of the one that was read.
+  claim before write_image(_, _, kept, _) {
+    if options.keep_recipe {
+      any parse_recipe(source) returned _ {
+        source.utf8() is some(text)
+          and notation.expand(text) returns expansion
+          and kept == expansion
+      }
+    } else {
+      kept is none
     }
   }
 
@@ -236,23 +256,21 @@ fn render(recipe_path: Path?, options: Render) {
   scene = Scene.of(recipe, options.dpi, options.smooth)
     else fail Failure.bad_request("the sheet is narrower than a pixel at {options.dpi} dpi")
 
+  // The text itself would make the file differ from its expansion's, and by how its lines end.
+  kept: Text? = if options.keep_recipe { expand_recipe(source) } else { none }
   out = options.out.path()
   {
     if holds_recipe(out else "/dev/stdout", source) {
       fail Failure.bad_request("the image would replace its own recipe")
     }
 
-    write_image(out, scene, options.plain)
+    write_image(out, scene, kept, options.plain)
   } catch io.Error(e) {
     fail Failure.write_failed("couldn't write the image: {e}")
   }
 }
 
-fn expand(recipe_path: Path?) {
-  source = read_source(recipe_path)
-  text = recipe_text(source)
-  print_recipe(notation.expand(text) catch mistake { fail failure_for(mistake) })
-}
+fn expand(recipe_path: Path?) { print_recipe(expand_recipe(read_source(recipe_path))) }
 
 fn sample(seed: Int, options: Sample) {
   Sample { pattern, palette, width, height, scale } = options

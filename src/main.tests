@@ -3,7 +3,7 @@ import server/scenarios {
   CommandResult, check_all_or_nothing, main_host, read_file, read_file_bytes, run_command,
   write_file,
 }
-import ./png_reader { Image, read_png }
+import ./png_reader { Image, read_png, without_private_chunks }
 
 // At 254 dpi a pixel is 0.1 mm, so this is 4 by 3 pixels, and the drop covers three of them.
 const corner = """
@@ -19,9 +19,9 @@ fn with_tool(scene: fn()) {
   scenarios.run(main, autostart: false, files: [("corner", corner), ("old.png", signature)], scene)
 }
 
-fn saved_image(name: Str) -> Image {
-  read_png(read_file_bytes(name) else panic("the image wasn't saved"))
-}
+fn saved_file(name: Str) -> List<u8> { read_file_bytes(name) else panic("the image wasn't saved") }
+
+fn saved_image(name: Str) -> Image { read_png(saved_file(name)) }
 
 fn refusal(exit_code: u8, message: Str) -> CommandResult {
   CommandResult { exit_code, stderr: "marble: {message}\n" }
@@ -258,7 +258,7 @@ test "whichever call the disk fails, the exit code says which file it was" with 
 }
 
 test "whatever fails, the image is the old one or the whole new one" with scenarios {
-  with_tool(() => check_all_or_nothing("render corner -o old.png"))
+  with_tool(() => check_all_or_nothing("render corner -o old.png {each("", "--keep-recipe")}"))
 }
 
 test "expands rows, and leaves the other lines as they're written" with scenarios {
@@ -365,5 +365,54 @@ test "a scale is refused if it's out of range, or needs too many drops" with sce
     expect run_command("sample 4 --scale {each(24, 401)}")
       == refusal(2, "--scale: has to be from 25 to 400 (see --help)")
     expect run_command("sample 4 --scale 99.5").exit_code == 2
+  })
+}
+
+const hearts = """
+  // Cœurs, for the Brontë set. 墨流し
+  sheet 150 60
+  paper #F3EAD3
+  ink garance #9c2b24
+  ink gold    #d9a441   // less next time
+
+  drop garance at 30 30 radius 14
+    drop gold at 30.50 30 radius 8
+
+  stylus at 0 30 angle 0 distance 22 width 3
+
+  """
+
+// Returns the small file that a recipe gives with `--keep-recipe`.
+fn kept_file(recipe: Str) -> List<u8> {
+  expect run_command("render - -o kept.png --keep-recipe --dpi 2", input: recipe)
+    == CommandResult {}
+  saved_file("kept.png")
+}
+
+test "a recipe is stored only on request, and changes nothing else in the file" with scenarios {
+  with_tool(() => {
+    options = each("--dpi 10", "--dpi 7 --plain", "--dpi 5 --smooth 1")
+    write_file("hearts.txt", hearts)
+    expect run_command("render hearts.txt -o kept.png --keep-recipe {options}") == CommandResult {}
+    expect run_command("render hearts.txt -o shop.png {options}") == CommandResult {}
+
+    (kept, shop) = (saved_file("kept.png"), saved_file("shop.png"))
+    expect kept.contains(hearts) and not shop.contains("garance")
+    expect without_private_chunks(kept) == shop
+  })
+}
+
+test "a kept recipe gives the same file as its expansion, however its lines end" with scenarios {
+  with_tool(() => {
+    recipe = hearts + each(
+      "",
+      "row gold count 3 radius 4 from 0 0 to 90 9  // three\n",
+      "sprinkle gold count 5 radius 1 to 9 seed 1\n",
+    )
+
+    file = kept_file(recipe)
+    expect kept_file(run_command("expand -", input: recipe).stdout) == file
+    expect kept_file(recipe.trim_suffix("\n")) == file
+    for ending in ["\r", "\r\n"] { expect kept_file(recipe.replace("\n", ending)) == file }
   })
 }

@@ -2,8 +2,11 @@
 // 8 bits each of red, green and blue, and isn't compressed.
 import crc
 import ./adler { Sums }
+import ./keeping
 import ./lines { Lines, Side, are_lines, line_size, lines_join }
-import ./png_format { are_blocks, body_of, chunk_of, file_of, four_bytes, head_of, header_of }
+import ./png_format {
+  are_blocks, body_of, chunk_of, file_of, four_bytes, head_of, header_of, pieces_of,
+}
 
 pub const signature: [u8] = [0x89, 'P', 'N', 'G', '\r', '\n', 0x1a, '\n']
 const eight_bit_rgb: [u8] = [8, 2, 0, 0, 0]
@@ -27,6 +30,7 @@ pub type Encoder {
   pub readonly width: Side,
   pub readonly height: Side,
   pub readonly dpi: u16,
+  pub readonly kept: ProofOnly<Text?>,  // The recipe that's in the file, if any.
   pub readonly row_count: Size = 0,
   pub readonly is_open: Bool = true,  // It's not once it has finished, or `add` has failed.
   pub readonly lines: ProofOnly<List<u8>> = proof_only([]),  // Those of all the bands so far.
@@ -37,28 +41,36 @@ pub type Encoder {
     are_lines(@lines, @width, @row_count)
       and @sums.are_of(@lines)
       and @stream.total == @height * line_size(@width)
-      and @stream.holds(head_of(@width, @height, @dpi), @lines)
+      and @stream.holds(head_of(@width, @height, @dpi, @kept), @lines)
   }
 
 // All that has been passed to `add` is a whole PNG, with nothing before or after it, that has
 // `lines`.
 pub spec fn Encoder.has_sent_png(self) -> Bool {
-  @stream.output.sent == file_of(@width, @height, @dpi, @stream.blocks)
+  @stream.output.sent == file_of(@width, @height, @dpi, @kept, @stream.blocks)
     and are_blocks(@stream.blocks)
     and @stream.blocks.flat_map(block => block) == @lines
     and are_lines(@lines, @width, @height)
 }
 
-pub spec fn Encoder.is_for(self, width: Int, height: Int, dpi: Int) -> Bool {
-  @width == width and @height == height and @dpi == dpi
+pub spec fn Encoder.is_for(self, width: Int, height: Int, dpi: Int, kept: Text?) -> Bool {
+  @width == width and @height == height and @dpi == dpi and @kept == kept
 }
 
 // Where the blocks end makes no difference to the image. They end where they always have, so that a
 // recipe goes on giving the very same file.
 fn rows_in_run(width: Side) -> Int { (1 << 21).ceil_div(width).round_up(64) }
 
-pub fn Encoder.start<E>(width: Side, height: Side, dpi: u16, add: fn([u8]) fails E) -> Encoder {
-  claim if succeeds { result.is_for(width, height, dpi) and result.row_count == 0 }
+pub fn Encoder.start<E>(
+  width: Side,
+  height: Side,
+  dpi: u16,
+  kept: Text?,
+  add: fn([u8]) fails E,
+) -> Encoder {
+  claim if succeeds {
+    result.is_for(width, height, dpi, kept) and result.row_count == 0
+  }
 
   per_meter = u32((Int(dpi) * 10_000 + 127) / 254).be_bytes()
   var output = Output {}
@@ -69,14 +81,16 @@ pub fn Encoder.start<E>(width: Side, height: Side, dpi: u16, add: fn([u8]) fails
   )
   output.send(chunk("sRGB", perceptual_intent), add)
   output.send(chunk("pHYs", concat([per_meter, per_meter, unit_is_meter])), add)
+  if kept is some(recipe) { output.send_pieces(keeping.seal(recipe), add) }
   output.send(chunk("IDAT", zlib_header), add)
   (run_size, total) = (rows_in_run(width) * line_size(width), height * line_size(width))
-  Encoder { width, height, dpi, sums: Sums.new(), stream: Stream { run_size, total, output } }
+  stream = Stream { run_size, total, output }
+  Encoder { width, height, dpi, kept: proof_only(kept), sums: Sums.new(), stream }
 }
 
 pub fn Encoder.add<E>(edit self, band: Band, add: fn([u8]) fails E) {
   require @is_open, band.lines.width == @width, @row_count + band.lines.count <= @height
-  claim @is_for(old @width, old @height, old @dpi)
+  claim @is_for(old @width, old @height, old @dpi, old @kept)
   claim if succeeds {
     @lines == old @lines + band.lines.bytes and @row_count == old @row_count + band.lines.count
   } else {
@@ -84,7 +98,7 @@ pub fn Encoder.add<E>(edit self, band: Band, add: fn([u8]) fails E) {
   }
 
   bytes = band.lines.bytes[..]
-  spec head = head_of(@width, @height, @dpi)
+  spec head = head_of(@width, @height, @dpi, @kept)
   @is_open = false
   var at: Size = 0
   while at < bytes.size {
@@ -104,7 +118,7 @@ pub fn Encoder.add<E>(edit self, band: Band, add: fn([u8]) fails E) {
 
 pub fn Encoder.finish<E>(edit self, add: fn([u8]) fails E) {
   require @is_open, @row_count == @height
-  claim @is_for(old @width, old @height, old @dpi) and @lines == old @lines
+  claim @is_for(old @width, old @height, old @dpi, old @kept) and @lines == old @lines
   claim if succeeds { @has_sent_png() }
 
   @is_open = false
@@ -121,6 +135,19 @@ fn Output.send<E>(edit self, piece: [u8], add: fn([u8]) fails E) {
 
   add(piece)
   @sent = proof_only(@sent + piece)
+}
+
+fn Output.send_pieces<E>(edit self, sealed: [u8], add: fn([u8]) fails E) {
+  claim if succeeds { @sent == old @sent + pieces_of(sealed) }
+
+  var rest = sealed
+  while not rest.is_empty() {
+    invariant @sent + pieces_of(rest) == old @sent + pieces_of(sealed)
+
+    piece = rest.first_items(keeping.max_piece_bytes)
+    @send(chunk(keeping.chunk_kind, piece), add)
+    rest = rest[piece.size..]
+  }
 }
 
 // Divides the lines into blocks, as they come.

@@ -1,9 +1,9 @@
 import ./png_reader { Image, read_png }
 import ./recipe { Color }
 
-fn encode(width: Side, pixels: [Color], rows_at_a_time: Int) -> List<u8> {
+fn encode(width: Side, pixels: [Color], rows_at_a_time: Int, kept: Text? = none) -> List<u8> {
   var file = List<u8>()
-  var encoder = Encoder.start(width, pixels.size / width, 300, piece => file.extend(piece))
+  var encoder = Encoder.start(width, pixels.size / width, 300, kept, piece => file.extend(piece))
   for rows in pixels.map(color => u32(color)).chunks(rows_at_a_time * width) {
     var lines = Lines.black(width, rows.size / width)
     for row, colors in rows.chunks(width).list() {
@@ -20,16 +20,17 @@ fn encode(width: Side, pixels: [Color], rows_at_a_time: Int) -> List<u8> {
 
 type Few = Int where 1 <= it <= 7
 
-test "an image reads back the same" (
+test "an image reads back the same, whatever it keeps" (
   first: Color,
   rest: List<Color>,
   width: Few,
   height: Few,
   rows: Few,
+  kept: Text?,
 ) {
   colors = [first] + rest
   pixels = List.filled_by(width * height, i => colors[i % colors.size])
-  expect read_png(encode(width, pixels, rows))
+  expect read_png(encode(width, pixels, rows, kept))
     == Image { width, height, pixels_per_meter: 11_811, pixels: pixels.map(color => u32(color)) }
 }
 

@@ -5,8 +5,8 @@ import ./adler
 import ./lines { Side }
 
 // Returns the file whose lines are in these stored blocks, with an IDAT chunk for each.
-pub spec fn file_of(width: Side, height: Side, dpi: u16, blocks: [List<u8>]) -> [u8] {
-  head_of(width, height, dpi) + body_of(blocks) + tail_of(blocks.flat_map(block => block))
+pub spec fn file_of(width: Side, height: Side, dpi: u16, kept: Text?, blocks: [List<u8>]) -> [u8] {
+  head_of(width, height, dpi, kept) + body_of(blocks) + tail_of(blocks.flat_map(block => block))
 }
 
 // A stored block has its size in 16 bits (RFC 1951, 3.2.4).
@@ -15,14 +15,26 @@ pub spec fn are_blocks(blocks: [List<u8>]) -> Bool {
 }
 
 // The image has 8 bits each of red, green and blue, in sRGB. Its resolution is in pixels per meter,
-// to the nearest whole one.
-pub spec fn head_of(width: Side, height: Side, dpi: u16) -> [u8] {
+// to the nearest whole one. A recipe that's kept adds its own chunks, and changes no others.
+pub spec fn head_of(width: Side, height: Side, dpi: u16, kept: Text?) -> [u8] {
   per_meter = four_bytes((2 * Int(dpi) * 10_000 + 254) / (2 * 254))
   [137, 80, 78, 71, 13, 10, 26, 10]
     + chunk_of("IHDR", four_bytes(width) + four_bytes(height) + [8, 2, 0, 0, 0])
     + chunk_of("sRGB", [0])
     + chunk_of("pHYs", per_meter + per_meter + [1])
+    + (if kept is some(recipe) { pieces_of(seal_of(recipe.bytes)) } else { [] })
     + chunk_of("IDAT", [0x78, 0x01])
+}
+
+// The seal and the pieces are this program's own. Images that were saved long ago still have them.
+pub spec fn seal_of(recipe: [u8]) -> [u8] {
+  u64.wrap(recipe.size).be_bytes() + crc.crc32_of(0, recipe).be_bytes() + recipe
+}
+
+pub spec fn pieces_of(sealed: [u8]) -> [u8] {
+  if sealed.is_empty() { return [] }
+  size = min(sealed.size, 1 << 20)
+  chunk_of("reCP", sealed[..size]) + pieces_of(sealed[size..])
 }
 
 pub spec fn body_of(blocks: [List<u8>]) -> [u8] {

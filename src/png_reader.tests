@@ -27,6 +27,18 @@ pub fn read_png(file: [u8]) -> Image {
   Image { width, height, pixels_per_meter: resolution.load_be32(0), pixels }
 }
 
+// Returns what's left of the file if a viewer skips the chunks that it may, and doesn't know.
+pub fn without_private_chunks(file: [u8]) -> List<u8> {
+  var rest = copy file[..8], at = 8
+  for (kind, contents) in read_chunks(file[8..]) {
+    end = at + 12 + contents.size
+    if kind[..2] != kind[..2].lower_ascii() { rest.extend(file[at..end]) }
+    at = end
+  }
+
+  rest
+}
+
 fn read_chunks(bytes: [u8]) -> List<(Text, List<u8>)> {
   var chunks = List<(Text, List<u8>)>(), at = 0
   while at < bytes.size {
