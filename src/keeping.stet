@@ -2,6 +2,7 @@
 // go in chunks of their own ahead of the pixels. A text chunk wouldn't do, since a comment may hold
 // a zero byte, and some viewers refuse an image that has a lot of text.
 import crc
+import ./png { signature }
 import ./png_format { seal_of }
 
 // The letters' cases say that a viewer can skip this private chunk, and that an editor which
@@ -11,9 +12,49 @@ pub const chunk_kind = "reCP"
 // Some viewers refuse a chunk of a few megabytes.
 pub const max_piece_bytes = 1 << 20
 
+const seal_size = 12
+
 // A chunk's own checksum wouldn't show that a piece is missing or out of order.
 pub fn seal(recipe: [u8]) -> List<u8> {
   claim result == seal_of(recipe)
 
   concat([u64(recipe.size).be_bytes(), crc.crc32(0, recipe).be_bytes(), recipe])
+}
+
+pub table Problem | message: Str {
+  not_png         | "isn't a PNG"
+  no_recipe       | "has no recipe, which only `render --keep-recipe` stores"
+  damaged         | "is a damaged PNG, so its recipe can't be read"
+  cut_short       | "is a PNG that's cut short or damaged, so its recipe can't be read"
+}
+
+// This can be given just the start of a file, from its signature on. It then gives the whole file's
+// answer, or fails with `cut_short`.
+pub fn recipe_in(file: [u8]) -> Text {
+  var rest = file.strip_prefix(signature) else fail Problem.not_png
+  var sealed = List<u8>(), is_damaged = false
+  while not has_every_piece(sealed) {
+    kind = rest.slice(4, 8) else fail Problem.cut_short
+    if kind == "IDAT".bytes or kind == "IEND".bytes {
+      fail if is_damaged or not sealed.is_empty() { Problem.damaged } else { Problem.no_recipe }
+    }
+
+    end = 8 + Int(rest.load_be32(0))
+    checksum = rest.be32(end) else fail Problem.cut_short
+    if checksum != crc.crc32(0, rest[4..end]) {
+      is_damaged = true  // The recipe may still be whole.
+    } else if kind == chunk_kind.bytes {
+      sealed.extend(rest[8..end])
+    }
+
+    rest = rest[end + 4..]
+  }
+
+  recipe = sealed[seal_size..]
+  if seal(recipe) != sealed { fail Problem.damaged }
+  recipe.utf8() else fail Problem.damaged
+}
+
+fn has_every_piece(sealed: [u8]) -> Bool {
+  sealed.size >= seal_size and u64(sealed.size - seal_size) >= sealed.load_be64(0)
 }

@@ -10,6 +10,7 @@ import system
 import tasks
 import ./batches { max_drops }
 import ./image { Png, Sheet, Strip }
+import ./keeping { Problem }
 import ./notation { Mistake }
 import ./palettes { Palette }
 import ./png
@@ -20,6 +21,7 @@ import ./scene { Dpi, Scene, Smoothing }
 // Makes marbled endpapers from recipes of ink drops and comb strokes.
 type Command =
   | render(recipe: cli.FileOrDash, Render)  // turn a recipe into a PNG (- is standard input)
+  | recipe(image: cli.FileOrDash)           // print the recipe that --keep-recipe stored in a PNG
   | expand(recipe: cli.FileOrDash)          // print a recipe with its sprinkles and rows as drops
   | sample(seed: Int, Sample)               // make up a recipe, and print it
 
@@ -270,6 +272,45 @@ fn render(recipe_path: Path?, options: Render) {
   }
 }
 
+fn recover(image_path: Path?) {
+  text = read_kept_recipe(image_path) catch e {
+    name = if image_path is some(path) { "\"{path}\"" } else { "standard input" }
+    fail Failure.bad_request(match e {
+      Problem(problem) => "{name} {problem.message}"
+      io.Error(reason) => "{reason}"
+    })
+  }
+
+  print_recipe(text)
+}
+
+// An image may not fit in memory, so this reads more of it only while the recipe is cut short.
+fn read_kept_recipe(path: Path?) -> Text {
+  var image = io.reader_or_stdin(path), wanted = 4096
+  loop {
+    has_ended = image.fill(wanted) < wanted
+    text = keeping.recipe_in(image.buffered()) catch problem {
+      if problem is :cut_short and not has_ended {
+        wanted *= 2
+        continue
+      }
+
+      if problem is not :not_png { drain_pipe(edit image) }
+      fail problem
+    }
+
+    drain_pipe(edit image)
+    return text
+  }
+}
+
+// Whatever is writing the image would fail if the rest of it were left unread.
+fn drain_pipe(edit image: io.Reader) {
+  if image.size() is none {
+    while image.next() is not none {}
+  }
+}
+
 fn expand(recipe_path: Path?) { print_recipe(expand_recipe(read_source(recipe_path))) }
 
 fn sample(seed: Int, options: Sample) {
@@ -289,6 +330,7 @@ fn print_recipe(text: Str) {
 fn run(command: Command) {
   match command {
     :render(recipe, options) => render(recipe.path(), options)
+    :recipe(image) => recover(image.path())
     :expand(recipe) => expand(recipe.path())
     :sample(seed, options) => sample(seed, options)
   }

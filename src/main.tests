@@ -416,3 +416,73 @@ test "a kept recipe gives the same file as its expansion, however its lines end"
     for ending in ["\r", "\r\n"] { expect kept_file(recipe.replace("\n", ending)) == file }
   })
 }
+
+const no_recipe = "has no recipe, which only `render --keep-recipe` stores"
+
+test "a recipe comes back from its image, and only if it was kept" with scenarios {
+  with_tool(() => {
+    write_file("hearts.txt", hearts)
+    expect run_command("render hearts.txt -o hearts.png --keep-recipe --dpi 20") == CommandResult {}
+    expect run_command("recipe hearts.png") == CommandResult { stdout: hearts }
+    expect run_command("recipe -", input: saved_file("hearts.png"))
+      == CommandResult { stdout: hearts }
+
+    input = """
+      sheet 40 30
+      ink bleu #1f3a5f
+      drop bleu at 20 15 radius 9
+      comb at 0 0 angle 90 distance 6 width 1 gap 5 wave 2 every 20
+      swirl at 20 15 radius 4 turns 0.5 width 3
+
+      """
+    options = "--keep-recipe --plain --dpi 50 --smooth 1"
+    expect run_command("render - -o hearts.png {options}", input: input) == CommandResult {}
+    expect run_command("recipe hearts.png") == CommandResult { stdout: input }
+
+    expect run_command("render hearts.txt -o shop.png --dpi 50") == CommandResult {}
+    expect run_command("recipe shop.png") == refusal(2, "\"shop.png\" {no_recipe}")
+    expect run_command("recipe hearts.txt") == refusal(2, "\"hearts.txt\" isn't a PNG")
+    expect run_command("recipe -") == refusal(2, "standard input isn't a PNG")
+  })
+}
+
+test "an image that's missing, damaged or cut short is refused" with scenarios {
+  with_tool(() => {
+    file = kept_file(hearts)
+    write_file("damaged", file.replace("radius 14", "radius 15"))
+    write_file("cut", file[..200])
+    expect run_command("recipe x") == refusal(2, "\"x\": no such file or folder")
+    expect run_command("recipe damaged")
+      == refusal(2, "\"damaged\" is a damaged PNG, so its recipe can't be read")
+    expect run_command("recipe cut")
+      == refusal(2, "\"cut\" is a PNG that's cut short or damaged, so its recipe can't be read")
+  })
+}
+
+test "whichever call the disk fails, I get the whole recipe or nothing" with scenarios {
+  with_tool(() => {
+    long = hearts + "// More notes.\n".repeat(1000)
+    _ = kept_file(long)
+    main_host().edit_disk(disk => { disk.failing_calls = [each(0..8)] })
+    outcome = run_command("recipe kept.png")
+    expect (outcome.exit_code, outcome.stdout)
+      == if outcome.stderr.is_empty() { (0, long) } else { (2, "") }
+  })
+}
+
+test "the recipe that comes back gives the same file, whatever its comments hold" (
+  comments: List<Text>,
+  has_mark: Bool,
+  has_batches: Bool,
+) with scenarios {
+  with_tool(() => {
+    mark = if has_mark { "\u{feff}" } else { "" }
+    notes = comments.map(text => "\t//{text.replace("\r", "").replace("\n", "")}\n\n").join("")
+    typed = "{mark}{hearts}{notes}"
+    batches = "sprinkle gold count 5 radius 1 to 9 seed 1 // spatter\r\n".repeat(Int(has_batches))
+    file = kept_file(typed + batches)
+    printed = run_command("recipe kept.png").stdout
+    expect printed.starts_with(typed + "// spatter\n".repeat(Int(has_batches)))
+    expect kept_file(printed) == file
+  })
+}
