@@ -11,6 +11,10 @@ compare() {
   "$PROGRAM" render - -o recipe.png "$@" < recipe
   "$PROGRAM" render expansion -o expansion.png --plain "$@"
   cmp recipe.png expansion.png
+  "$PROGRAM" render recipe -o recipe.png --keep-recipe "$@"
+  "$PROGRAM" render expansion -o expansion.png --keep-recipe "$@"
+  cmp recipe.png expansion.png
+  "$PROGRAM" recipe recipe.png | cmp - expansion
 }
 
 cat > recipe <<'END'
