@@ -39,7 +39,11 @@ pub fn recipe_in(file: [u8]) -> Text {
       fail if is_damaged or not sealed.is_empty() { Problem.damaged } else { Problem.no_recipe }
     }
 
-    end = 8 + Int(rest.load_be32(0))
+    // To follow a size that's plainly wrong could take gigabytes of the image into memory.
+    size = Int(rest.load_be32(0))
+    if size > max_piece_bytes and not may_be_large(kind) { fail Problem.damaged }
+
+    end = 8 + size
     checksum = rest.be32(end) else fail Problem.cut_short
     if checksum != crc.crc32(0, rest[4..end]) {
       is_damaged = true  // The recipe may still be whole.
@@ -53,6 +57,12 @@ pub fn recipe_in(file: [u8]) -> Text {
   recipe = sealed[seal_size..]
   if seal(recipe) != sealed { fail Problem.damaged }
   recipe.utf8() else fail Problem.damaged
+}
+
+// Only another program's chunk may be larger than a piece.
+fn may_be_large(kind: [u8]) -> Bool {
+  kind.all(byte => byte.is_letter())
+    and not ["IHDR", "sRGB", "pHYs", chunk_kind].any(own => own.bytes == kind)
 }
 
 fn has_every_piece(sealed: [u8]) -> Bool {

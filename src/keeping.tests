@@ -54,6 +54,21 @@ test "a wrong bit anywhere in the recipe's chunk is noticed" {
   }
 }
 
+test "a size that's plainly wrong is refused without asking for more of the file" {
+  var file = image_with(short)
+  at = each(8, 8 + 25, 8 + 25 + 13, start)
+  for offset in 0..each(1, 8) { file[at + offset] = 0x7f }
+  expect recipe_in(file) fails :damaged
+}
+
+test "another program's chunk is passed over, however large it is" {
+  contents = concat(["iTXt", "x".repeat(2 * max_piece_bytes)])
+  other = concat([u32(contents.size - 4).be_bytes(), contents, crc.crc32(0, contents).be_bytes()])
+  (kept, unkept) = (image_with(short), image_with(none))
+  expect recipe_in(concat([kept[..start], other, kept[start..]])) == short
+  expect recipe_in(concat([unkept[..start], other, unkept[start..]])) fails :no_recipe
+}
+
 test "damage to the resolution or the pixels doesn't cost the recipe" {
   var file = image_with(short)
   file[each(start - 6, short_end + 8, file.size - 1)] ^= 1
