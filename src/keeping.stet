@@ -1,9 +1,12 @@
 // How a recipe is kept in a PNG. It's sealed with its size and checksum, and cut into pieces, which
 // go in chunks of their own ahead of the pixels. A text chunk wouldn't do, since a comment may hold
 // a zero byte, and some viewers refuse an image that has a lot of text.
+part proofs/keeping
+
 import crc
+import ./lines { Side }
 import ./png { signature }
-import ./png_format { seal_of }
+import ./png_format { chunk_of, four_bytes, head_of, pieces_of, seal_of }
 
 // The letters' cases say that a viewer can skip this private chunk, and that an editor which
 // changes the pixels has to drop it.
@@ -31,9 +34,17 @@ pub table Problem | message: Str {
 // This can be given just the start of a file, from its signature on. It then gives the whole file's
 // answer, or fails with `cut_short`.
 pub fn recipe_in(file: [u8]) -> Text {
+  claim every recipe: Text {
+    if file.starts_with(signature) and gathered([], file[8..]) == seal_of(recipe.bytes) {
+      succeeds and result == recipe
+    }
+  }
+
   var rest = file.strip_prefix(signature) else fail Problem.not_png
   var sealed = List<u8>(), is_damaged = false
   while not has_every_piece(sealed) {
+    invariant if gathered([], file[8..]) is some(whole) { gathered(sealed, rest) == whole }
+
     kind = rest.slice(4, 8) else fail Problem.cut_short
     if kind == "IDAT".bytes or kind == "IEND".bytes {
       fail if is_damaged or not sealed.is_empty() { Problem.damaged } else { Problem.no_recipe }
@@ -66,5 +77,7 @@ fn may_be_large(kind: [u8]) -> Bool {
 }
 
 fn has_every_piece(sealed: [u8]) -> Bool {
+  claim result == is_whole(sealed)
+
   sealed.size >= seal_size and u64(sealed.size - seal_size) >= sealed.load_be64(0)
 }
