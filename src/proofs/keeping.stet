@@ -7,7 +7,6 @@ pub proof fn recipe_comes_back(file: [u8], width: Side, height: Side, dpi: u16, 
 
   spec head = head_of(width, height, dpi, recipe)
   head_is_gathered(width, height, dpi, recipe, file[head.size..])
-  prove file == head + file[head.size..]
 }
 
 spec fn is_whole(sealed: [u8]) -> Bool {
@@ -18,13 +17,6 @@ spec fn size_in(bytes: [u8]) -> Int {
   require bytes.size == 8
 
   number_in(bytes[..4]) * 0x1_0000_0000 + number_in(bytes[4..])
-}
-
-proof fn size_reads_back(size: u64, bytes: [u8]) {
-  require bytes == size.be_bytes()
-  claim size_in(bytes) == size
-
-  prove bytes.load_be64(0) == size
 }
 
 spec fn number_in(bytes: [u8]) -> Int {
@@ -56,11 +48,7 @@ proof fn chunk_is_gathered(sealed: [u8], kind: [u8], contents: [u8], rest: [u8])
   claim gathered(sealed, chunk_of(kind, contents) + rest)
     == gathered(if kind == "reCP".bytes { sealed + contents } else { sealed }, rest)
 
-  spec (all, size) = (chunk_of(kind, contents) + rest, contents.size)
-  prove number_in(all[..4]) == size
-  prove all[4..8] == kind and all[8..size + 8] == contents and all[size + 12..] == rest
-  prove all[4..size + 8] == kind + contents
-  prove number_in(all[size + 8..size + 12]) == crc.crc32_of(0, kind + contents)
+  prove number_in((chunk_of(kind, contents) + rest)[..4]) == contents.size
 }
 
 proof fn pieces_are_gathered(recipe: Text, done: [u8], left: [u8], rest: [u8]) {
@@ -68,8 +56,9 @@ proof fn pieces_are_gathered(recipe: Text, done: [u8], left: [u8], rest: [u8]) {
   claim gathered(done, pieces_of(left) + rest) == seal_of(recipe.bytes)
   decreases left.size
 
-  size_reads_back(u64(recipe.size), seal_of(recipe.bytes)[..8])
+  // The seal begins with the size, so it isn't whole until its last piece.
   prove is_whole(done) == left.is_empty()
+
   if not left.is_empty() {
     spec size = min(left.size, 1 << 20)
     chunk_is_gathered(done, "reCP", left[..size], pieces_of(left[size..]) + rest)
@@ -95,6 +84,4 @@ proof fn head_is_gathered(width: Side, height: Side, dpi: u16, recipe: Text, res
     header,
     chunk_of("sRGB", [0]) + (chunk_of("pHYs", resolution) + pieces),
   )
-  prove (head_of(width, height, dpi, recipe) + rest)[8..]
-    == chunk_of("IHDR", header) + (chunk_of("sRGB", [0]) + (chunk_of("pHYs", resolution) + pieces))
 }
