@@ -61,3 +61,59 @@ README.md or NOTES.md names each of these gaps. Each was tried, and could hurt.
   2400 dpi. All were identical to `--plain`.
 - Samples in every pattern and at four scales, on seven sheets from 10 mm to 10 m. At a low
   resolution, each was identical to `--plain`, or was refused for having over 20000 drops.
+
+## 2027-01-07, a second look
+
+One new bug. It loses a file, but takes an unlikely pair of changes during a render. The review
+above still stands, since the code hasn't changed.
+
+### Bug: a file that isn't a PNG is replaced, if its folder or link is changed during the render
+This render takes about 20 s:
+
+    marble sample 2 --pattern stone --width 700 --height 500 --scale 100 > r.txt
+    mkdir job
+    marble render r.txt -o job/sheet.png &
+    sleep 10; mv job bronte; echo 'my notes' > bronte/sheet.png; wait $!
+
+- **The right answer:** bronte/sheet.png still says "my notes", and the render fails. Rule 7 in
+  NOTES.md says that an image never replaces a named file that holds anything but a PNG, and the
+  file is to be checked again after painting. Without the `mv`, notes in job/sheet.png do survive,
+  with exit code 2.
+- **What it did:** it exited with 0 and no message. bronte/sheet.png is the image, and the notes are
+  gone.
+- **A link does the same.** Here a.png loses its notes, and latest.png leads to no file. So does
+  `rm latest.png` in place of the second `ln`.
+
+      ln -s a.png latest.png
+      marble render r.txt -o latest.png &
+      sleep 10; echo 'my notes' > a.png; ln -sf b.png latest.png; wait $!
+
+### For the owner to decide
+README.md or NOTES.md names both of these gaps. The times are for 700 by 500 mm, on four cores.
+1. **One Ctrl-C can leave the hidden, unfinished image behind.** With `sample 2 --pattern stone
+   --scale 45`, or `--pattern bouquet --scale 100` and `--plain`, the five seconds ran out in six
+   tries of eight. It printed "the grace period after a signal ran out", once with a 25-line stack
+   dump. With `--keep-recipe`, the stone's hidden file held the recipe, so it would go along if the
+   folder were sent to a print shop. NOTES.md allows this, but README.md says without exception that
+   Ctrl-C removes it. These are the slow renders, which are the ones most likely to be stopped.
+2. **Many shades of ink make a fine pattern up to 16 times as slow.** That bouquet's 1080 drops, each
+   given a color at random, take 4 s with 14 colors, 18 s with 20, and 62 s with 30.
+
+### What was tried, and held
+- 322 recipes of 300 to 3000 drops, of which 187 had enough to be charted in stages. They had rings
+  around one center, grids, rows, spirals and drops within drops, in up to 25 colors. Each was
+  identical to a separate program that traces every point with the same formulas in 32-bit floats.
+- So were 1280 recipes with up to 60 million points, on sheets from thin strips to 10 m, with tiny,
+  huge and distant drops. None panicked, and none that took over a second was much slower than that
+  tracing.
+- The same file came from one to four cores, and from valgrind's processor, which has no AVX-512.
+- About 2500 samples, on 13 sheets and at up to `--scale 400`, all rendered. Without `--scale`, a
+  very thin strip is often bare: about a quarter of 3000 by 30 mm, and two thirds of 10000 by 10.
+- A million typed drops, 300000 inks, and 10 m strips at 2400 dpi with `--smooth 4`.
+- A full disk, and a failed sync or rename, partway through a save. Each exited with 3, and left the
+  old image or the whole new one.
+- Pipes that stall for 200 s, non-blocking ones, `nohup`, /dev/fd/3, and files named like the hidden
+  one. A replaced image kept its permissions.
+- During a render: editing the recipe, removing the hidden file, and putting a text file, a link or
+  a folder at the image's name.
+- Odd spellings of options, seeds, numbers and colors.
