@@ -73,4 +73,15 @@ for out in "file", "link":
     (folder / "file").write_bytes(OTHERS[0])
     check(render, folder, 2, OTHERS[0])
 
+# So it is if the name that was given no longer leads to it.
+for out, change in ("job/file", "mv job bronte"), ("job/link", "ln -sf elsewhere job/link"):
+    top = Path(tempfile.mkdtemp(dir="."))
+    folder = new_folder(b"").rename(top / "job")
+    render = start(top, SLOW, f"{out} --plain")
+    while len(os.listdir(folder)) == 4 and render.poll() is None:
+        time.sleep(0.002)
+    (folder / "file").write_bytes(OTHERS[0])
+    subprocess.run(change, shell=True, cwd=top, check=True)
+    check(render, next(top.iterdir()), 2, OTHERS[0])
+
 sys.exit("\n".join(problems) or 0)
