@@ -58,6 +58,8 @@
   exact copy counts too. The same goes for a file that standard output is sent to.
 - The file that `-o` names, directly or through links, is checked before the image is painted and
   again afterward. One that can't be read is left alone even if it's empty.
+- The image goes to the folder and the name that `-o` led to when the painting began, even if that
+  folder is renamed or a link is changed meanwhile. A link that's put at that name is left alone.
 - Standard output and standard error are written even if they're sent to a file that isn't a PNG.
   They're known by name: `-`, /dev/stdout, /dev/stderr, 1 or 2 in /dev/fd or /proc/self/fd, or a link
   straight to one of those paths. Any other way to that file counts as naming it.

@@ -1,12 +1,12 @@
 // The command line. This is the only module that reads or writes anything.
 import cli
 import cores
-import file_changes { Writer }
+import file_changes { PendingFile, SaveOptions }
 import file_details
 import io
 import parallel
 import sockets
-import system
+import system { FileId }
 import tasks
 import ./batches { max_drops }
 import ./image { Png, Sheet, Strip }
@@ -76,14 +76,23 @@ fn holds_recipe(path: Path, source: [u8]) -> Bool {
 // Fails unless an image may take the place of whatever is at this path.
 fn check_replaceable(path: Path) {
   found = io.stat(path) else return
-  if found.kind is :file and not names_standard_stream(path) and not is_empty_or_png(path) {
-    fail Failure.bad_request("\"{path}\" isn't a PNG, so the image won't replace it")
-  }
+  if found.kind is :file and not names_standard_stream(path) { check_contents(io.open(path), path) }
 }
 
-fn is_empty_or_png(path: Path) -> Bool {
-  file = io.open(path)
-  file.read_exact(0, 1) is none or file.read_exact(0, png.signature.size) == png.signature
+// The same, for a name in an open folder, wherever the path that led to it leads by now.
+fn check_replaceable_in(folder: io.Folder, name: Str, path: Path) {
+  found = folder.stat(name) else return
+  if found.kind is :link { fail not_png(path) }
+  check_contents(folder.open(name), path)
+}
+
+fn check_contents(file: io.File, path: Path) {
+  is_empty = file.read_exact(0, 1) is none
+  if not is_empty and file.read_exact(0, png.signature.size) != png.signature { fail not_png(path) }
+}
+
+fn not_png(path: Path) -> Failure {
+  :bad_request("\"{path}\" isn't a PNG, so the image won't replace it")
 }
 
 const standard_streams: List<Text> = [
@@ -119,18 +128,26 @@ fn expand_recipe(bytes: [u8]) -> Text {
   notation.expand(text) catch mistake { fail failure_for(mistake) }
 }
 
-type Saving { image: Png, file: Writer, synced: Size = 0 }
+// The hidden file that an image is written to, until it's whole.
+type Draft { file: FileId, size: Size = 0, synced: Size = 0 }
 
-// A large image goes to the disk while it's being painted, so that the save's own sync is short.
+// A large image goes to the disk while it's being painted, so that the last sync is short.
 const max_unsynced_bytes = 16 << 20
 
-fn Saving.add(edit self, strip: Strip) {
-  @image.add(strip, piece => @file.add(piece))
-  if @file.position() - @synced > max_unsynced_bytes {
-    @file.sync()
-    @synced = @file.position()
-  }
+fn Draft.add(edit self, piece: [u8]) {
+  @file.write_at(@size, piece)
+  @size += piece.size
+  if @size - @synced > max_unsynced_bytes { @sync() }
 }
+
+fn Draft.sync(edit self) {
+  @file.sync()
+  @synced = @size
+}
+
+type Saving { image: Png, draft: Draft }
+
+fn Saving.add(edit self, strip: Strip) { @image.add(strip, piece => @draft.add(piece)) }
 
 // A PNG has been finished that has this sheet's strips, and no others.
 spec fn has_finished(sheet: Sheet) -> Bool {
@@ -142,27 +159,43 @@ fn fail_if_canceled(path: Path) {
   if not tasks.yield_now() { fail io.error(path, :canceled) }
 }
 
-// The cores take turns to write, while the others go on painting.
-fn save_image(path: Path, sheet: Sheet) {
+// Painting can take minutes, and folders and links may change meanwhile. So this holds the target's
+// folder open, and both the last check and the save go by that.
+fn save_image(path: Path, target: Path, sheet: Sheet) {
   claim if succeeds { has_finished(sheet) }
 
-  file_changes.save_by_writer(path, file => {
-    image = Png.start(sheet, piece => file.add(piece))
-    var saved = cores.fold(
-      sheet.tops(),
-      :in_order,
-      Saving { image, file: file.take() },
-      top => {
-        fail_if_canceled(path)
-        sheet.strip(top)
-      },
-      (edit saving, take strip) => saving.add(strip),
-    )
+  // Nothing is replaced until it has passed a check that was made after the painting.
+  claim before PendingFile.commit(_) { check_replaceable_in returned _ }
+  claim before check_replaceable_in(_, _, _) { has_finished(sheet) }
 
-    file = take saved.file
-    saved.image.finish(piece => file.add(piece))
-    check_replaceable(path)
+  file_details.with_parent(target, (folder, name) => {
+    file_changes.with_uncommitted_file_in(folder, name, SaveOptions { mode: 0o666 }, pending => {
+      paint_draft(pending.file, path, sheet)
+      check_replaceable_in(folder, name, path)
+      pending.commit()
+    })
   })
+}
+
+// The cores take turns to write, while the others go on painting.
+fn paint_draft(file: FileId, path: Path, sheet: Sheet) {
+  claim if succeeds { has_finished(sheet) }
+
+  var draft = Draft { file }
+  image = Png.start(sheet, piece => draft.add(piece))
+  var saved = cores.fold(
+    sheet.tops(),
+    :in_order,
+    Saving { image, draft },
+    top => {
+      fail_if_canceled(path)
+      sheet.strip(top)
+    },
+    (edit saving, take strip) => saving.add(strip),
+  )
+
+  saved.image.finish(piece => saved.draft.add(piece))
+  saved.draft.sync()  // This leaves little time between the last check and the save.
 }
 
 // Only one core can write to a pipe or a device, so this paints a few strips and then writes them.
@@ -205,14 +238,14 @@ fn write_image(out: Path?, scene: Scene, kept: Text?, is_plain: Bool) {
   }
 }
 
-// A link may lead to a standard stream, which `save_or_print` knows how to write. Painting can take
-// minutes, so both ways check the file again when it's done.
+// A descriptor, such as a standard stream, can't be replaced, so it's written in place.
 fn replace_file(path: Path, sheet: Sheet) {
   claim if succeeds { has_finished(sheet) }
 
   check_replaceable(path)
-  if is_file_or_missing(path, follow: false) {
-    save_image(path, sheet)
+  target = file_details.resolve_link(path) catch io.Error { reason: :denied, .. } { path }
+  if is_file_or_missing(target, follow: false) and not is_among_devices(target) {
+    save_image(path, target, sheet)
   } else {
     io.save_or_print(path, add => {
       stream_image(sheet, piece => {
@@ -223,6 +256,11 @@ fn replace_file(path: Path, sheet: Sheet) {
       check_replaceable(path)
     })
   }
+}
+
+// A name there that's missing is a slip or an unplugged device, and no place for a new file.
+fn is_among_devices(path: Path) -> Bool {
+  path.display().starts_with("/dev/") and not path.display().starts_with("/dev/shm/")
 }
 
 fn is_file_or_missing(path: Path, follow: Bool) -> Bool {

@@ -245,6 +245,14 @@ test "whatever is wrong with a file, the exit code says which file it was" with 
   })
 }
 
+test "a device that's missing doesn't become a file" with scenarios {
+  with_tool(() => {
+    main_host().edit_disk(disk => { disk.files["/dev/other"] = [] })
+    expect run_command("render corner -o /dev/lp0").exit_code == 3
+    expect read_file_bytes("/dev/lp0") is none
+  })
+}
+
 test "whichever call the disk fails, the exit code says which file it was" with scenarios {
   with_tool(() => {
     main_host().edit_disk(disk => { disk.failing_calls = [each(0..20)] })
