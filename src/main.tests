@@ -494,3 +494,31 @@ test "the recipe that comes back gives the same file, whatever its comments hold
     expect kept_file(printed) == file
   })
 }
+
+fn has_a_recipe(name: Str) -> CommandResult {
+  refusal(2, "\"{name}\" holds a recipe, so only a render with --keep-recipe will replace it")
+}
+
+test "a render doesn't erase the recipe in an image, unless it keeps its own" with scenarios {
+  with_tool(() => {
+    first = """
+      // For the Brontë set.
+      {madder_drop}
+      stylus at 0 15 angle 0 distance 8 width 3
+
+      """
+    second = "sheet 30 20\nink gold #d9a441\ndrop gold at 15 10 radius 5 // second try\n"
+    keep = "render - -o a.png --keep-recipe --dpi 20"
+    expect run_command(keep, input: first) == CommandResult {}
+
+    file = saved_file("a.png")
+    expect run_command("render - -o a.png --dpi 600", input: first) == has_a_recipe("a.png")
+    expect run_command("render - -o a.png", input: second.replace("drop gold", "drop blue"))
+      == refusal(1, "line 3: no ink named `blue` is above this line")
+    expect saved_file("a.png") == file
+    expect run_command("recipe a.png") == CommandResult { stdout: first }
+
+    expect run_command(keep, input: second) == CommandResult {}
+    expect run_command("recipe a.png") == CommandResult { stdout: second }
+  })
+}
