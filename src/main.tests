@@ -522,3 +522,45 @@ test "a render doesn't erase the recipe in an image, unless it keeps its own" wi
     expect run_command("recipe a.png") == CommandResult { stdout: second }
   })
 }
+
+// A long recipe isn't all in the first piece of the file that's read.
+data OldImage { has_recipe: Bool, is_long: Bool, damage: Damage }
+type Damage = nothing | cut(u16) | changed(u16)
+
+fn OldImage.bytes(self) -> List<u8> {
+  kept = kept_file(hearts + "// More notes.\n".repeat(300 * Int(@is_long)))
+  var file = if @has_recipe { kept } else { without_private_chunks(kept) }
+  place = if @damage is :cut(at) | :changed(at) { at % (file.size - signature.size) } else { 0 }
+  match @damage {
+    :nothing => {}
+    :cut(_) => file.truncate(file.size - 1 - place)
+    :changed(_) => file[file.size - 1 - place] ^= 1
+  }
+
+  file
+}
+
+test "a PNG is spared just when it has a recipe to lose, and the render keeps none" (
+  image: OldImage,
+  name_is_link: Bool,
+  keeps_recipe: Bool,
+) with scenarios {
+  with_tool(() => {
+    contents = image.bytes()
+    write_file("target", contents)
+    main_host().run_function(() => {
+      file_details.make_symlink("target", "link") catch e { panic("{e}") }
+    })
+
+    name = if name_is_link { "link" } else { "target" }
+    option = if keeps_recipe { "--keep-recipe" } else { "" }
+    prints_recipe = run_command("recipe {name}").exit_code == 0
+    outcome = run_command("render corner -o {name} {option}")
+    if prints_recipe and not keeps_recipe {
+      expect outcome == has_a_recipe(name) and saved_file("target") == contents
+    } else {
+      expect outcome == CommandResult {}
+      expect read_png(without_private_chunks(saved_file("target"))).width == 5
+    }
+  })
+}

@@ -1,6 +1,6 @@
 #!/usr/bin/env python3
 # Sends an image to each kind of file, by each way of reaching it. A file that -o names is replaced
-# only if it's empty or a PNG, and a standard stream is written whatever its file holds.
+# only if it's empty or a PNG with no recipe, and a standard stream is always written.
 import itertools
 import os
 import subprocess
@@ -13,6 +13,7 @@ PROGRAM = os.environ["PROGRAM"]
 RECIPE = Path("recipe").resolve()
 RECIPE.write_text("sheet 3 2\nink red #aa0000\ndrop red at 1 1 radius 1\n")
 IMAGE = subprocess.check_output([PROGRAM, "render", RECIPE, "-o", "-"])
+KEPT = subprocess.check_output([PROGRAM, "render", RECIPE, "-o", "-", "--keep-recipe"])
 SIGNATURE = b"\x89PNG\r\n\x1a\n"
 
 IMAGES = [b"", SIGNATURE, SIGNATURE + b"and anything else"]
@@ -41,16 +42,17 @@ def start(folder, recipe, arguments):
 
 def check(render, folder, exit_code, contents):
     _, message = render.communicate()
+    refusal = "--keep-recipe" if contents == KEPT else "isn't a PNG"
     if (folder / "file").read_bytes() != contents:
         problems.append(f"the file is wrong, with exit code {render.returncode}: {render.args}")
-    elif render.returncode != exit_code or (exit_code == 2) != ("isn't a PNG" in message):
+    elif render.returncode != exit_code or (exit_code == 2) != (refusal in message):
         problems.append(f"exit code {render.returncode}, {message!r}: {render.args}")
     elif len(os.listdir(folder)) != 4:
         problems.append(f"a file was left behind: {render.args}")
 
 
 problems = []
-for contents, out in itertools.product(OTHERS, NAMES):
+for contents, out in itertools.product([*OTHERS, KEPT], NAMES):
     folder = new_folder(contents)
     check(start(folder, RECIPE, out), folder, 2, contents)
 
@@ -58,7 +60,7 @@ for contents, out in itertools.product(IMAGES, ["file", "link", "far_link"]):
     folder = new_folder(contents)
     check(start(folder, RECIPE, out), folder, 0, IMAGE)
 
-for contents, out in itertools.product(IMAGES + OTHERS, STREAMS):
+for contents, out in itertools.product([*IMAGES, *OTHERS, KEPT], STREAMS):
     folder = new_folder(contents)
     check(start(folder, RECIPE, out), folder, 0, contents + IMAGE)
 

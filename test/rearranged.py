@@ -17,7 +17,7 @@ RENDER = [os.environ["PROGRAM"], "render", Path("recipe").resolve(), "--plain", 
 Path("recipe").write_text("sheet 5 5\n" + "comb at 0 0 angle 33 distance 9 width 1 gap 1\n" * 400)
 IMAGE = subprocess.check_output([*RENDER, "-"])
 OLD_IMAGE = b"\x89PNG\r\n\x1a\nold"
-PRECIOUS = [b"my notes\n"]
+PRECIOUS = [b"my notes\n", subprocess.check_output([*RENDER, "-", "--keep-recipe"])]
 
 FOLDERS, NAMES = ["job", "other"], ["a.png", "b.png"]
 LINKS = {"latest": "job/a.png", "chain": "latest", "current": "job", "job/near": "a.png"}
@@ -42,7 +42,7 @@ def change_something(rng, top):
     kind = rng.choice(["save", "save", "rename", "swap", "relink", "link"])
     if kind == "save":
         file.unlink(missing_ok=True)
-        file.write_bytes(rng.choice([*PRECIOUS, *PRECIOUS, OLD_IMAGE]))
+        file.write_bytes(rng.choice([*PRECIOUS, OLD_IMAGE]))
     elif kind == "rename":
         path = rng.choice(folders + links)
         path.rename(path.with_name(f"renamed{rng.random()}"))
