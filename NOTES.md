@@ -1,11 +1,5 @@
 # Notes
 
-## Open question
-- Should a sprinkle or a row come back from an image as it was written? Today it comes back as its
-  drops, without its seed or its line's spacing, and every line ends in a line feed. The kept recipe
-  is part of the file, so keeping the very text would break rules 8 and 9. To have it, those rules
-  would have to be about the pixels alone when `--keep-recipe` is given.
-
 ## Rules that must always hold
 1. My image is identical to the one I'd get by tracing each pixel alone with the same formulas.
 2. Before edge smoothing, every pixel is one of my recipe's inks or the color of my paper.
@@ -13,7 +7,8 @@
 4. Ink ends up where my drops and strokes would have carried it: tracing backward undoes each one.
 5. The same seed always gives me the same sample recipe, and I can always render it.
 6. I get a whole image that prints at my sheet's size, or I'm told why not and lose no file.
-7. An image never replaces a named file of mine that holds anything but a PNG.
+7. An image never replaces a named file of mine that holds anything but a PNG, or, without
+   `--keep-recipe`, one that holds a recipe.
 8. My recipe gives the same image, or the same mistake, whichever way its lines end.
 9. My recipe and its expansion give the same image, byte for byte.
 10. A sprinkle's drops never change because I edit another line, unless I resize the sheet that it
@@ -46,7 +41,6 @@
   PNG that's broken before its pixels, and yields no recipe, is called damaged, since one may have
   been stored.
 - `recipe` reads a pipe to its end if it carries a PNG, so that whatever writes to it doesn't fail.
-- A PNG that has a kept recipe is replaced like any other.
 - Without `--scale`, a sample's pattern grows with its sheet, and keeps about a hundred drops and
   strokes. Stone, which isn't combed, has about three hundred drops.
 - With `--scale`, a sample's combs are those of the same seed's 210 by 148 sample, scaled. Its ink
@@ -54,14 +48,16 @@
   Those drops count toward the 20000. Even the smallest curl has a swirl.
 - The target of five times as fast, for fine samples, doesn't cover the curl.
 - A mistake in the recipe is reported first, then "the image would replace its own recipe", and then
-  a file that isn't a PNG. The recipe is any file that ends with the very text that was read, so an
-  exact copy counts too. The same goes for a file that standard output is sent to.
+  a file that isn't a PNG or that has a kept recipe. Its own recipe is any file that ends with the
+  very text that was read, so an exact copy counts too, and so does a file that standard output is
+  sent to.
 - The file that `-o` names, directly or through links, is checked before the image is painted and
   again afterward. One that can't be read is left alone even if it's empty.
 - The image goes to the folder and the name that `-o` led to when the painting began, even if that
   folder is renamed or a link is changed meanwhile. A link that's put at that name is left alone.
-- Standard output and standard error are written even if they're sent to a file that isn't a PNG.
-  They're known by name: `-`, /dev/stdout, /dev/stderr, 1 or 2 in /dev/fd or /proc/self/fd, or a link
-  straight to one of those paths. Any other way to that file counts as naming it.
+- Standard output and standard error are written even if they're sent to a file that isn't a PNG, or
+  that has a kept recipe. They're known by name: `-`, /dev/stdout, /dev/stderr, 1 or 2 in /dev/fd or
+  /proc/self/fd, or a link straight to one of those paths. Any other way to that file counts as
+  naming it.
 - A render that's told to stop gets five seconds to remove its unfinished image. After that, a second
   Ctrl-C, `kill -9` or a power cut, it stays in a hidden file until that name is next rendered.

@@ -73,22 +73,34 @@ fn holds_recipe(path: Path, source: [u8]) -> Bool {
   }
 }
 
-// Fails unless an image may take the place of whatever is at this path.
-fn check_replaceable(path: Path) {
+// Fails unless the sheet's image may take the place of whatever is at this path.
+fn check_replaceable(path: Path, sheet: Sheet) {
   found = io.stat(path) else return
-  if found.kind is :file and not names_standard_stream(path) { check_contents(io.open(path), path) }
+  if found.kind is :file and not names_standard_stream(path) {
+    check_contents(io.open(path), path, sheet)
+  }
 }
 
 // The same, for a name in an open folder, wherever the path that led to it leads by now.
-fn check_replaceable_in(folder: io.Folder, name: Str, path: Path) {
+fn check_replaceable_in(folder: io.Folder, name: Str, path: Path, sheet: Sheet) {
   found = folder.stat(name) else return
   if found.kind is :link { fail not_png(path) }
-  check_contents(folder.open(name), path)
+  check_contents(folder.open(name), path, sheet)
 }
 
-fn check_contents(file: io.File, path: Path) {
-  is_empty = file.read_exact(0, 1) is none
-  if not is_empty and file.read_exact(0, png.signature.size) != png.signature { fail not_png(path) }
+fn check_contents(file: io.File, path: Path, sheet: Sheet) {
+  if file.read_exact(0, 1) is none { return }
+  if file.read_exact(0, png.signature.size) != png.signature { fail not_png(path) }
+  if sheet.kept is none and has_kept_recipe(file) {
+    fail Failure.bad_request(
+      "\"{path}\" holds a recipe, so only a render with --keep-recipe will replace it"
+    )
+  }
+}
+
+fn has_kept_recipe(file: io.File) -> Bool {
+  _ = read_kept_recipe(file.reader()) catch Problem(_) { return false }
+  true
 }
 
 fn not_png(path: Path) -> Failure {
@@ -166,12 +178,12 @@ fn save_image(path: Path, target: Path, sheet: Sheet) {
 
   // Nothing is replaced until it has passed a check that was made after the painting.
   claim before PendingFile.commit(_) { check_replaceable_in returned _ }
-  claim before check_replaceable_in(_, _, _) { has_finished(sheet) }
+  claim before check_replaceable_in(_, _, _, _) { has_finished(sheet) }
 
   file_details.with_parent(target, (folder, name) => {
     file_changes.with_uncommitted_file_in(folder, name, SaveOptions { mode: 0o666 }, pending => {
       paint_draft(pending.file, path, sheet)
-      check_replaceable_in(folder, name, path)
+      check_replaceable_in(folder, name, path, sheet)
       pending.commit()
     })
   })
@@ -242,7 +254,7 @@ fn write_image(out: Path?, scene: Scene, kept: Text?, is_plain: Bool) {
 fn replace_file(path: Path, sheet: Sheet) {
   claim if succeeds { has_finished(sheet) }
 
-  check_replaceable(path)
+  check_replaceable(path, sheet)
   target = file_details.resolve_link(path) catch io.Error { reason: :denied, .. } { path }
   if is_file_or_missing(target, follow: false) and not is_among_devices(target) {
     save_image(path, target, sheet)
@@ -253,7 +265,7 @@ fn replace_file(path: Path, sheet: Sheet) {
         add(piece)
       })
 
-      check_replaceable(path)
+      check_replaceable(path, sheet)
     })
   }
 }
@@ -311,7 +323,7 @@ fn render(recipe_path: Path?, options: Render) {
 }
 
 fn recover(image_path: Path?) {
-  text = read_kept_recipe(image_path) catch e {
+  text = read_kept_recipe(io.reader_or_stdin(image_path)) catch e {
     name = if image_path is some(path) { "\"{path}\"" } else { "standard input" }
     fail Failure.bad_request(match e {
       Problem(problem) => "{name} {problem.message}"
@@ -323,8 +335,8 @@ fn recover(image_path: Path?) {
 }
 
 // An image may not fit in memory, so this reads more of it only while the recipe is cut short.
-fn read_kept_recipe(path: Path?) -> Text {
-  var image = io.reader_or_stdin(path), wanted = 4096
+fn read_kept_recipe(take image: io.Reader) -> Text {
+  var wanted = 4096
   loop {
     has_ended = image.fill(wanted) < wanted
     text = keeping.recipe_in(image.buffered()) catch problem {
