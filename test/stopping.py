@@ -67,6 +67,16 @@ for sign, name, version in itertools.product([SIGHUP, SIGINT, SIGTERM], names, [
     if status != -sign or contents(folder) != before:
         problems.append(f"{sign.name} to {name} {version}: status {status}, {os.listdir(folder)}")
 
+# One band of this takes far longer than the five seconds that a render has to stop.
+SAMPLE = "sample 2 --pattern bouquet --width 700 --height 500 --scale 100".split()
+Path("bouquet").write_bytes(subprocess.check_output([os.environ["PROGRAM"], *SAMPLE]))
+folder = new_folder()
+before = contents(folder)
+render = start(["bouquet", "-o", folder / "new.png", "--plain", "--keep-recipe"])
+time.sleep(1)
+if send(render, SIGINT, 5) != -SIGINT or contents(folder) != before:
+    problems.append(f"a slow render outlived SIGINT, or left a file: {os.listdir(folder)}")
+
 # Under nohup, a render goes on to its end.
 folder = new_folder()
 before = contents(folder)
