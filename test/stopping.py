@@ -1,6 +1,7 @@
 #!/usr/bin/env python3
 # Stops renders partway, with each signal that asks a program to stop. Wherever the image was going,
-# the program has to end by that signal, and leave its folder just as it was.
+# and however slow it is, the program has to end by that signal within five seconds, say at most one
+# line, and leave its folder just as it was.
 import itertools
 import os
 import signal
@@ -16,6 +17,23 @@ STROKES = "comb at 0 0 angle 33 distance 9 width 0.1 gap 1 wave 1 every 3\n" * 1
 Path("long").write_text("sheet 10 10000\n" + STROKES)
 Path("short").write_text("sheet 10 20\n" + STROKES)
 
+# In each of these, one band takes far more than five seconds, and for another reason.
+SAMPLE = "sample 2 --pattern bouquet --width 700 --height 500 --scale 100".split()
+DROPS = "ink red #aa0000\nsprinkle red count 20000 radius 0.01 to 0.02 seed 1\n"
+SWIRLS = "swirl at 0 0 radius 9 turns 90 width 900\n" * 100_000
+Path("bouquet").write_bytes(subprocess.check_output([os.environ["PROGRAM"], *SAMPLE]))
+Path("wide").write_text("sheet 10000 5\n" + STROKES)
+Path("drops").write_text("sheet 10000 5\n" + STROKES + DROPS)
+Path("swirls").write_text("sheet 200 5\n" + SWIRLS)
+RENDERS = [
+    "long",
+    "long --plain",
+    "bouquet --plain --keep-recipe",
+    "wide --plain",
+    "drops --dpi 2400 --smooth 4",
+    "swirls --smooth 4",
+]
+
 
 def start(arguments, ignored=(), **streams):
     def set_signals():
@@ -23,7 +41,7 @@ def start(arguments, ignored=(), **streams):
             signal.signal(sign, signal.SIG_IGN if sign in ignored else signal.SIG_DFL)
 
     command = [os.environ["PROGRAM"], "render", *arguments]
-    return subprocess.Popen(command, preexec_fn=set_signals, stderr=subprocess.DEVNULL, **streams)
+    return subprocess.Popen(command, preexec_fn=set_signals, stderr=subprocess.PIPE, **streams)
 
 
 def new_folder():
@@ -56,26 +74,28 @@ def send(render, sign, seconds):
         render.wait()
 
 
-problems = []
-names = ["new.png", "old.png", "link.png", "dangling.png"]
-for sign, name, version in itertools.product([SIGHUP, SIGINT, SIGTERM], names, [[], ["--plain"]]):
+# Stops a render once it has been painting for a moment, and perhaps renames its folder first.
+def check_stop(arguments, sign, name, is_renamed=False):
     folder = new_folder()
     before = contents(folder)
-    render = start(["long", "-o", folder / name, *version])
+    render = start([*arguments.split(), "-o", folder / name])
     wait_for_draft(render, folder, before)
-    status = send(render, sign, 20)
-    if status != -sign or contents(folder) != before:
-        problems.append(f"{sign.name} to {name} {version}: status {status}, {os.listdir(folder)}")
+    time.sleep(0.05)
+    if is_renamed:
+        folder = folder.rename(f"{folder}.renamed")
+    status = send(render, sign, 5)
+    lines = render.stderr.readlines()
+    if status != -sign or contents(folder) != before or len(lines) > 1:
+        problems.append(f"{sign.name}, {arguments}, {name}: {status} {lines} {os.listdir(folder)}")
 
-# One band of this takes far longer than the five seconds that a render has to stop.
-SAMPLE = "sample 2 --pattern bouquet --width 700 --height 500 --scale 100".split()
-Path("bouquet").write_bytes(subprocess.check_output([os.environ["PROGRAM"], *SAMPLE]))
-folder = new_folder()
-before = contents(folder)
-render = start(["bouquet", "-o", folder / "new.png", "--plain", "--keep-recipe"])
-time.sleep(1)
-if send(render, SIGINT, 5) != -SIGINT or contents(folder) != before:
-    problems.append(f"a slow render outlived SIGINT, or left a file: {os.listdir(folder)}")
+
+problems = []
+names = ["new.png", "old.png", "link.png", "dangling.png"]
+for arguments, sign, name in itertools.product(RENDERS, [SIGHUP, SIGINT, SIGTERM], names):
+    check_stop(arguments, sign, name)
+
+for arguments, name in itertools.product(RENDERS[1:3], names):
+    check_stop(arguments, SIGINT, name, is_renamed=True)
 
 # Under nohup, a render goes on to its end.
 folder = new_folder()
