@@ -17,6 +17,7 @@
     byte for byte.
 12. Keeping the recipe never changes a pixel, or the size at which the sheet prints.
 13. Without `--keep-recipe`, nothing of my recipe is stored in the image.
+14. A render that I stop once leaves no unfinished file.
 
 ## Other rules
 - A position may share the result of another, or of its tile, so long as the image is identical to
@@ -59,5 +60,7 @@
   that has a kept recipe. They're known by name: `-`, /dev/stdout, /dev/stderr, 1 or 2 in /dev/fd or
   /proc/self/fd, or a link straight to one of those paths. Any other way to that file counts as
   naming it.
-- A render that's told to stop gets five seconds to remove its unfinished image. After that, a second
-  Ctrl-C, `kill -9` or a power cut, it stays in a hidden file until that name is next rendered.
+- After a second Ctrl-C, `kill -9`, a power cut or a disk that stalls for five seconds, an unfinished
+  image may stay in a hidden file until that name is next rendered.
+- Rule 14 is about the files that a render makes. What it has already sent to a pipe, a device or a
+  descriptor, such as standard output, stays sent.

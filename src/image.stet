@@ -32,6 +32,15 @@ pub fn Sheet.tops(self) -> List<Size> {
   List.filled_by(@scene.height.ceil_div(band_rows), number => number * band_rows)
 }
 
+// Vector lanes carry this many points through one step in a fraction of a second.
+const max_quick_work = 100_000_000
+
+// Whether every strip is sure to be painted in about that time, even if no shortcut helps.
+pub fn Sheet.has_quick_strips(self) -> Bool {
+  points = @scene.width * band_rows * @scene.smoothing * @scene.smoothing
+  @painter is not none and @scene.steps.size < max_quick_work / points
+}
+
 pub fn Sheet.strip(self, top: Size) -> Strip {
   require top < @scene.height
   claim identical(result.sheet, self)

@@ -166,9 +166,14 @@ spec fn has_finished(sheet: Sheet) -> Bool {
   any Png.finish(image, _) returned _ { image.is_unmixed and identical(image.sheet, sheet) }
 }
 
-// Painting never waits, so it has to ask whether a signal has canceled it.
-fn fail_if_canceled(path: Path) {
+// Fails soon after a signal has canceled it, however slow the strip is. Another thread can be
+// stopped partway, but to use one would add a tenth to the time of a quick strip.
+fn paint_until_canceled(sheet: Sheet, top: Size, path: Path) -> Strip {
+  claim if succeeds { identical(result.sheet, sheet) }
+
   if not tasks.yield_now() { fail io.error(path, :canceled) }
+  if sheet.has_quick_strips() { return sheet.strip(top) }
+  cores.compute(() => sheet.strip(top)) else fail io.error(path, :canceled)
 }
 
 // Painting can take minutes, and folders and links may change meanwhile. So this holds the target's
@@ -199,10 +204,7 @@ fn paint_draft(file: FileId, path: Path, sheet: Sheet) {
     sheet.tops(),
     :in_order,
     Saving { image, draft },
-    top => {
-      fail_if_canceled(path)
-      sheet.strip(top)
-    },
+    top => paint_until_canceled(sheet, top, path),
     (edit saving, take strip) => saving.add(strip),
   )
 
@@ -242,9 +244,7 @@ fn write_image(out: Path?, scene: Scene, kept: Text?, is_plain: Bool) {
   if is_plain { cores.at_most(1) }
   sheet = Sheet.of(scene, kept, is_plain)
   if out is some(path) and is_file_or_missing(path, follow: true) {
-    // A save that fails removes its unfinished file, and one that's killed by a signal can't.
-    (_, received) = sockets.until_signal([:int, :term, :hup], 5s, () => replace_file(path, sheet))
-    if received is some(signal) { Signals.exit_with_signal(signal) }
+    replace_file(path, sheet)
   } else {
     io.save_or_print(out, add => stream_image(sheet, add))
   }
@@ -257,14 +257,13 @@ fn replace_file(path: Path, sheet: Sheet) {
   check_replaceable(path, sheet)
   target = file_details.resolve_link(path) catch io.Error { reason: :denied, .. } { path }
   if is_file_or_missing(target, follow: false) and not is_among_devices(target) {
-    save_image(path, target, sheet)
+    // A save that fails removes its unfinished file, and one that's killed by a signal can't.
+    (_, received) =
+      sockets.until_signal([:int, :term, :hup], 5s, () => save_image(path, target, sheet))
+    if received is some(signal) { Signals.exit_with_signal(signal) }
   } else {
     io.save_or_print(path, add => {
-      stream_image(sheet, piece => {
-        fail_if_canceled(path)
-        add(piece)
-      })
-
+      stream_image(sheet, add)
       check_replaceable(path, sheet)
     })
   }
