@@ -33,6 +33,8 @@ cmp saved.png large.png
 "$PROGRAM" render recipe -o /dev/stdout > redirected.png
 cmp saved.png redirected.png
 "$PROGRAM" render recipe -o /dev/null
+ln -s /dev/null null.png
+"$PROGRAM" render recipe -o null.png
 
 # A save that fails partway, while other cores are still painting, leaves the old image.
 code=0
