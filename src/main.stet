@@ -245,6 +245,8 @@ fn write_image(out: Path?, scene: Scene, kept: Text?, is_plain: Bool) {
   sheet = Sheet.of(scene, kept, is_plain)
   if out is some(path) and is_file_or_missing(path, follow: true) {
     replace_file(path, sheet)
+  } else if out is some(path) and io.stat(path)?.kind is some(:char_device) {
+    io.save_or_print(device_name(path), add => stream_image(sheet, add))
   } else {
     io.save_or_print(out, add => stream_image(sheet, add))
   }
@@ -266,6 +268,15 @@ fn replace_file(path: Path, sheet: Sheet) {
       stream_image(sheet, add)
       check_replaceable(path, sheet)
     })
+  }
+}
+
+// `save_or_print` knows a device only by its own name, which is none for standard output.
+fn device_name(path: Path) -> Path? {
+  file_details.resolve_link(path) catch io.Error { reason: :denied, .. } {
+    // A link to a descriptor can't be resolved.
+    if io.is_same_file(path, "/dev/stdout") { return none }
+    if io.is_same_file(path, "/dev/stderr") { "/dev/stderr" } else { path }
   }
 }
 

@@ -42,9 +42,9 @@ def links_to(device):
 
 DEVICES = ["/dev/null", "/dev/full", "/dev/zero", TERMINAL]
 CASES = [(device, "") for device in DEVICES] + [
-    (stream, f"{number}> {device}")
+    (stream, f"{number}>{device}")
     for stream, number in [("/dev/stdout", 1), ("/dev/stderr", 2)]
-    for device in DEVICES
+    for device in [*DEVICES, "&-"]
 ]
 
 problems = []
