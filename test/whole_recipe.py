@@ -3,71 +3,9 @@
 # 64-bit floats. The two versions share their steps, so comparing them wouldn't show a step that's
 # lost, misread or out of order.
 import cmath
-import math
-import os
 import random
-import struct
-import subprocess
-import zlib
 
-
-def marble(*arguments, recipe=""):
-    command = [os.environ["PROGRAM"], *map(str, arguments)]
-    return subprocess.run(command, input=recipe.encode(), stdout=subprocess.PIPE, check=True).stdout
-
-
-# Returns the paper, and each drop and stroke as its kind, its ink, its place and its numbers.
-def read_recipe(text):
-    paper, inks, actions = None, {}, []
-    for words in filter(None, (line.split("//")[0].split() for line in text.splitlines())):
-        if words[0] == "paper":
-            paper = words[1]
-        elif words[0] == "ink":
-            inks[words[1]] = words[2]
-        elif words[0] != "sheet":
-            x, y, *rest = words[words.index("at") + 1 :]
-            numbers = dict(zip(rest[::2], map(float, rest[1::2])))
-            actions.append((words[0], inks.get(words[1]), complex(float(x), float(y)), numbers))
-    return paper, actions
-
-
-def unstroked(offset, angle, distance, width, gap=None, wave=0, every=1):
-    along = cmath.rect(1, math.radians(angle))
-    local = offset / along
-    aside = local.imag - wave * math.sin(math.tau * local.real / every)
-    share = width / (width + abs(aside))
-    if gap:
-        left, right = aside % gap, gap - aside % gap
-        share = ((left - right) / gap) ** 2 * width / (width + left * right / gap)
-    start = local.real - distance * share
-    return complex(start, aside + wave * math.sin(math.tau * start / every)) * along
-
-
-def unswirled(offset, radius, turns, width):
-    share = 1 / (1 + ((abs(offset) - radius) / width) ** 2)
-    return offset * cmath.rect(1, -math.tau * turns * share)
-
-
-def color_at(paper, actions, point):
-    for kind, ink, place, numbers in reversed(actions):
-        offset = point - place
-        if kind != "drop":
-            point = place + (unswirled if kind == "swirl" else unstroked)(offset, **numbers)
-        elif abs(offset) <= numbers["radius"]:
-            return ink
-        else:
-            point = place + offset * math.sqrt(1 - (numbers["radius"] / abs(offset)) ** 2)
-    return paper
-
-
-def read_png(png):
-    chunks, at = {}, 8
-    while at < len(png):
-        size, kind = struct.unpack_from(">I4s", png, at)
-        chunks.setdefault(kind, bytearray()).extend(png[at + 8 : at + 8 + size])
-        at += 12 + size
-    return *struct.unpack_from(">II", chunks[b"IHDR"]), zlib.decompress(chunks[b"IDAT"])
-
+from model import color_at, marble, read_png, read_recipe
 
 # Rounding may move an edge, so a pixel may have the color of a point that's up to 0.02 mm off.
 NEARBY = [0] + [cmath.rect(0.02 * 0.5**ring, turn) for ring in range(8) for turn in range(6)]
