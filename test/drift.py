@@ -1,8 +1,12 @@
 #!/usr/bin/env python3
 # Checks that ink is within 0.02 mm of its place, after thousands of small pushes from far away.
+# To search further, give it a first seed and a count.
+import cmath
+import math
+import random
 import sys
 
-from model import marble, read_png
+from model import color_at, marble, read_png, read_recipe, trace
 
 
 # Returns the mean x of the black pixels, on a sheet that's otherwise white and gold.
@@ -29,5 +33,69 @@ for width, start, radii, wanted in [
         """)
     if abs(center - wanted) > 0.02:
         problems.append(f"the drop is at {center:.3f}, and should be at {wanted}")
+
+PITCH = 25.4 / 2400
+
+
+def between(rng, low, high):
+    return low * (high / low) ** rng.random()
+
+
+# Each crowd is a long series of lines, whose pushes come from around `at`, a distance `far` away.
+def sprinkled(rng, at, far, count=20000):
+    radius = between(rng, 0.02, far / 400)
+    over = f"over {at.real - 20:.3f} {at.imag - 20:.3f} to {at.real + 20:.3f} {at.imag + 20:.3f}"
+    sprinkle = f"sprinkle gold count {count} radius {radius / 2:.3f} to {radius:.3f}"
+    return f"{sprinkle} seed {rng.randrange(1000)} {over}\n"
+
+
+def typed(rng, at, far):
+    radius = between(rng, 0.01, far / 1000)
+    return f"drop gold at {at.real:.3f} {at.imag:.3f} radius {radius:.3f}\n" * 100_000
+
+
+def stroke(rng, at, far):
+    place, width = f"at {at.real:.3f} {at.imag:.3f}", f"width {between(rng, 1, 100):.3f}"
+    drag = f"{place} angle {rng.uniform(0, 360):.3f} distance {between(rng, 1e-4, 0.01):.6f} {width}"
+    swirl = f"swirl {place} radius 9 turns {between(rng, 1e-5, 1e-3):.6f} {width}"
+    lines = [f"stylus {drag}", f"comb {drag} gap 900", f"stylus {drag} wave 3 every 50", swirl]
+    return rng.choice(lines) + "\n"
+
+
+def stroked(rng, at, far):
+    return stroke(rng, at, far) * 5000
+
+
+def mixed(rng, at, far):
+    return (sprinkled(rng, at, far, count=4) + stroke(rng, at, far)) * 5000
+
+
+# The sheet is one row of pixels, and a last stroke brings the ink to it from up to 10 m away. The
+# black drop is put where the row will cross it off center, so a drift either way moves its edges.
+def check_crowd(seed):
+    rng, crowd = random.Random(seed), [sprinkled, typed, stroked, mixed][seed % 4]
+    angle, far = rng.uniform(0, 360), between(rng, 700, 9900)
+    ink = cmath.rect(far, math.radians(angle))
+    head = f"sheet 4 {PITCH}\npaper #ffffff\nink black #000000\nink gold #d9a441\n"
+    lines = crowd(rng, ink * rng.uniform(-1, 0.3), far)
+    lines += f"stylus at 2 0 angle {angle:.3f} distance {-far:.3f} width 10000\n"
+    _, actions = read_recipe(marble("expand", "-", recipe=head + lines).decode())
+    center = trace(actions, 2 + 0.25j)
+    black = f"drop black at {center.real:.6f} {center.imag:.6f} radius 0.5\n"
+    actions = read_recipe(head + black)[1] + actions
+
+    for version in [], ["--plain"]:
+        options = "--dpi", 2400, "--smooth", 1, *version
+        reds = read_png(marble("render", "-", "-o", "-", *options, recipe=head + black + lines))[2]
+        left, right = reds[1::3].find(0) * PITCH, (reds[1::3].rfind(0) + 1) * PITCH
+        places = left - 0.02, left + 0.02, right - 0.02, right + 0.02
+        colors = [color_at("#ffffff", actions, complex(x, PITCH / 2)) for x in places]
+        if colors != ["#ffffff", "#000000", "#000000", "#ffffff"]:
+            problems.append(f"seed {seed}, {crowd.__name__} {version}: the drop is out of place")
+
+
+first, count = map(int, sys.argv[1:] or [0, 24])
+for seed in range(first, first + count):
+    check_crowd(seed)
 
 sys.exit("\n".join(problems) or 0)

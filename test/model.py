@@ -44,7 +44,8 @@ def unswirled(offset, radius, turns, width):
     return offset * cmath.rect(1, -math.tau * turns * share)
 
 
-def color_at(paper, actions, point):
+# Returns the ink that a point lands in, or else where it was before all of the actions.
+def trace(actions, point):
     for kind, ink, place, numbers in reversed(actions):
         offset = point - place
         if kind != "drop":
@@ -53,7 +54,12 @@ def color_at(paper, actions, point):
             return ink
         else:
             point = place + offset * math.sqrt(1 - (numbers["radius"] / abs(offset)) ** 2)
-    return paper
+    return point
+
+
+def color_at(paper, actions, point):
+    end = trace(actions, point)
+    return paper if isinstance(end, complex) else end
 
 
 def read_png(png):
