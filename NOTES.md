@@ -1,10 +1,16 @@
 # Notes
 
+## Open question
+- Should thousands of strokes be as exact as thousands of drops? Each stroke's rounding still adds up,
+  as README.md says. To carry it on, as a drop's is, made heavily combed sheets take half as long
+  again, where the limit was a fifth.
+
 ## Rules that must always hold
 1. My image is identical to the one I'd get by tracing each pixel alone with the same formulas.
 2. Before edge smoothing, every pixel is one of my recipe's inks or the color of my paper.
 3. A stroke that moves no distance changes nothing.
-4. Ink ends up where my drops and strokes would have carried it: tracing backward undoes each one.
+4. Ink ends up where my drops and strokes would have carried it, however many drops there are: tracing
+   backward undoes each one.
 5. The same seed always gives me the same sample recipe, and I can always render it.
 6. I get a whole image that prints at my sheet's size, or I'm told why not and lose no file.
 7. An image never replaces a named file of mine that holds anything but a PNG, or, without

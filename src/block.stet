@@ -2,7 +2,7 @@
 // the plain version's operations in the same order, so it rounds the same way.
 import masks
 import cpu/simd512
-import ./formulas { Point, Spread, Step, Twist }
+import ./formulas { Point, Speck, Spread, Step, Twist }
 import ./model { Trace, traced }
 import ./recipe { Color }
 
@@ -21,6 +21,8 @@ pub const afloat: u32 = 0xffff_ffff
 pub data Block {
   xs: [F32; lanes] = [0.0; lanes],
   ys: [F32; lanes] = [0.0; lanes],
+  carry_xs: [F32; lanes] = [0.0; lanes],
+  carry_ys: [F32; lanes] = [0.0; lanes],
   inks: [u32; lanes] = [afloat; lanes],
 }
 
@@ -31,11 +33,21 @@ pub inline fn Block.put(edit self, k: Size, point: Point) {
   @ys[k] = point.y
 }
 
+pub inline fn Block.speck(self, k: Size) -> Speck {
+  Speck { point: @point(k), carry: Point { x: @carry_xs[k], y: @carry_ys[k] } }
+}
+
+pub inline fn Block.put_speck(edit self, k: Size, speck: Speck) {
+  @put(k, speck.point)
+  @carry_xs[k] = speck.carry.x
+  @carry_ys[k] = speck.carry.y
+}
+
 // Says where a lane's point is, or which ink it has landed in.
 pub spec fn Block.trace(self, k: Int) -> Trace {
   require 0 <= k < lanes
 
-  if @inks[k] == afloat { :adrift(Point { x: @xs[k], y: @ys[k] }) } else { :landed(@inks[k]) }
+  if @inks[k] == afloat { :adrift(@speck(k)) } else { :landed(@inks[k]) }
 }
 
 // Undoes the steps, last first, and stops early if every point has landed.
@@ -68,16 +80,16 @@ pub inline fn Block.undo(edit self, steps: [Step]) {
 
         if landed.all(has_landed => has_landed) { break }
       }
-      :stylus(stylus) => @carry(point => stylus.undo(point))
-      :comb(comb) => @carry(point => comb.undo(point))
-      :sway(sway) => @carry(point => sway.undo(point))
+      :stylus(stylus) => @slide(point => stylus.undo(point))
+      :comb(comb) => @slide(point => comb.undo(point))
+      :sway(sway) => @slide(point => sway.undo(point))
       :twist(twist) => @untwist(twist)
     }
   }
 }
 
-inline fn Block.carry(edit self, undo: fn(Point) -> Point) {
-  claim @inks == old @inks
+inline fn Block.slide(edit self, undo: fn(Point) -> Point) {
+  claim identical(self, Block { ..old self, xs: @xs, ys: @ys })
   claim every k in 0..lanes { identical(@point(k), undo((old self).point(k))) }
 
   for start in 0..lanes by row_lanes {
@@ -88,7 +100,7 @@ inline fn Block.carry(edit self, undo: fn(Point) -> Point) {
 // Finding the turns waits on the divider, and turning doesn't. So each group of lanes is turned
 // while the next one's turns are being found.
 inline fn Block.untwist(edit self, twist: Twist) {
-  claim @inks == old @inks
+  claim identical(self, Block { ..old self, xs: @xs, ys: @ys })
   claim every k in 0..lanes { identical(@point(k), twist.undo((old self).point(k))) }
 
   var turns = [F32(0); group], next_turns = [F32(0); group]
@@ -122,26 +134,51 @@ inline fn Block.lift(edit self, spread: Spread, start: Size) -> Bool {
     every k in start..start + group { @inks[k] != afloat }
   }
 
+  // Most drops are far from the whole group, which then needs no square root.
+  if masks.bitmask_x32(k => spread.is_near(@point(start + k))) == 0 {
+    @lift_far(spread, start)
+    return false
+  }
+
   for lane in 0..group {
     k = start + lane
-    point = @point(k)
-    @inks[k] = if spread.covers(point) & (@inks[k] == afloat) { spread.ink } else { @inks[k] }
-    @put(k, spread.undo(point))
+    speck = @speck(k)
+    @inks[k] = if spread.covers(speck.point) & (@inks[k] == afloat) { spread.ink } else { @inks[k] }
+    @put_speck(k, spread.undo(speck))
   }
 
   masks.bitmask_x32(k => @inks[start + k] == afloat) == 0
 }
 
+inline fn Block.lift_far(edit self, spread: Spread, start: Size) {
+  proved require start + group <= lanes
+  proved require every k in start..start + group { not spread.is_near(@point(k)) }
+  claim every k in 0..lanes {
+    was = (old self).trace(k)
+    identical(@trace(k), if start <= k < start + group { was.before(:spread(spread)) } else { was })
+  }
+
+  for lane in 0..group {
+    invariant @inks == old @inks
+    invariant every k in 0..lanes {
+      was = (old self).speck(k)
+      identical(@speck(k), if start <= k < start + lane { spread.undo_far(was) } else { was })
+    }
+
+    @put_speck(start + lane, spread.undo_far(@speck(start + lane)))
+  }
+}
+
 // Returns the color of each point, which is the one that the plain version traces.
-pub simd fn colors_at(steps: [Step], paper: Color, points: [Point]) -> List<u32> {
-  claim result.size == points.size
-  claim every i in 0..points.size { result[i] == traced(steps, :adrift(points[i])).color(paper) }
+pub simd fn colors_at(steps: [Step], paper: Color, specks: [Speck]) -> List<u32> {
+  claim result.size == specks.size
+  claim every i in 0..specks.size { result[i] == traced(steps, :adrift(specks[i])).color(paper) }
 
   simd512.enable()
   var colors = List<u32>(), start = Block {}
-  for number in 0..points.size.ceil_div(lanes) {
-    batch = points.chunk_up_to(number, lanes)
-    for k in 0..lanes { start.put(k, batch[min(k, batch.size - 1)]) }
+  for number in 0..specks.size.ceil_div(lanes) {
+    batch = specks.chunk_up_to(number, lanes)
+    for k in 0..lanes { start.put_speck(k, batch[min(k, batch.size - 1)]) }
 
     var block = copy start
     block.undo(steps)

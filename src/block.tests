@@ -9,5 +9,6 @@ test "any number of points get the plain version's colors" (
 ) {
   steps = steps_of(actions)
   points = List.filled_by(count, i => Point { x: F32(i * i) / 8.0, y: F32(i % 7) })
-  expect colors_at(steps, paper, points) == points.map(point => u32(color_at(steps, paper, point)))
+  expect colors_at(steps, paper, points.map(point => Speck.at(point)))
+    == points.map(point => u32(color_at(steps, paper, point)))
 }

@@ -6,7 +6,7 @@ import parallel
 import cpu/simd
 import cpu/simd512
 import ./block { afloat, colors_at, row_lanes }
-import ./formulas { Point, Spread, Step, roundoff }
+import ./formulas { Point, Speck, Spread, Step, roundoff }
 import ./model { is_ink_or_paper, traced }
 import ./patches { Points }
 import ./recipe { Color }
@@ -53,8 +53,9 @@ pub spec fn Chart.ink_at(self, point: Point) -> u32 {
 // Wherever the chart gives a color, it's the one that tracing would give. This rests on the bounds
 // in seams.stet, so it's only tested.
 pub spec fn Chart.is_true_to(self, steps: [Step], paper: Color) -> Bool {
-  every point: Point {
-    @ink_at(point) == afloat or @ink_at(point) == traced(steps, :adrift(point)).color(paper)
+  every speck: Speck {
+    ink = @ink_at(speck.point)
+    ink == afloat or ink == traced(steps, :adrift(speck)).color(paper)
   }
 }
 
@@ -254,7 +255,7 @@ type Survey {
   top: Size,
   crossed: List<Crossed> = [Crossed { in_doubt: all_cells }],  // The border shares the first.
   regions: List<Region> = [],
-  probes: List<Point> = [],
+  probes: List<Speck> = [],
 }
 
 simd fn Survey.stamp(edit self, marks: [Mark], edit band: [u32]) {
@@ -316,7 +317,8 @@ inline fn Survey.probe_for(
   if @probe_in(above, (cells & top_cells) << (side * (side - 1))) is some(probe) { return probe }
   if @probe_in(left, (cells & left_cells) << (side - 1)) is some(probe) { return probe }
   cell = cells.trailing_zeros()
-  @probes.push(@grid.cell_center(column * side + cell % side, (@top + row) * side + cell / side))
+  center = @grid.cell_center(column * side + cell % side, (@top + row) * side + cell / side)
+  @probes.push(Speck.at(center))
   u32(@probes.size - 1)
 }
 

@@ -97,6 +97,28 @@ fn check_every_cell(chart: Chart, steps: [Step]) {
   }
 }
 
+// The cells are as fine as they get, so a carry is a good part of one. The larger carries are like
+// those that a stroke brings from further out.
+type Carry = Int where -8 <= it <= 8
+
+test "a chart gives a point its traced color, whatever it carries" (x: Carry, y: Carry) {
+  steps = steps_of([Blob { x: 0, y: 0, radius: 3 }, Blob { x: 4, y: 0, radius: 1 }], -9000.0)
+  low = Point { x: -8997.6, y: -8999.0 }
+  chart = chart_over(steps, low, Point { x: 0.4, y: 0.4 }, 100)
+  carry = Point { x: F32(x * x * x), y: F32(y * y * y) }.scaled(1.0 / 16_384.0)
+  for row in 0..8 {
+    specks = List.filled_by(row_lanes, k => Speck {
+      point: low.plus(Point { x: F32(k) / 160.0, y: F32(row) / 20.0 }),
+      carry,
+    })
+
+    traced_colors = colors_at(steps, 0, specks)
+    for k, ink in chart.inks_at(k => specks[k].point) {
+      expect ink == afloat or ink == traced_colors[k]
+    }
+  }
+}
+
 test "every cell of a chart has its traced color, right into its corners" (
   blobs: Blobs,
   is_far: Bool,

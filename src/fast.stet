@@ -7,7 +7,7 @@ import masks
 import cpu/simd512
 import ./block { Block, afloat, lanes, row_lanes }
 import ./chart { Chart, Grid }
-import ./formulas { Point, Step }
+import ./formulas { Point, Speck, Step }
 import ./lines { Lines, color_in }
 import ./model {
   Trace, blend, blue_of, colors_in, green_of, is_ink_or_paper, is_right, point_in, red_of, shows,
@@ -410,11 +410,11 @@ inline fn Sums.add(edit self, k: Size, color: u32) {
 }
 
 // The points that the chart left in doubt, with their strokes undone, and each one's pixel.
-type Doubts { points: List<Point> = [], pixels: List<u32> = [] }
-  claim @points.size == @pixels.size
+type Doubts { specks: List<Speck> = [], pixels: List<u32> = [] }
+  claim @specks.size == @pixels.size
 
-inline fn Doubts.add(edit self, point: Point, pixel: u32) {
-  @points.push(point)
+inline fn Doubts.add(edit self, speck: Speck, pixel: u32) {
+  @specks.push(speck)
   @pixels.push(pixel)
 }
 
@@ -530,11 +530,11 @@ inline fn Painter.sum_pixels(
     for k in 0..lanes {
       invariant every lane in 0..lanes { block.inks[lane] == afloat }
       invariant every lane in 0..k {
-        identical(block.point(lane), @point_of(left, top, batch[lane], number))
+        identical(block.speck(lane), @speck_of(left, top, batch[lane], number))
       }
 
       (column, row) = (i32(batch[k] & 0xffff), i32(batch[k] >> 16))
-      block.put(k, cell_center(x + column * i32(side), y + row * i32(side), pitch))
+      block.put_speck(k, Speck.at(cell_center(x + column * i32(side), y + row * i32(side), pitch)))
     }
 
     block.undo(@strokes)
@@ -612,7 +612,7 @@ inline fn Painter.sum_row(
     k = start + masks.first_set_bit(in_doubt)
     in_doubt = masks.clear_first_set_bit(in_doubt)
     spec from = k - start + 1
-    doubts.add(block.point(k), u32(first + k))
+    doubts.add(block.speck(k), u32(first + k))
   }
 }
 
@@ -623,11 +623,11 @@ inline fn Painter.settle_doubts(self, doubts: Doubts, edit all_sums: [Sums]) {
       == (old all_sums)[pixel / lanes].total(pixel % lanes) + @owed(doubts, pixel)
   }
 
-  for i, color in stages.colors_at(@stages, @drops, @scene.paper, doubts.points) {
+  for i, color in stages.colors_at(@stages, @drops, @scene.paper, doubts.specks) {
     invariant every pixel in 0..all_sums.size * lanes {
       all_sums[pixel / lanes].total(pixel % lanes)
         == (old all_sums)[pixel / lanes].total(pixel % lanes)
-          + @owed_by(doubts.points[..i], doubts.pixels[..i], pixel)
+          + @owed_by(doubts.specks[..i], doubts.pixels[..i], pixel)
     }
 
     all_sums[doubts.pixels[i] / lanes].add(doubts.pixels[i] % lanes, color)

@@ -104,6 +104,29 @@ pub inline fn Point.moved(self, by: Point, times: F32) -> Point {
   Point { x: by.x.mul_add(times, @x), y: by.y.mul_add(times, @y) }
 }
 
+// A point on its way back. A distant drop moves it by less than the gap between floats, and the
+// rounding of thousands of those moves would add up to millimeters. So what's lost from each one is
+// carried on to the next drop. A stroke moves only the point.
+pub data Speck { point: Point, carry: Point }
+
+pub inline fn Speck.at(point: Point) -> Speck { Speck { point, carry: Point { x: 0.0, y: 0.0 } } }
+
+// Returns the carry, which is at most a roundoff of the point. A larger one is from before a stroke
+// that came from further out, and is like that stroke's own rounding, so it's let go.
+pub inline fn Speck.kept_carry(self) -> Point {
+  whole = @point.plus(@carry)
+  Point {
+    x: if whole.x == @point.x { @carry.x } else { 0.0 },
+    y: if whole.y == @point.y { @carry.y } else { 0.0 },
+  }
+}
+
+inline fn Speck.moved(self, by: Point, times: F32) -> Speck {
+  shift = @kept_carry().moved(by, times)
+  point = @point.plus(shift)
+  Speck { point, carry: shift.minus(point.minus(@point)) }
+}
+
 // Returns the vector that points at this angle and is this long.
 fn vector(angle: F64, length: F64) -> Point {
   radians = angle.to_radians()
@@ -167,13 +190,30 @@ pub inline fn Spread.covers(self, point: Point) -> Bool {
   point.distance_squared(@center) <= @radius_squared
 }
 
+pub inline fn Spread.is_near(self, point: Point) -> Bool {
+  point.distance_squared(@center) <= 16.0 * @radius_squared
+}
+
 // The result means nothing for a point that the drop covers, which wasn't on the bath before.
-pub inline fn Spread.undo(self, point: Point) -> Point {
-  scale = (1.0 - @radius_squared / point.distance_squared(@center)).sqrt()
-  Point {
-    x: (point.x - @center.x).mul_add(scale, @center.x),
-    y: (point.y - @center.y).mul_add(scale, @center.y),
-  }
+pub inline fn Spread.undo(self, speck: Speck) -> Speck {
+  ratio = @radius_squared / speck.point.distance_squared(@center)
+  change = if @is_near(speck.point) { (1.0 - ratio).sqrt() - 1.0 } else { far_change(ratio) }
+  speck.moved(speck.point.minus(@center), change)
+}
+
+// The same, for a point that isn't near.
+pub inline fn Spread.undo_far(self, speck: Speck) -> Speck {
+  claim @is_near(speck.point) or (not @covers(speck.point) and identical(result, @undo(speck)))
+
+  ratio = @radius_squared / speck.point.distance_squared(@center)
+  speck.moved(speck.point.minus(@center), far_change(ratio))
+}
+
+// Returns sqrt(1 - ratio) - 1 by its series, since that subtraction would lose a small ratio's
+// digits. Up to 1/16, it's right to a millionth of the result.
+inline fn far_change(ratio: F32) -> F32 {
+  rest = ratio.mul_add(-5.0 / 128.0, -1.0 / 16.0).mul_add(ratio, -1.0 / 8.0)
+  rest.mul_add(ratio * ratio, -0.5 * ratio)
 }
 
 // A stroke slides each line that's parallel to it, by an amount that depends only on which line it

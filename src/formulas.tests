@@ -49,18 +49,18 @@ fn done(action: Action, x: F64, y: F64) -> (F64, F64) {
 }
 
 fn undone(steps: [Step], end: Point) -> Point {
-  var point = end
+  var speck = Speck.at(end)
   for step in reverse steps {
-    point = match step {
-      :spread(spread) => spread.undo(point)
-      :stylus(stylus) => stylus.undo(point)
-      :comb(comb) => comb.undo(point)
-      :sway(sway) => sway.undo(point)
-      :twist(twist) => twist.undo(point)
+    match step {
+      :spread(spread) => speck = spread.undo(speck)
+      :stylus(stylus) => speck.point = stylus.undo(speck.point)
+      :comb(comb) => speck.point = comb.undo(speck.point)
+      :sway(sway) => speck.point = sway.undo(speck.point)
+      :twist(twist) => speck.point = twist.undo(speck.point)
     }
   }
 
-  point
+  speck.point
 }
 
 // Rounding grows with lengths and with how steeply a stroke shears. So these tests keep to sizes
@@ -81,6 +81,13 @@ fn expect_undone(action: Action, start: (Place, Place), tolerance: F64 = 0.02) {
 
 test "a drop is undone" (x: Place, y: Place, radius: Span, start: (Place, Place)) {
   expect_undone(:drop(Drop { ink: 0, center: position(x, y), radius: F64(radius) }), start)
+}
+
+test "a far drop's series is right to a millionth" {
+  for i in 1..=1000 {
+    ratio = F32(i * i) / 16e6
+    expect (F64(far_change(ratio)) / ((1.0 - F64(ratio)).sqrt() - 1.0) - 1.0).abs() < 1e-6
+  }
 }
 
 data Drag { x: Place, y: Place, angle: Heading, distance: Pull, width: Span, gap: Span? }

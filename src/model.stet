@@ -1,6 +1,6 @@
 // What a sheet looks like, in the terms that the claims use. None of this is built. The plain
 // version and the vector one are each tied to it.
-import ./formulas { Point, Step, has_ink, steps_of }
+import ./formulas { Point, Speck, Step, has_ink, steps_of }
 import ./lines { Lines, color_in }
 import ./recipe { Color, Recipe }
 import ./scene { Scene, cell_center }
@@ -16,24 +16,24 @@ pub proof fn inks_are_the_recipes(recipe: Recipe, color: Color) {
 }
 
 // How far a point has got on its way back.
-pub spec type Trace = adrift(Point) | landed(u32)
+pub spec type Trace = adrift(Speck) | landed(u32)
 
 pub spec fn Trace.color(self, paper: Color) -> u32 {
   if self is :landed(ink) { ink } else { paper }
 }
 
 pub spec fn Trace.before(self, step: Step) -> Trace {
-  :adrift(point) = self else return self
+  :adrift(speck) = self else return self
   match step {
-    :spread(spread) => if spread.covers(point) {
+    :spread(spread) => if spread.covers(speck.point) {
       :landed(spread.ink)
     } else {
-      :adrift(spread.undo(point))
+      :adrift(spread.undo(speck))
     }
-    :stylus(stylus) => :adrift(stylus.undo(point))
-    :comb(comb) => :adrift(comb.undo(point))
-    :sway(sway) => :adrift(sway.undo(point))
-    :twist(twist) => :adrift(twist.undo(point))
+    :stylus(stylus) => :adrift(Speck { ..speck, point: stylus.undo(speck.point) })
+    :comb(comb) => :adrift(Speck { ..speck, point: comb.undo(speck.point) })
+    :sway(sway) => :adrift(Speck { ..speck, point: sway.undo(speck.point) })
+    :twist(twist) => :adrift(Speck { ..speck, point: twist.undo(speck.point) })
   }
 }
 
@@ -55,7 +55,7 @@ pub spec fn colors_in(scene: Scene, column: Int, row: Int) -> [u32] {
   claim result.size == scene.smoothing * scene.smoothing
 
   range_list(0, scene.smoothing * scene.smoothing).map(number => {
-    traced(scene.steps, :adrift(point_in(scene, column, row, number))).color(scene.paper)
+    traced(scene.steps, :adrift(Speck.at(point_in(scene, column, row, number)))).color(scene.paper)
   })
 }
 
@@ -93,13 +93,13 @@ pub spec fn shows(lines: Lines, scene: Scene, is_exact: Bool, top: Int) -> Bool 
   }
 }
 
-pub proof fn tracing_finds_an_ink(steps: [Step], start: Point) {
+pub proof fn tracing_finds_an_ink(steps: [Step], start: Speck) {
   claim if traced(steps, :adrift(start)) is :landed(ink) {
     any step in steps { step is :spread(spread) and spread.ink == ink }
   }
 
-  if steps.last() is some(last) and Trace.adrift(start).before(last) is :adrift(point) {
-    tracing_finds_an_ink(steps[..steps.size - 1], point)
+  if steps.last() is some(last) and Trace.adrift(start).before(last) is :adrift(speck) {
+    tracing_finds_an_ink(steps[..steps.size - 1], speck)
   }
 }
 

@@ -293,7 +293,8 @@ inline fn Patches.lift(edit self, spread: Spread) -> Bool {
     scale = (1.0 - ratio).sqrt()
     pull = offset.scaled(ratio / (scale * offset.length_squared()))
     bend = 0.51 * spread.radius_squared * size * size / f_squared
-    stray = (16.0 * roundoff * far).mul_add(far, bend) / f_squared.sqrt()
+    carry = roundoff * (patch.center.rough_length() + size)
+    stray = (16.0 * roundoff * far).mul_add(far, bend) / f_squared.sqrt() + carry
     @put(k, patch.mapped(spread.center.moved(offset, scale), stray, side => {
       side.scaled(scale).moved(pull, offset.dot(side))
     }))

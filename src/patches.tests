@@ -1,21 +1,21 @@
-import ./formulas { steps_of }
+import ./formulas { Speck, steps_of }
 import ./plain { color_at }
 import ./recipe { Action, Drop, Length, Offset, Position, Stroke, Swirl, Wave }
 import ./scene { cell_center }
 
 fn undone(steps: [Step], start: Point) -> Point {
-  var point = start
+  var speck = Speck.at(start)
   for step in reverse steps {
-    point = match step {
-      :spread(spread) => spread.undo(point)
-      :stylus(stylus) => stylus.undo(point)
-      :comb(comb) => comb.undo(point)
-      :sway(sway) => sway.undo(point)
-      :twist(twist) => twist.undo(point)
+    match step {
+      :spread(spread) => speck = spread.undo(speck)
+      :stylus(stylus) => speck.point = stylus.undo(speck.point)
+      :comb(comb) => speck.point = comb.undo(speck.point)
+      :sway(sway) => speck.point = sway.undo(speck.point)
+      :twist(twist) => speck.point = twist.undo(speck.point)
     }
   }
 
-  point
+  speck.point
 }
 
 const side = 5
@@ -128,6 +128,18 @@ test "a patch holds its points, on the ring of a distant drop or swirl" (
   }
 
   _ = check_patch([action], 0, 0, pitch_of(coarseness))
+}
+
+// Out here, each of these drops moves a point by less than the gap between floats, so it's the
+// carry that moves it.
+test "a patch holds its points, through drops that hardly move it" (
+  column: u16,
+  row: u16,
+  radius: Span,
+  count: Span,
+) {
+  drop = Action.drop(Drop { ink: 7, center: position(0, 0), radius: length(radius) / 2.0 })
+  _ = check_patch(List.filled(count, drop), i32(column) + 9000, i32(row), 0.1)
 }
 
 test "a gentle step hardly blurs a patch" {

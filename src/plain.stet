@@ -1,5 +1,5 @@
 // The plain version, which traces each point alone. It defines what a sheet looks like.
-import ./formulas { Point, Step }
+import ./formulas { Point, Speck, Step }
 import ./model { blue_of, colors_in, green_of, is_ink_or_paper, pixel_at, red_of, traced }
 import ./recipe { Color }
 import ./scene { Scene, cell_center }
@@ -57,19 +57,19 @@ fn mean(total: Int, count: Int) -> Int { (total + count / 2) / count }
 // Runs a point backward through the steps, until it lands in a drop or reaches bare paper.
 pub fn color_at(steps: [Step], paper: Color, start: Point) -> Color {
   claim is_ink_or_paper(steps, paper, result)
-  claim result == traced(steps, :adrift(start)).color(paper)
+  claim result == traced(steps, :adrift(Speck.at(start))).color(paper)
 
-  var point = start
+  var speck = Speck.at(start)
   for step in reverse steps {
     match step {
       :spread(spread) => {
-        if spread.covers(point) { return spread.ink }
-        point = spread.undo(point)
+        if spread.covers(speck.point) { return spread.ink }
+        speck = spread.undo(speck)
       }
-      :stylus(stylus) => point = stylus.undo(point)
-      :comb(comb) => point = comb.undo(point)
-      :sway(sway) => point = sway.undo(point)
-      :twist(twist) => point = twist.undo(point)
+      :stylus(stylus) => speck.point = stylus.undo(speck.point)
+      :comb(comb) => speck.point = comb.undo(speck.point)
+      :sway(sway) => speck.point = sway.undo(speck.point)
+      :twist(twist) => speck.point = twist.undo(speck.point)
     }
   }
 

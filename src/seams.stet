@@ -3,7 +3,8 @@
 // Away from the rectangles, neighboring points trace back to the same color, rounding and all.
 // That's so before the first drop, and each drop keeps it so: its rim gets rectangles, and those
 // that were there are pushed aside as the ink is. Each then grows by as much as the push could have
-// bent it, and by as much as rounding could move a point that's traced back through the drop.
+// bent it, and by as much as rounding could move a point that's traced back through the drop. A
+// point's place here includes its carry.
 //
 // Over hundreds of drops, seams crowd together and overlap, and then each is divided again and
 // again. So from time to time, those that overlap are joined.
@@ -313,18 +314,17 @@ inline fn Seam.pushed(self, splash: Splash) -> (Seam, Bool) {
   nearer = nearness.mul_add(40.0, 1.1)
   bend = 0.58 * difference * per_d * reach_squared * nearer
 
-  // Undoing the drop rounds the offset and the scale, by 1.75 roundoffs of the offset together. It
-  // rounds the position that it gives, and so does this function. That adds up over thousands of
-  // drops, so it's reckoned in x and in y, and only the part that's across a side moves that side.
+  // This function rounds the center that it gives. That adds up over thousands of drops, so it's
+  // reckoned in x and in y, and only the part that's across a side moves that side.
   (size, shift) = (old_squared.mul_add(per_old, old_width), difference * d_squared * per_d)
   furthest = @center.abs().plus(Point { x: size + shift, y: size + shift }).scaled(1.000_01)
-  positions = Point { x: power_of_two_in(furthest.x), y: power_of_two_in(furthest.y) }
-  error = positions.scaled(2.0).moved(offset.abs(), 1.8)
+  error = Point { x: power_of_two_in(furthest.x), y: power_of_two_in(furthest.y) }.scaled(1.001)
 
-  // The rest may go in any direction. The push changes that error, and the shift and the seam's own
-  // sides are rounded.
-  own_size = (stretch * new_width).mul_add(32.0, 20.0 * size)
-  slop = own_size.mul_add(stretch, difference * (error.x + error.y)).mul_add(nearer, 20.0 * shift)
+  // The rest may go in any direction. Undoing the drop finds a point's shift without its carry, and
+  // that shift, the seam's shift and the seam's own sides are rounded.
+  own_size = (stretch * new_width).mul_add(32.0, 20.0 * size + 40.0 * shift)
+  carry = furthest.x + furthest.y
+  slop = own_size.mul_add(stretch, difference * carry).mul_add(nearer, 20.0 * shift)
 
   margin = slop.mul_add(roundoff, bend)
   (endways, sideways) = (error.dot(along.abs()), error.dot(along.turned().abs()))

@@ -1,4 +1,4 @@
-import ./formulas { Step }
+import ./formulas { Speck, Step }
 import ./plain { color_at }
 
 // These drops crowd one another, and often share a center or have one on another's rim.
@@ -25,8 +25,12 @@ fn all_seams(drops: [Spread], tolerance: F32) -> List<Seam> {
   find(drops, tolerance, 1 << 30) else panic("the budget is ample")
 }
 
-fn Seam.covers(self, point: Point) -> Bool {
-  (dx, dy) = (F64(point.x) - F64(@center.x), F64(point.y) - F64(@center.y))
+fn Seam.covers(self, point: Point) -> Bool { @covers_speck(Speck.at(point)) }
+
+fn Seam.covers_speck(self, speck: Speck) -> Bool {
+  (point, carry) = (speck.point, speck.kept_carry())
+  dx = F64(point.x) + F64(carry.x) - F64(@center.x)
+  dy = F64(point.y) + F64(carry.y) - F64(@center.y)
   (x, y) = (F64(@along.x), F64(@along.y))
   (dx * x + dy * y).abs() <= x * x + y * y and (dy * x - dx * y).abs() <= F64(@area)
 }
@@ -110,6 +114,7 @@ test "a pushed seam covers each float that's traced back into it" (
   from: (Near, Near),
   along: (Eighths, Eighths),
   radius: Radius,
+  carry: (Eighths, Eighths),
 ) {
   center = Point { x: coordinate(x.0, x.1), y: coordinate(y.0, y.1) }
   unit = roundoff * center.rough_length()
@@ -120,7 +125,8 @@ test "a pushed seam covers each float that's traced back into it" (
   (pushed, fits) = seam.pushed(Splash.of(drop, 0.0001))
   if not fits { return }
   for point in floats_around(pushed.center) {
-    if seam.covers(drop.undo(point)) { expect pushed.covers(point) }
+    speck = Speck { point, carry: Point { x: F32(carry.0), y: F32(carry.1) }.scaled(unit / 8.0) }
+    if seam.covers_speck(drop.undo(speck)) { expect pushed.covers_speck(speck) }
   }
 }
 

@@ -4,7 +4,7 @@
 import cpu/simd512
 import ./block { Block, afloat, lanes, row_lanes }
 import ./chart { Chart, Grid, charts_of }
-import ./formulas { Point, Step }
+import ./formulas { Speck, Step }
 import ./model { Trace, is_ink_or_paper, traced }
 import ./recipe { Color }
 
@@ -52,13 +52,13 @@ pub spec fn color_of(stages: [Stage], drops: [Step], paper: Color, start: Trace)
   if stage.end > drops.size { return paper }
   match looked_up(stage.chart, traced(drops[stage.end..], start)) {
     :landed(ink) => ink
-    :adrift(point) => color_of(stages[..stages.size - 1], drops[..stage.end], paper, :adrift(point))
+    :adrift(speck) => color_of(stages[..stages.size - 1], drops[..stage.end], paper, :adrift(speck))
   }
 }
 
 spec fn looked_up(chart: Chart, trace: Trace) -> Trace {
-  :adrift(point) = trace else return trace
-  if chart.ink_at(point) == afloat { trace } else { :landed(chart.ink_at(point)) }
+  :adrift(speck) = trace else return trace
+  if chart.ink_at(speck.point) == afloat { trace } else { :landed(chart.ink_at(speck.point)) }
 }
 
 pub proof fn color_is_right(stages: [Stage], drops: [Step], paper: Color, start: Trace) {
@@ -68,7 +68,7 @@ pub proof fn color_is_right(stages: [Stage], drops: [Step], paper: Color, start:
     color_of(stages, drops, paper, start) == traced(drops, start).color(paper)
   }
 
-  if start is :adrift(point) { model.tracing_finds_an_ink(drops, point) }
+  if start is :adrift(speck) { model.tracing_finds_an_ink(drops, speck) }
   if stages.last() is some(stage) {
     spec (earlier, later) = (drops[..stage.end], drops[stage.end..])
     model.tracing_goes_on(earlier, later, start)
@@ -77,21 +77,21 @@ pub proof fn color_is_right(stages: [Stage], drops: [Step], paper: Color, start:
 }
 
 // Traces the points back through the drops, until each lands or a stage's chart has its color.
-pub fn colors_at(stages: [Stage], drops: [Step], paper: Color, points: [Point]) -> List<u32> {
-  claim result.size == points.size
-  claim every i in 0..points.size {
-    result[i] == color_of(stages, drops, paper, :adrift(points[i]))
+pub fn colors_at(stages: [Stage], drops: [Step], paper: Color, specks: [Speck]) -> List<u32> {
+  claim result.size == specks.size
+  claim every i in 0..specks.size {
+    result[i] == color_of(stages, drops, paper, :adrift(specks[i]))
   }
 
-  stage = stages.last() else return block.colors_at(drops, paper, points)
-  (inks, moved) = carry_to(stage.chart, drops[stage.end..], points)
-  doubts = List.filled_by(points.size, i => i).filter(i => inks[i] == afloat)
+  stage = stages.last() else return block.colors_at(drops, paper, specks)
+  (inks, moved) = carry_to(stage.chart, drops[stage.end..], specks)
+  doubts = List.filled_by(specks.size, i => i).filter(i => inks[i] == afloat)
   found = colors_at(stages[..stages.size - 1], drops[..stage.end], paper, doubts.map(i => moved[i]))
 
   var colors = copy inks
   for k, doubt in doubts {
-    invariant colors.size == points.size and every i in 0..points.size {
-      colors[i] == color_of(stages, drops, paper, :adrift(points[i])) or doubts[k..].has(i)
+    invariant colors.size == specks.size and every i in 0..specks.size {
+      colors[i] == color_of(stages, drops, paper, :adrift(specks[i])) or doubts[k..].has(i)
     }
 
     colors[doubt] = found[k]
@@ -103,28 +103,28 @@ pub fn colors_at(stages: [Stage], drops: [Step], paper: Color, points: [Point]) 
 spec fn are_carried(
   chart: Chart,
   steps: [Step],
-  points: [Point],
+  specks: [Speck],
   inks: [u32],
-  moved: [Point],
+  moved: [Speck],
 ) -> Bool {
-  inks.size == points.size and moved.size == points.size and every i in 0..points.size {
+  inks.size == specks.size and moved.size == specks.size and every i in 0..specks.size {
     identical(
-      looked_up(chart, traced(steps, :adrift(points[i]))),
+      looked_up(chart, traced(steps, :adrift(specks[i]))),
       if inks[i] == afloat { :adrift(moved[i]) } else { :landed(inks[i]) },
     )
   }
 }
 
 // Undoes the steps and looks in the chart. Returns each point's color or `afloat`, and its place.
-simd fn carry_to(chart: Chart, steps: [Step], points: [Point]) -> (List<u32>, List<Point>) {
-  claim are_carried(chart, steps, points, result.0, result.1)
+simd fn carry_to(chart: Chart, steps: [Step], specks: [Speck]) -> (List<u32>, List<Speck>) {
+  claim are_carried(chart, steps, specks, result.0, result.1)
 
   simd512.enable()
-  var inks = List<u32>(), moved = List<Point>()
-  for number in 0..points.size.ceil_div(lanes) {
-    batch = points.chunk_up_to(number, lanes)
+  var inks = List<u32>(), moved = List<Speck>()
+  for number in 0..specks.size.ceil_div(lanes) {
+    batch = specks.chunk_up_to(number, lanes)
     var carried = Block {}
-    for k in 0..lanes { carried.put(k, batch[min(k, batch.size - 1)]) }
+    for k in 0..lanes { carried.put_speck(k, batch[min(k, batch.size - 1)]) }
     carried.undo(steps)
     prove every k in 0..batch.size {
       identical(carried.trace(k), traced(steps, :adrift(batch[k])))
@@ -136,11 +136,11 @@ simd fn carry_to(chart: Chart, steps: [Step], points: [Point]) -> (List<u32>, Li
     ]
 
     for k in 0..batch.size {
-      invariant are_carried(chart, steps, points[..number * lanes + k], inks, moved)
+      invariant are_carried(chart, steps, specks[..number * lanes + k], inks, moved)
 
       ink = carried.inks[k]
       inks.push(if ink == afloat { charted[k / row_lanes][k % row_lanes] } else { ink })
-      moved.push(carried.point(k))
+      moved.push(carried.speck(k))
     }
   }
 

@@ -1,4 +1,4 @@
-import ./formulas { Spread }
+import ./formulas { Point, Spread }
 import ./plain
 
 type Spot = Int where 0 <= it <= 12
@@ -27,7 +27,7 @@ fn points_of(count: Size) -> List<Point> {
 
 test "points get their traced colors, wherever the stages end" (blobs: Blobs, count: u8) {
   (steps, points) = (steps_of(blobs), points_of(count))
-  expect colors_at(stages_of(blobs, 1 << 30), steps, 0, points)
+  expect colors_at(stages_of(blobs, 1 << 30), steps, 0, points.map(point => Speck.at(point)))
     == points.map(point => u32(plain.color_at(steps, 0, point)))
 }
 
@@ -40,8 +40,8 @@ const crowd = [
 // Stages that settled nothing would give the right colors too.
 test "a stage's chart settles most of the points that are on it" {
   (stage, steps) = (stages_of(crowd, 1 << 30)[0], steps_of(crowd))
-  points = List.filled_by(100, i => Point { x: F32(i % 10), y: F32(i / 10) })
-  expect carry_to(stage.chart, steps[stage.end..], points).0.count(ink => ink == afloat) < 15
+  specks = List.filled_by(100, i => Speck.at(Point { x: F32(i % 10), y: F32(i / 10) }))
+  expect carry_to(stage.chart, steps[stage.end..], specks).0.count(ink => ink == afloat) < 15
 }
 
 test "a budget that runs out leaves the stages before it" {

@@ -18,8 +18,10 @@ pub fn Mark.of(seam: Seam, center: Point, cells_per_mm: F32) -> Mark {
   direction = seam.along.scaled(1.0 / length)
   (half_length, half_width) = (length * cells_per_mm, seam.area / length * cells_per_mm)
 
-  // Rounding can put a point in the next cell, and blurs the mark's own position.
-  slop = 0.01 + 16.0 * roundoff * (center.rough_length() + half_length + half_width)
+  // Rounding can put a point in the next cell, and blurs the mark's own position. A point's cell is
+  // found without its carry.
+  carry = roundoff * seam.center.rough_length() * cells_per_mm
+  slop = 0.01 + carry + 16.0 * roundoff * (center.rough_length() + half_length + half_width)
   margin = 0.5 * (direction.x.abs() + direction.y.abs()) + slop
   Mark { center, direction, half_length: half_length + margin, half_width: half_width + margin }
 }

@@ -58,6 +58,19 @@ compare(
     "--dpi", 50,
 )
 
+# Each blue drop moves the red ones by less than the gap between floats. A point carries those moves
+# along, but a seam loses them, and has to allow for that.
+compare(
+    """
+    sheet 10000 2
+    ink red #aa0000
+    ink blue #0000aa
+    sprinkle red count 12 radius 0.5 to 2 seed 1 over 9900 0 to 9990 2
+    sprinkle blue count 700 radius 2 to 2.8 seed 2 over 0 -200 to 50 -100
+    """,
+    "--smooth", 2,
+)
+
 # A painter that gave up on its charts would pass all of that.
 stone = marble("sample", first, "--pattern", "stone", "--scale", 45).decode()
 assert compare(stone) < 0.5, "a fine stone isn't being charted"

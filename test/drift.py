@@ -63,11 +63,13 @@ def stroke(rng, at, far):
 
 
 def stroked(rng, at, far):
-    return stroke(rng, at, far) * 5000
+    return "".join(sprinkled(rng, at, far, count=4000) + stroke(rng, at, far) for _ in range(5))
 
 
+# These strokes are too slight to have any rounding of their own, and mustn't undo the drops' pushes.
 def mixed(rng, at, far):
-    return (sprinkled(rng, at, far, count=4) + stroke(rng, at, far)) * 5000
+    slight = f"stylus at 0 0 angle {rng.uniform(0, 360):.3f} distance 0.000001 width 1\n"
+    return (sprinkled(rng, at, far, count=4) + slight) * 5000
 
 
 # The sheet is one row of pixels, and a last stroke brings the ink to it from up to 10 m away. The

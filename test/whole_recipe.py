@@ -11,19 +11,28 @@ from model import color_at, marble, read_png, read_recipe
 NEARBY = [0] + [cmath.rect(0.02 * 0.5**ring, turn) for ring in range(8) for turn in range(6)]
 
 rng = random.Random(1)
+
+
+def check(pattern, width, height, dpi, *options):
+    size = "--width", width, "--height", height
+    recipe = marble("sample", 3, "--pattern", pattern, *size, *options).decode()
+    recipe += f"stylus at 0 0 angle 35 distance {width / 5} width {width / 50}\n"
+    paper, actions = read_recipe(marble("expand", "-", recipe=recipe).decode())
+    png = marble("render", "-", "-o", "-", "--dpi", dpi, "--smooth", 1, recipe=recipe)
+    columns, rows, lines = read_png(png)
+    for _ in range(1000):
+        column, row = rng.randrange(columns), rng.randrange(rows)
+        at = row * (1 + 3 * columns) + 1 + 3 * column
+        color = "#" + lines[at : at + 3].hex()
+        point = complex(column + 0.5, row + 0.5) * 25.4 / dpi
+        assert any(color_at(paper, actions, point + off) == color for off in NEARBY), (
+            f"{pattern}, {width} by {height}: pixel {column}, {row} is {color}"
+        )
+
+
 for pattern in "stone", "curl", "chevron", "nonpareil", "bouquet", "feather":
     for width, height, dpi in (210, 148, 100), (10, 10, 2400), (10000, 7000, 2):
-        size = "--width", width, "--height", height
-        recipe = marble("sample", 3, "--pattern", pattern, *size).decode()
-        recipe += f"stylus at 0 0 angle 35 distance {width / 5} width {width / 50}\n"
-        paper, actions = read_recipe(recipe)
-        png = marble("render", "-", "-o", "-", "--dpi", dpi, "--smooth", 1, recipe=recipe)
-        columns, rows, lines = read_png(png)
-        for _ in range(1000):
-            column, row = rng.randrange(columns), rng.randrange(rows)
-            at = row * (1 + 3 * columns) + 1 + 3 * column
-            color = "#" + lines[at : at + 3].hex()
-            point = complex(column + 0.5, row + 0.5) * 25.4 / dpi
-            assert any(color_at(paper, actions, point + off) == color for off in NEARBY), (
-                f"{pattern}, {width} by {height}: pixel {column}, {row} is {color}"
-            )
+        check(pattern, width, height, dpi)
+
+# This has over 10000 drops.
+check("stone", 10000, 100, 10, "--scale", 100)

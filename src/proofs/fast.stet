@@ -25,7 +25,7 @@ spec fn Panel.color(self, spot: Spot) -> u32 {
 spec fn Painter.known_ink(self, trace: Trace) -> u32 {
   match trace {
     :landed(ink) => ink
-    :adrift(point) => @chart.ink_at(point)
+    :adrift(speck) => @chart.ink_at(speck.point)
   }
 }
 
@@ -40,15 +40,15 @@ spec fn Painter.doubts_color(self, trace: Trace) -> u32 {
   stages.color_of(@stages, @drops, @scene.paper, trace)
 }
 
-spec fn Painter.point_of(self, left: Int, top: Int, spot: Spot, number: Int) -> Point {
-  point_in(@scene, left + column_of(spot), top + row_of(spot), number)
+spec fn Painter.speck_of(self, left: Int, top: Int, spot: Spot, number: Int) -> Speck {
+  Speck.at(point_in(@scene, left + column_of(spot), top + row_of(spot), number))
 }
 
 spec fn Painter.colors_in(self, left: Int, top: Int, spot: Spot) -> [u32] {
   claim result.size == @scene.smoothing * @scene.smoothing
 
   range_list(0, @scene.smoothing * @scene.smoothing)
-    .map(number => @color_after(traced(@strokes, :adrift(@point_of(left, top, spot, number)))))
+    .map(number => @color_after(traced(@strokes, :adrift(@speck_of(left, top, spot, number)))))
 }
 
 // A lane's three sums count as one number, and this is what a color adds to it.
@@ -97,14 +97,14 @@ proof fn weight_gives_blend(colors: [u32]) {
 
 // Returns what the doubts have yet to add to a pixel's sums.
 spec fn Painter.owed(self, doubts: Doubts, pixel: Int) -> Int {
-  @owed_by(doubts.points, doubts.pixels, pixel)
+  @owed_by(doubts.specks, doubts.pixels, pixel)
 }
 
-spec fn Painter.owed_by(self, points: [Point], pixels: [u32], pixel: Int) -> Int {
-  point = points.last() else return 0
+spec fn Painter.owed_by(self, specks: [Speck], pixels: [u32], pixel: Int) -> Int {
+  speck = specks.last() else return 0
   owner = pixels.last() else return 0
-  @owed_by(points[..points.size - 1], pixels[..pixels.size - 1], pixel)
-    + if owner == pixel { weight(@doubts_color(:adrift(point))) } else { 0 }
+  @owed_by(specks[..specks.size - 1], pixels[..pixels.size - 1], pixel)
+    + if owner == pixel { weight(@doubts_color(:adrift(speck))) } else { 0 }
 }
 
 spec fn Painter.owes_alike_outside(
@@ -145,7 +145,7 @@ spec fn Painter.has_right_color(self, panel: Panel, spot: Spot) -> Bool {
   @is_right_at(panel.left + column_of(spot), panel.top + row_of(spot), panel.color(spot))
 }
 
-proof fn point_is_right(painter: Painter, start: Point) {
+proof fn point_is_right(painter: Painter, start: Speck) {
   spec (scene, color) =
     (painter.scene, painter.color_after(traced(painter.strokes, :adrift(start))))
   claim is_ink_or_paper(scene.steps, scene.paper, color)
@@ -172,7 +172,7 @@ proof fn traced_pixel_is_right(painter: Painter, left: Size, top: Size, spot: Sp
     is_ink_or_paper(scene.steps, scene.paper, color)
       and (not painter.is_exact() or color == colors_in(scene, column, row)[number])
   } by {
-    point_is_right(painter, painter.point_of(left, top, spot, number))
+    point_is_right(painter, painter.speck_of(left, top, spot, number))
   }
 
   prove if painter.is_exact() { colors == colors_in(scene, column, row) }
