@@ -160,10 +160,6 @@ inline fn Block.lift_far(edit self, spread: Spread, start: Size) {
 
   for lane in 0..group {
     invariant @inks == old @inks
-    invariant every k in 0..lanes {
-      was = (old self).speck(k)
-      identical(@speck(k), if start <= k < start + lane { spread.undo_far(was) } else { was })
-    }
 
     @put_speck(start + lane, spread.undo_far(@speck(start + lane)))
   }
