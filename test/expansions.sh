@@ -15,6 +15,7 @@ compare() {
   "$PROGRAM" render expansion -o expansion.png --keep-recipe "$@"
   cmp recipe.png expansion.png
   "$PROGRAM" recipe recipe.png | cmp - expansion
+  rm recipe.png expansion.png
 }
 
 cat > recipe <<'END'
