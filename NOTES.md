@@ -1,9 +1,12 @@
 # Notes
 
-## Open question
+## Open questions
 - Should thousands of strokes be as exact as thousands of drops? Each stroke's rounding still adds up,
   as README.md says. To carry it on, as a drop's is, made heavily combed sheets take half as long
   again, where the limit was a fifth.
+- Is the drops' carry worth more than that fifth in two corners? With only AVX2, drops that aren't
+  charted take up to half as long again as they would without it. So does `--plain` on a recipe of
+  a few dozen large drops. Samples are within the fifth.
 
 ## Rules that must always hold
 1. My image is identical to the one I'd get by tracing each pixel alone with the same formulas.
