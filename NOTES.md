@@ -46,6 +46,8 @@
 - A sprinkle's R1 and R2 are compared as they're written, before any rounding.
 - A sprinkle with no `over` has the same drops as one that's over the sheet's own corners.
 - `expand` keeps a byte-order mark that begins the recipe, and so does `--keep-recipe`.
+- Rule 11 is about one version of the program. An earlier version's image still gives its recipe
+  back, and the new render may differ from it by rounding.
 - A stroke that moves no distance is kept in an image like any other line. Rule 3 is about the ink.
 - `recipe` prints a kept recipe that's whole, even if the image's pixels are damaged or cut off. A
   PNG that's broken before its pixels, and yields no recipe, is called damaged, since one may have
