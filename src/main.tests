@@ -564,3 +564,92 @@ test "a PNG is spared just when it has a recipe to lose, and the render keeps no
     }
   })
 }
+
+test "a seed and its options give exactly this sample" with scenarios {
+  with_tool(() => {
+    stdout = """
+      // Seed 7: the nonpareil pattern, in the indigo palette.
+      sheet 105 148
+      paper #f1ede2
+      ink vein #111c33
+      ink first #24467a
+      ink second #6f9bc1
+      ink third #c4d7e0
+      ink highlight #d8a94e
+
+      // Throw the vein over the middle of the bath, and the other inks over all of it.
+      sprinkle vein count 24 radius 9.74 to 20.23 seed 725568348 over 18.38 18.38 to 86.63 129.63
+      sprinkle first count 40 radius 6.88 to 14.28 seed 573185167 over 0.00 0.00 to 105.00 148.00
+      sprinkle second count 40 radius 5.44 to 11.30 seed 530265884 over 0.00 0.00 to 105.00 148.00
+      sprinkle third count 40 radius 3.72 to 7.73 seed 207492999 over 0.00 0.00 to 105.00 148.00
+      sprinkle highlight count 48 radius 2.06 to 4.28 seed 573455673 over 0.00 0.00 to 105.00 148.00
+
+      // Rake back and forth, to draw the stones out into streaks.
+      comb at 0.00 0.00 angle 90 distance 9.83 width 5.77 gap 28.86
+      comb at 14.43 0.00 angle 90 distance -11.33 width 5.77 gap 28.86
+      comb at 0.00 0.00 angle 0 distance 36.70 width 3.40 gap 16.98
+      comb at 0.00 8.49 angle 0 distance -31.98 width 3.40 gap 16.98
+
+      // Draw a fine comb down once.
+      comb at 0.00 0.00 angle 90 distance 7.47 width 0.53 gap 4.41
+
+      """
+    options = "--pattern nonpareil --palette indigo --width 105 --height 148 --scale 50"
+    expect run_command("sample 7 {options}") == CommandResult { stdout }
+  })
+}
+
+test "a kept recipe has its byte-order mark, its rows as drops and a still swirl" with scenarios {
+  with_tool(() => {
+    input = "\u{feff}sheet 40 30\r\nink gold #d9a441\r\n"
+      + "row gold count 3 radius 2.5 from 5 10 to 35 21 // three spots\r\n"
+      + "swirl at 20 15 radius 4 turns 0 width 3"
+    expect run_command("render - -o rows.png --keep-recipe --dpi 30", input: input)
+      == CommandResult {}
+
+    image = read_png(without_private_chunks(saved_file("rows.png")))
+    expect (image.width, image.height) == (47, 35)
+
+    stdout = """
+      \u{feff}sheet 40 30
+      ink gold #d9a441
+      // three spots
+      drop gold at 5.000 10.000 radius 2.500
+      drop gold at 20.000 15.500 radius 2.500
+      drop gold at 35.000 21.000 radius 2.500
+      swirl at 20 15 radius 4 turns 0 width 3
+
+      """
+    expect run_command("recipe rows.png") == CommandResult { stdout }
+  })
+}
+
+test "a recipe's file outlasts a render over it, into no folder and to /dev/null" with scenarios {
+  with_tool(() => {
+    own = "sheet 30 20\nink madder #9c2b24\ndrop madder at 15 10 radius 6\n"
+    write_file("own.txt", own)
+    expect run_command("render - -o own.txt", input: own)
+      == refusal(2, "the image would replace its own recipe")
+    expect run_command("render own.txt -o nowhere/a.png")
+      == refusal(3, "couldn't write the image: \"nowhere/a.png\": no such file or folder")
+    expect run_command("render own.txt -o /dev/null") == CommandResult {}
+    expect read_file("own.txt") == own and read_file_bytes("nowhere/a.png") is none
+  })
+}
+
+test "a sheet that's under half a pixel high makes no image" with scenarios {
+  with_tool(() => {
+    expect run_command("render - -o thin.png", input: "sheet 210 0.04\n")
+      == refusal(2, "the sheet is narrower than a pixel at 300 dpi")
+    expect read_file_bytes("thin.png") is none
+  })
+}
+
+test "expand reports only the first mistake" with scenarios {
+  with_tool(() => {
+    expect run_command(
+      "expand -",
+      input: "{gold_sheet}ink gold #c09030\ndrop blue at 9 9 radius 1\n",
+    ) == refusal(1, "line 3: there's already an ink named `gold`")
+  })
+}
