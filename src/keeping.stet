@@ -4,6 +4,7 @@
 part proofs/keeping
 
 import crc
+import io
 import ./lines { Side }
 import ./png { signature }
 import ./png_format { chunk_of, four_bytes, head_of, pieces_of, seal_of }
@@ -29,6 +30,33 @@ pub table Problem | message: Str {
   no_recipe       | "has no recipe, which only `render --keep-recipe` stores"
   damaged         | "is a damaged PNG, so its recipe can't be read"
   cut_short       | "is a PNG that's cut short or damaged, so its recipe can't be read"
+}
+
+// An image may not fit in memory, so this reads more of it only while the recipe is cut short.
+pub fn read_recipe(take image: io.Reader) -> Text {
+  var wanted = 4096
+  loop {
+    has_ended = image.fill(wanted) < wanted
+    text = recipe_in(image.buffered()) catch problem {
+      if problem is :cut_short and not has_ended {
+        wanted *= 2
+        continue
+      }
+
+      if problem is not :not_png { drain_pipe(edit image) }
+      fail problem
+    }
+
+    drain_pipe(edit image)
+    return text
+  }
+}
+
+// Whatever is writing the image would fail if the rest of it were left unread.
+fn drain_pipe(edit image: io.Reader) {
+  if image.size() is none {
+    while image.next() is not none {}
+  }
 }
 
 // This can be given just the start of a file, from its signature on. It then gives the whole file's
