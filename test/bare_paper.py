@@ -1,20 +1,13 @@
 #!/usr/bin/env python3
 # Measures how much paper scaled samples leave bare in the built program, on small, narrow and large
 # sheets, against the default samples.
-import os
 import re
-import struct
-import subprocess
-import zlib
 from concurrent.futures import ThreadPoolExecutor
 from statistics import mean
 
+from helpers import image_of, marble, read_png
+
 PATTERNS = "stone", "curl", "chevron", "nonpareil", "bouquet", "feather"
-
-
-def marble(*arguments, recipe=""):
-    command = [os.environ["PROGRAM"], *map(str, arguments)]
-    return subprocess.run(command, input=recipe.encode(), stdout=subprocess.PIPE, check=True).stdout
 
 
 def bare_share(number, width, height, options):
@@ -22,14 +15,8 @@ def bare_share(number, width, height, options):
     recipe = marble("sample", number, "--pattern", PATTERNS[number % 6], *size, *options).decode()
     recipe = re.sub(r"(ink \S+) #\w+", r"\1 #000000", re.sub(r"paper #\w+", "", recipe))
     dpi = max(round(25.4 * (4000 / width / height) ** 0.5), 2)
-    png = marble("render", "-", "-o", "-", "--dpi", dpi, "--smooth", 1, recipe=recipe)
-    packed, at = b"", 8
-    while at < len(png):
-        length, kind = struct.unpack_from(">I4s", png, at)
-        packed += png[at + 8 : at + 8 + length] if kind == b"IDAT" else b""
-        at += 12 + length
-    columns, rows = struct.unpack_from(">II", png, 16)
-    return zlib.decompress(packed).count(255) / (3 * columns * rows)
+    columns, rows, lines = read_png(image_of(recipe, "--dpi", dpi, "--smooth", 1))
+    return lines.count(255) / (3 * columns * rows)
 
 
 def bare_shares(count, width, height, *options):

@@ -5,13 +5,8 @@
 # To search further, give it a first seed and a count.
 import os
 import random
-import subprocess
-import sys
 
-
-def marble(*arguments, recipe=""):
-    command = [os.environ["PROGRAM"], *map(str, arguments)]
-    return subprocess.run(command, input=recipe.encode(), stdout=subprocess.PIPE, check=True).stdout
+from helpers import image_of, marble, seeds_to_try
 
 
 # Returns the charted recipe's processor time, as a share of the other's.
@@ -19,7 +14,7 @@ def compare(recipe, *options):
     images, times = [], []
     for text in recipe, "stylus at 0 0 angle 0 distance 1 width 1\n" + recipe:
         start = os.times().children_user
-        images.append(marble("render", "-", "-o", "-", *options, recipe=text))
+        images.append(image_of(text, *options))
         times.append(os.times().children_user - start)
     assert images[0] == images[1], f"the images differ, with {options}:\n{recipe}"
     return times[0] / times[1]
@@ -41,8 +36,8 @@ def crowded_recipe(rng):
     return "\n".join(lines), ["--dpi", round(1000 * 25.4 / side), "--smooth", rng.choice([3, 4])]
 
 
-first, count = map(int, sys.argv[1:] or [0, 4])
-for seed in range(first, first + count):
+seeds = seeds_to_try(4)
+for seed in seeds:
     recipe, options = crowded_recipe(random.Random(seed))
     compare(recipe, *options)
 
@@ -72,5 +67,5 @@ compare(
 )
 
 # A painter that gave up on its charts would pass all of that.
-stone = marble("sample", first, "--pattern", "stone", "--scale", 45).decode()
+stone = marble("sample", seeds.start, "--pattern", "stone", "--scale", 45).decode()
 assert compare(stone) < 0.5, "a fine stone isn't being charted"

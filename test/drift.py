@@ -6,12 +6,13 @@ import math
 import random
 import sys
 
-from model import color_at, marble, read_png, read_recipe, trace
+from helpers import image_of, marble, read_png, seeds_to_try
+from model import color_at, read_recipe, trace
 
 
 # Returns the mean x of the black pixels, on a sheet that's otherwise white and gold.
 def center_of_black(recipe):
-    columns, rows, lines = read_png(marble("render", "-", "-o", "-", "--smooth", 1, recipe=recipe))
+    columns, rows, lines = read_png(image_of(recipe, "--smooth", 1))
     size = 1 + 3 * columns
     reds = [lines[row * size + 1 : (row + 1) * size : 3] for row in range(rows)]
     black = [column for row in reds for column, red in enumerate(row) if red == 0]
@@ -88,7 +89,7 @@ def check_crowd(seed):
 
     for version in [], ["--plain"]:
         options = "--dpi", 2400, "--smooth", 1, *version
-        reds = read_png(marble("render", "-", "-o", "-", *options, recipe=head + black + lines))[2]
+        reds = read_png(image_of(head + black + lines, *options))[2]
         left, right = reds[1::3].find(0) * PITCH, (reds[1::3].rfind(0) + 1) * PITCH
         places = left - 0.02, left + 0.02, right - 0.02, right + 0.02
         colors = [color_at("#ffffff", actions, complex(x, PITCH / 2)) for x in places]
@@ -96,8 +97,7 @@ def check_crowd(seed):
             problems.append(f"seed {seed}, {crowd.__name__} {version}: the drop is out of place")
 
 
-first, count = map(int, sys.argv[1:] or [0, 24])
-for seed in range(first, first + count):
+for seed in seeds_to_try(24):
     check_crowd(seed)
 
 sys.exit("\n".join(problems) or 0)

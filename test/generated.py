@@ -2,11 +2,10 @@
 # Compares the vector version with the plain one on generated recipes, in the built program. The
 # sheets have enough points to be worth a chart, which those of the .tests files seldom do.
 # To search further, give it a first seed and a count.
-import os
 import random
-import subprocess
-import sys
 from concurrent.futures import ThreadPoolExecutor
+
+from helpers import difference_from_plain, seeds_to_try
 
 
 def recipe_for(rng):
@@ -62,15 +61,9 @@ def recipe_for(rng):
 
 
 def check(seed):
-    recipe, options = recipe_for(random.Random(seed))
-    command = [os.environ["PROGRAM"], "render", "-", "-o", "-", *options]
-    fast, plain = (
-        subprocess.run(command + more, input=recipe.encode(), stdout=subprocess.PIPE, check=True)
-        for more in ([], ["--plain"])
-    )
-    assert fast.stdout == plain.stdout, f"seed {seed} differs, with {options}:\n{recipe}"
+    difference = difference_from_plain(seed, *recipe_for(random.Random(seed)))
+    assert not difference, difference
 
 
-first, count = map(int, sys.argv[1:] or [0, 100])
 with ThreadPoolExecutor(4) as pool:
-    list(pool.map(check, range(first, first + count)))
+    list(pool.map(check, seeds_to_try(100)))

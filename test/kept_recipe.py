@@ -2,10 +2,10 @@
 # Keeps recipes and gets them back in the built program, with real files and pipes, and reads the
 # images with Python's zlib as a viewer would.
 import os
-import struct
 import subprocess
-import zlib
 from pathlib import Path
+
+from helpers import chunks_of
 
 RECIPE = "sheet 60 40\nink 墨 #101010 // \0\x1b\ndrop  墨 at 10 10 radius 5\n".encode()
 
@@ -19,18 +19,11 @@ def shell(command, exit_code=0):
     return done
 
 
-# Returns the file without the recipe's chunks, having checked every chunk.
+# Returns the chunks that aren't the recipe's, having checked every chunk.
 def as_viewed(png):
-    viewed, at = png[:8], 8
-    while at < len(png):
-        size, kind = struct.unpack_from(">I4s", png, at)
-        end = at + 8 + size
-        assert size <= 1 << 20
-        assert struct.unpack_from(">I", png, end)[0] == zlib.crc32(png[at + 4 : end])
-        if kind != b"reCP":
-            viewed += png[at : end + 4]
-        at = end + 4
-    return viewed
+    chunks = list(chunks_of(png))
+    assert all(len(contents) <= 1 << 20 for _, contents in chunks)
+    return [(kind, contents) for kind, contents in chunks if kind != b"reCP"]
 
 
 os.symlink("linked.png", "link")
@@ -38,7 +31,7 @@ longest = RECIPE + "// Cœurs, 墨流し\n".encode() * 500_000 + b"//" + b"x" * 
 for recipe in RECIPE, longest:
     Path("recipe").write_bytes(recipe)
     kept = shell("marble render - -o - --keep-recipe < recipe").stdout
-    assert as_viewed(kept) == shell("marble render recipe -o -").stdout
+    assert as_viewed(kept) == list(chunks_of(shell("marble render recipe -o -").stdout))
 
     # Each way of writing gives that file, and a recipe may be rendered back over its own image.
     for command in [

@@ -1,15 +1,6 @@
 # Reads a recipe and traces it in 64-bit floats, with none of the program's code.
 import cmath
 import math
-import os
-import struct
-import subprocess
-import zlib
-
-
-def marble(*arguments, recipe=""):
-    command = [os.environ["PROGRAM"], *map(str, arguments)]
-    return subprocess.run(command, input=recipe.encode(), stdout=subprocess.PIPE, check=True).stdout
 
 
 # Returns the paper, and each drop and stroke as its kind, its ink, its place and its numbers.
@@ -60,12 +51,3 @@ def trace(actions, point):
 def color_at(paper, actions, point):
     end = trace(actions, point)
     return paper if isinstance(end, complex) else end
-
-
-def read_png(png):
-    chunks, at = {}, 8
-    while at < len(png):
-        size, kind = struct.unpack_from(">I4s", png, at)
-        chunks.setdefault(kind, bytearray()).extend(png[at + 8 : at + 8 + size])
-        at += 12 + size
-    return *struct.unpack_from(">II", chunks[b"IHDR"]), zlib.decompress(chunks[b"IDAT"])

@@ -6,15 +6,14 @@ import os
 import subprocess
 import sys
 import tempfile
-import time
 from pathlib import Path
 
-PROGRAM = os.environ["PROGRAM"]
+from helpers import SIGNATURE, marble, wait_for_draft
+
 RECIPE = Path("recipe").resolve()
 RECIPE.write_text("sheet 3 2\nink red #aa0000\ndrop red at 1 1 radius 1\n")
-IMAGE = subprocess.check_output([PROGRAM, "render", RECIPE, "-o", "-"])
-KEPT = subprocess.check_output([PROGRAM, "render", RECIPE, "-o", "-", "--keep-recipe"])
-SIGNATURE = b"\x89PNG\r\n\x1a\n"
+IMAGE = marble("render", RECIPE, "-o", "-")
+KEPT = marble("render", RECIPE, "-o", "-", "--keep-recipe")
 
 IMAGES = [b"", SIGNATURE, SIGNATURE + b"and anything else"]
 OTHERS = [b"sheet 9 9\n", b"\n", b"\0" * 8, b" " + IMAGE, SIGNATURE[:7], SIGNATURE[:7] + b"\r"]
@@ -70,8 +69,7 @@ SLOW.write_text("sheet 10 20\n" + "comb at 0 0 angle 33 distance 9 width 1 gap 1
 for out in "file", "link":
     folder = new_folder(b"")
     render = start(folder, SLOW, f"{out} --plain")
-    while len(os.listdir(folder)) == 4 and render.poll() is None:
-        time.sleep(0.002)
+    wait_for_draft(render, folder)
     (folder / "file").write_bytes(OTHERS[0])
     check(render, folder, 2, OTHERS[0])
 
@@ -80,8 +78,7 @@ for out, change in ("job/file", "mv job bronte"), ("job/link", "ln -sf elsewhere
     top = Path(tempfile.mkdtemp(dir="."))
     folder = new_folder(b"").rename(top / "job")
     render = start(top, SLOW, f"{out} --plain")
-    while len(os.listdir(folder)) == 4 and render.poll() is None:
-        time.sleep(0.002)
+    wait_for_draft(render, folder)
     (folder / "file").write_bytes(OTHERS[0])
     subprocess.run(change, shell=True, cwd=top, check=True)
     check(render, next(top.iterdir()), 2, OTHERS[0])

@@ -9,14 +9,15 @@ import signal
 import subprocess
 import sys
 import tempfile
-import time
 from concurrent.futures import ThreadPoolExecutor
 from pathlib import Path
 
-RENDER = [os.environ["PROGRAM"], "render", Path("recipe").resolve(), "--plain", "-o"]
+from helpers import PROGRAM, SIGNATURE, seeds_to_try, wait_for_draft
+
+RENDER = [PROGRAM, "render", Path("recipe").resolve(), "--plain", "-o"]
 Path("recipe").write_text("sheet 5 5\n" + "comb at 0 0 angle 33 distance 9 width 1 gap 1\n" * 400)
 IMAGE = subprocess.check_output([*RENDER, "-"])
-OLD_IMAGE = b"\x89PNG\r\n\x1a\nold"
+OLD_IMAGE = SIGNATURE + b"old"
 PRECIOUS = [b"my notes\n", subprocess.check_output([*RENDER, "-", "--keep-recipe"])]
 
 FOLDERS, NAMES = ["job", "other"], ["a.png", "b.png"]
@@ -66,10 +67,8 @@ def problem(seed):
     if rng.random() < 0.5:
         (top / "job/a.png").write_bytes(OLD_IMAGE)
 
-    count = len(entries(top))
     render = subprocess.Popen([*RENDER, rng.choice(OUTS)], cwd=top, stderr=subprocess.PIPE)
-    while len(entries(top)) == count and render.poll() is None:
-        time.sleep(0.002)
+    wait_for_draft(render, top)
     render.send_signal(signal.SIGSTOP)
     for _ in range(rng.randint(1, 8)):
         change_something(rng, top)
@@ -88,6 +87,5 @@ def problem(seed):
         return f"seed {seed}: a hidden file was left behind"
 
 
-first, count = map(int, sys.argv[1:] or [0, 200])
 with ThreadPoolExecutor(4) as pool:
-    sys.exit("\n".join(filter(None, pool.map(problem, range(first, first + count)))) or 0)
+    sys.exit("\n".join(filter(None, pool.map(problem, seeds_to_try(200)))) or 0)

@@ -5,11 +5,11 @@
 # seam that allowed too little for rounding would smooth it.
 # To search further, give it a first seed and a count.
 import math
-import os
 import random
-import subprocess
 import sys
 from concurrent.futures import ThreadPoolExecutor
+
+from helpers import difference_from_plain, seeds_to_try
 
 REACH = 10000
 
@@ -174,18 +174,11 @@ def recipe_for(seed):
 
 
 def difference(seed):
-    recipe, options = recipe_for(seed)
-    command = [os.environ["PROGRAM"], "render", "-", "-o", "-", *options]
-    fast, plain = (
-        subprocess.run(command + more, input=recipe.encode(), stdout=subprocess.PIPE, check=True)
-        for more in ([], ["--plain"])
-    )
-    if fast.stdout != plain.stdout:
-        return f"seed {seed} differs, with {options}:\n{recipe}"
+    return difference_from_plain(seed, *recipe_for(seed))
 
 
-first, count = map(int, sys.argv[1:] or [0, 300])
+seeds = seeds_to_try(300)
 with ThreadPoolExecutor(4) as pool:
-    differences = list(filter(None, pool.map(difference, range(first, first + count))))
+    differences = list(filter(None, pool.map(difference, seeds)))
 if differences:
-    sys.exit(f"{differences[0]}\n{len(differences)} of {count} sheets differ")
+    sys.exit(f"{differences[0]}\n{len(differences)} of {len(seeds)} sheets differ")

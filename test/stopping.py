@@ -12,6 +12,8 @@ import time
 from pathlib import Path
 from signal import SIGHUP, SIGINT, SIGTERM
 
+from helpers import PROGRAM, SIGNATURE, marble, wait_for_draft
+
 # These sheets are narrow and the strokes are many, so the bands are quick and the file stays small.
 STROKES = "comb at 0 0 angle 33 distance 9 width 0.1 gap 1 wave 1 every 3\n" * 100
 Path("long").write_text("sheet 10 10000\n" + STROKES)
@@ -21,7 +23,7 @@ Path("short").write_text("sheet 10 20\n" + STROKES)
 SAMPLE = "sample 2 --pattern bouquet --width 700 --height 500 --scale 100".split()
 DROPS = "ink red #aa0000\nsprinkle red count 20000 radius 0.01 to 0.02 seed 1\n"
 SWIRLS = "swirl at 0 0 radius 9 turns 90 width 900\n" * 100_000
-Path("bouquet").write_bytes(subprocess.check_output([os.environ["PROGRAM"], *SAMPLE]))
+Path("bouquet").write_bytes(marble(*SAMPLE))
 Path("wide").write_text("sheet 10000 5\n" + STROKES)
 Path("drops").write_text("sheet 10000 5\n" + STROKES + DROPS)
 Path("swirls").write_text("sheet 200 5\n" + SWIRLS)
@@ -40,13 +42,13 @@ def start(arguments, ignored=(), **streams):
         for sign in SIGHUP, SIGINT, SIGTERM:
             signal.signal(sign, signal.SIG_IGN if sign in ignored else signal.SIG_DFL)
 
-    command = [os.environ["PROGRAM"], "render", *arguments]
+    command = [PROGRAM, "render", *arguments]
     return subprocess.Popen(command, preexec_fn=set_signals, stderr=subprocess.PIPE, **streams)
 
 
 def new_folder():
     folder = Path(tempfile.mkdtemp(dir="."))
-    (folder / "old.png").write_bytes(b"\x89PNG\r\n\x1a\nold")
+    (folder / "old.png").write_bytes(SIGNATURE + b"old")
     (folder / "link.png").symlink_to("old.png")
     (folder / "dangling.png").symlink_to("missing.png")
     return folder
@@ -57,11 +59,6 @@ def contents(folder):
         path.name: os.readlink(path) if path.is_symlink() else path.read_bytes()
         for path in folder.iterdir()
     }
-
-
-def wait_for_draft(render, folder, before):
-    while len(os.listdir(folder)) == len(before) and render.poll() is None:
-        time.sleep(0.002)
 
 
 # Returns the exit status, or none if it's still running after that long.
@@ -79,7 +76,7 @@ def check_stop(arguments, sign, name, is_renamed=False):
     folder = new_folder()
     before = contents(folder)
     render = start([*arguments.split(), "-o", folder / name])
-    wait_for_draft(render, folder, before)
+    wait_for_draft(render, folder)
     time.sleep(0.05)
     if is_renamed:
         folder = folder.rename(f"{folder}.renamed")
@@ -101,7 +98,7 @@ for arguments, name in itertools.product(RENDERS[1:3], names):
 folder = new_folder()
 before = contents(folder)
 render = start(["short", "-o", folder / "new.png", "--plain"], ignored=[SIGHUP])
-wait_for_draft(render, folder, before)
+wait_for_draft(render, folder)
 if send(render, SIGHUP, 60) != 0 or set(contents(folder)) != {*before, "new.png"}:
     problems.append("an ignored SIGHUP stopped a render")
 

@@ -5,7 +5,8 @@
 import cmath
 import random
 
-from model import color_at, marble, read_png, read_recipe
+from helpers import image_of, marble, read_png
+from model import color_at, read_recipe
 
 # Rounding may move an edge, so a pixel may have the color of a point that's up to 0.02 mm off.
 NEARBY = [0] + [cmath.rect(0.02 * 0.5**ring, turn) for ring in range(8) for turn in range(6)]
@@ -18,8 +19,7 @@ def check(pattern, width, height, dpi, *options):
     recipe = marble("sample", 3, "--pattern", pattern, *size, *options).decode()
     recipe += f"stylus at 0 0 angle 35 distance {width / 5} width {width / 50}\n"
     paper, actions = read_recipe(marble("expand", "-", recipe=recipe).decode())
-    png = marble("render", "-", "-o", "-", "--dpi", dpi, "--smooth", 1, recipe=recipe)
-    columns, rows, lines = read_png(png)
+    columns, rows, lines = read_png(image_of(recipe, "--dpi", dpi, "--smooth", 1))
     for _ in range(1000):
         column, row = rng.randrange(columns), rng.randrange(rows)
         at = row * (1 + 3 * columns) + 1 + 3 * column
