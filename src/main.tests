@@ -654,3 +654,10 @@ test "expand reports only the first mistake" with scenarios {
     ) == refusal(1, "line 3: there's already an ink named `gold`")
   })
 }
+
+test "--help gives the usage" with scenarios {
+  with_tool(() => {
+    outcome = run_command("--help")
+    expect outcome.exit_code == 0 and outcome.stdout.contains("usage")
+  })
+}
