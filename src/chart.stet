@@ -86,8 +86,8 @@ fn Grid.cell_center(self, column: Int, row: Int) -> Point {
   Point { x: F32(column) + 0.5, y: F32(row) + 0.5 }.minus(@shift).scaled(1.0 / @cells_per_mm)
 }
 
-// The cores chart this many rows of squares at a time.
-const band_rows = 32
+// A core charts one belt at a time, which is this many rows of squares.
+const belt_rows = 32
 
 // How far a seam may stray from its curve, in cells. Finer seams take longer to find.
 const tolerance_in_cells: F32 = 0.08
@@ -113,7 +113,7 @@ pub fn charts_of(
 
   var search = Search(drops, tolerance_in_cells / grid.cells_per_mm, budget), charts = List<Chart>()
   for end in ends {
-    marks = search.go_to(end, group => marks_by_band(group, grid)) else break
+    marks = search.go_to(end, group => marks_by_belt(group, grid)) else break
     charts.push(Chart.of(steps[..end], paper, grid, marks))
   }
 
@@ -124,32 +124,32 @@ fn drops_in(steps: [Step]) -> List<Spread> {
   steps.filter_map(step => if step is :spread(drop) { drop } else { none })
 }
 
-// Takes the marks of the steps' seams, by group and then by band.
+// Takes the marks of the steps' seams, by group and then by belt.
 fn Chart.of(steps: [Step], paper: Color, grid: Grid, marks: [List<List<Mark>>]) -> Chart {
   claim result.has_only_inks_of(steps, paper)
 
   inks = first_inks(drops_in(steps), paper)
   var squares = List.filled(grid.columns * grid.rows, u32(0))
-  bounds = List.filled_by(grid.band_count() + 1, i => min(i * band_rows, grid.rows) * grid.columns)
-  band_details = parallel.map_parts(edit squares, bounds, (number, edit band) => {
-    var survey = Survey { grid, top: number * band_rows }
-    for group in marks { survey.stamp(group[number], edit band) }
-    survey.find_regions(edit band)
+  bounds = List.filled_by(grid.belt_count() + 1, i => min(i * belt_rows, grid.rows) * grid.columns)
+  belt_details = parallel.map_parts(edit squares, bounds, (number, edit belt) => {
+    var survey = Survey { grid, top: number * belt_rows }
+    for group in marks { survey.stamp(group[number], edit belt) }
+    survey.find_regions(edit belt)
     codes = colors_at(steps, paper, survey.probes).map(color => u32(inks.find(color) else doubt))
-    survey.fill(codes, edit band)
+    survey.fill(codes, edit belt)
   })
 
   var details = List.filled_by(code_count * side, i => repeated(u32(i / side)))
   var offsets = List<u32>()
-  details.reserve(band_details.sum(more => more.size))
-  for more in take band_details {
+  details.reserve(belt_details.sum(more => more.size))
+  for more in take belt_details {
     offsets.push(u32(details.size / side - code_count))
     details.extend(more)
   }
 
-  parallel.parts(edit squares, bounds, (number, edit band) => {
-    renumber(edit band, offsets[number])
-    for row in 0..band.size / grid.columns { measure_row(edit band.chunk(row, grid.columns)) }
+  parallel.parts(edit squares, bounds, (number, edit belt) => {
+    renumber(edit belt, offsets[number])
+    for row in 0..belt.size / grid.columns { measure_row(edit belt.chunk(row, grid.columns)) }
   })
 
   measure_columns(edit squares, grid.columns)
@@ -181,11 +181,11 @@ pub fn Chart.bare(paper: Color, low: Point, high: Point) -> Chart {
   Chart.of([], paper, Grid.over(low, high, 1), marks: [])
 }
 
-fn Grid.band_count(self) -> Int { @rows.ceil_div(band_rows) }
+fn Grid.belt_count(self) -> Int { @rows.ceil_div(belt_rows) }
 
 fn repeated(code: u32) -> u32 { code * 0x1111_1111 }
 
-// Each band numbers its own details as if it came first.
+// Each belt numbers its own details as if it came first.
 simd fn renumber(edit squares: [u32], offset: u32) {
   for edit square in squares {
     square += if square < code_count { 0 } else { offset }
@@ -226,18 +226,18 @@ inline fn limit_clearance(edit row: [u32], beside: [u32]) {
   }
 }
 
-fn marks_by_band(group: [Seam], grid: Grid) -> List<List<Mark>> {
-  var bands = List.filled(grid.band_count(), List<Mark>())
+fn marks_by_belt(group: [Seam], grid: Grid) -> List<List<Mark>> {
+  var belts = List.filled(grid.belt_count(), List<Mark>())
   for seam in group {
     mark = Mark.of(seam, grid.in_cells(seam.center), grid.cells_per_mm)
     (top, bottom) = mark.rows(grid.rows)
     (left, right) = mark.columns(grid.columns)
     if top < bottom and left < right {
-      for band in top / band_rows..bottom.ceil_div(band_rows) { bands[band].push(mark) }
+      for belt in top / belt_rows..bottom.ceil_div(belt_rows) { belts[belt].push(mark) }
     }
   }
 
-  bands
+  belts
 }
 
 // Cells of one square that touch one another, and the number of the probe that has their color.
@@ -246,7 +246,7 @@ type Region { cells: u64, probe: u32 }
 // A square that has seams in it. Its regions are a range of the survey's.
 type Crossed { in_doubt: u64, first: u32 = 0, end: u32 = 0 }
 
-// The work on one band. Until it's filled, a square of the band holds its probe's number, or this
+// The work on one belt. Until it's filled, a square of the belt holds its probe's number, or this
 // bit and its place in `crossed`.
 const crossed_bit: u32 = 1 << 31
 
@@ -258,11 +258,11 @@ type Survey {
   probes: List<Speck> = [],
 }
 
-simd fn Survey.stamp(edit self, marks: [Mark], edit band: [u32]) {
-  (columns, bottom) = (@grid.columns, @top + band.size / @grid.columns)
+simd fn Survey.stamp(edit self, marks: [Mark], edit belt: [u32]) {
+  (columns, bottom) = (@grid.columns, @top + belt.size / @grid.columns)
   for mark in marks {
     mark.each_square(columns, @top, bottom, (column, row, cells) => {
-      edit square = band[(row - @top) * columns + column]
+      edit square = belt[(row - @top) * columns + column]
       if square == 0 {
         square = crossed_bit | u32(@crossed.size)
         @crossed.push(Crossed { in_doubt: 0 })
@@ -274,25 +274,25 @@ simd fn Survey.stamp(edit self, marks: [Mark], edit band: [u32]) {
 }
 
 // A region shares the probe of one that it touches to its left or above, if there is one.
-fn Survey.find_regions(edit self, edit band: [u32]) {
+fn Survey.find_regions(edit self, edit belt: [u32]) {
   columns = @grid.columns
-  for row in 0..band.size / columns {
+  for row in 0..belt.size / columns {
     (start, end) = (row * columns, (row + 1) * columns)
-    if @top + row == 0 or @top + row == @grid.rows - 1 { band[start..end].fill(crossed_bit) }
-    band[start] = crossed_bit
-    band[end - 1] = crossed_bit
+    if @top + row == 0 or @top + row == @grid.rows - 1 { belt[start..end].fill(crossed_bit) }
+    belt[start] = crossed_bit
+    belt[end - 1] = crossed_bit
 
     var at = start + 1
     while at < end - 1 {
-      (left, above) = (band[at - 1], if row == 0 { crossed_bit } else { band[at - columns] })
-      if band[at] == 0 {
+      (left, above) = (belt[at - 1], if row == 0 { crossed_bit } else { belt[at - columns] })
+      if belt[at] == 0 {
         probe = @probe_for(all_cells, left, above, at - start, row)
-        while band[at] == 0 {
-          band[at] = probe
+        while belt[at] == 0 {
+          belt[at] = probe
           at += 1
         }
       } else {
-        place = band[at] & ~crossed_bit
+        place = belt[at] & ~crossed_bit
         @crossed[place].first = u32(@regions.size)
         stencil.each_region(~@crossed[place].in_doubt, cells => {
           probe = @probe_for(cells, left, above, at - start, row)
@@ -335,10 +335,10 @@ inline fn Survey.probe_in(self, square: u32, cells: u64) -> u32? {
 }
 
 // Gives each square the number of its detail, and returns the new details.
-simd fn Survey.fill(self, codes: [u32], edit band: [u32]) -> List<u32> {
+simd fn Survey.fill(self, codes: [u32], edit belt: [u32]) -> List<u32> {
   var details = List<u32>()
   details.reserve(@crossed.size * side)
-  for edit square in band {
+  for edit square in belt {
     if square < crossed_bit {
       square = codes[square]
       continue

@@ -41,7 +41,7 @@ test "a chart gives a point its traced color, or none" (blobs: Blobs, size: u8, 
   _ = check_chart(steps_of(blobs, origin), origin, size + 1)
 }
 
-test "a chart of several bands has few doubts, apart from the half of the points that are off it" {
+test "a chart of several belts has few doubts, apart from the half of the points that are off it" {
   blobs = [Blob { x: 4, y: 4, radius: 3 }, Blob { x: 5, y: 9, radius: 3 }]
   expect check_chart(steps_of(blobs, 0.0), 0.0, 3000) < 0.58
 }
@@ -131,11 +131,11 @@ test "every cell of a chart has its traced color, right into its corners" (
   )
 }
 
-test "regions keep their own colors from one band to the next" {
+test "regions keep their own colors from one belt to the next" {
   blobs = List.filled_by(7, i => Blob { x: i % 2, y: 2 * i, radius: 1 + i % 2 })
   steps = steps_of(blobs, 0.0)
   chart = chart_over(steps, Point { x: 0.0, y: 0.0 }, Point { x: 0.4, y: 14.0 }, 150)
-  expect chart.grid.band_count() == 3
+  expect chart.grid.belt_count() == 3
   check_every_cell(chart, steps)
 }
 

@@ -19,18 +19,19 @@ import ./recipe { Color }
 import ./scene { Scene, cell_center }
 import ./stages { Stage }
 
-// The chart stands for `drops`, which come before the `strokes`. Those may include more drops.
-// The stages chart fewer of the drops, for the points that it leaves in doubt.
+// The scene's steps are cut in two. The chart stands for the drops that come first, and every point
+// is traced back through the later steps, which may be thousands more drops as well as strokes.
+// The stages chart fewer of the first drops, for the points that the chart leaves in doubt.
 pub type Painter {
   pub readonly scene: Scene,
-  drops: List<Step>,
-  strokes: List<Step>,
+  charted_drops: List<Step>,
+  later_steps: List<Step>,
   chart: Chart,
   stages: List<Stage> = [],
 }
-  claim identical(@scene.steps, @drops + @strokes)
-  claim @chart.has_only_inks_of(@drops, @scene.paper)
-  claim stages.have_only_inks_of(@stages, @drops, @scene.paper)
+  claim identical(@scene.steps, @charted_drops + @later_steps)
+  claim @chart.has_only_inks_of(@charted_drops, @scene.paper)
+  claim stages.have_only_inks_of(@stages, @charted_drops, @scene.paper)
 
 // Returns the pixels of `count` rows, starting at row `top`. They're the same however many points
 // the painter is prepared for. This reads back the bands that main would write, for the tests to
@@ -55,8 +56,8 @@ pub fn rows(scene: Scene, top: Size, count: Size, planned_points: u32) -> List<C
 pub spec fn Painter.is_exact(self) -> Bool {
   opaque
 
-  @chart.is_true_to(@drops, @scene.paper)
-    and stages.are_true_to(@stages, @drops, @scene.paper)
+  @chart.is_true_to(@charted_drops, @scene.paper)
+    and stages.are_true_to(@stages, @charted_drops, @scene.paper)
     and every ask: Ask { @patch_is_true(ask) }
 }
 
@@ -114,10 +115,21 @@ fn Painter.prepared_for(scene: Scene, points: Int) -> Painter {
   ends = stages.ends_for(drop_count)
   var found = stages.of(drops, ends, scene.paper, Grid.over(low, high, size), budget)
   if found.pop() is some(Stage { end, chart }) {
-    return Painter { scene, drops: drops[..end], strokes: scene.steps[end..], chart, stages: found }
+    return Painter {
+      scene,
+      charted_drops: drops[..end],
+      later_steps: scene.steps[end..],
+      chart,
+      stages: found,
+    }
   }
 
-  Painter { scene, drops: [], strokes: scene.steps, chart: Chart.bare(scene.paper, low, high) }
+  Painter {
+    scene,
+    charted_drops: [],
+    later_steps: scene.steps,
+    chart: Chart.bare(scene.paper, low, high),
+  }
 }
 
 // Returns the corners of a box that holds nearly every point, once its strokes have been undone.
@@ -168,6 +180,7 @@ fn Painter.rows(self, top: Size, count: Size) -> List<Color> {
   })
 }
 
+// A band is this many rows of pixels, right across the sheet.
 pub const band_rows = tile_size
 
 // A band is painted in panels of at most this many columns, which fit in a core's cache.
@@ -349,7 +362,7 @@ simd fn Painter.quarter_inks(
 
   patches.start(columns, rows, count, pitch)
 
-  patches.undo(@strokes)
+  patches.undo(@later_steps)
   patches.quarter_extents(count, edit extents)
   var inks = [patches.inks; 4]
   for quarter in 0..4 {
@@ -409,7 +422,7 @@ inline fn Sums.add(edit self, k: Size, color: u32) {
   @greens[k] += (color >> 8) & 0xff
 }
 
-// The points that the chart left in doubt, with their strokes undone, and each one's pixel.
+// The points that the chart left in doubt, with their later steps undone, and each one's pixel.
 type Doubts { specks: List<Speck> = [], pixels: List<u32> = [] }
   claim @specks.size == @pixels.size
 
@@ -537,7 +550,7 @@ inline fn Painter.sum_pixels(
       block.put_speck(k, Speck.at(cell_center(x + column * i32(side), y + row * i32(side), pitch)))
     }
 
-    block.undo(@strokes)
+    block.undo(@later_steps)
     prove every k in 0..lanes {
       @color_after(block.trace(k)) == @colors_in(left, top, batch[k])[number]
     }
@@ -623,7 +636,7 @@ inline fn Painter.settle_doubts(self, doubts: Doubts, edit all_sums: [Sums]) {
       == (old all_sums)[pixel / lanes].total(pixel % lanes) + @owed(doubts, pixel)
   }
 
-  for i, color in stages.colors_at(@stages, @drops, @scene.paper, doubts.specks) {
+  for i, color in stages.colors_at(@stages, @charted_drops, @scene.paper, doubts.specks) {
     invariant every pixel in 0..all_sums.size * lanes {
       all_sums[pixel / lanes].total(pixel % lanes)
         == (old all_sums)[pixel / lanes].total(pixel % lanes)

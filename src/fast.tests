@@ -61,7 +61,7 @@ test "every pattern is identical to the plain version's at full size, where it h
 
   scene = Scene { ..scene_of(Recipe { ..recipe, actions }, 100, 2), width: 90 }
   painter = Painter.prepared_for(scene, 400_000)
-  expect not painter.drops.is_empty()
+  expect not painter.charted_drops.is_empty()
   expect painter.rows(20, 11) == plain.rows(scene, 20, 11)
 }
 

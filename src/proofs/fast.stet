@@ -29,15 +29,15 @@ spec fn Painter.known_ink(self, trace: Trace) -> u32 {
   }
 }
 
-// Returns the color that the painter finds for a point whose strokes have been undone, whether or
-// not its chart is true.
+// Returns the color that the painter finds for a point whose later steps have been undone, whether
+// or not its chart is true.
 spec fn Painter.color_after(self, trace: Trace) -> u32 {
   ink = @known_ink(trace)
   if ink == afloat { @doubts_color(trace) } else { ink }
 }
 
 spec fn Painter.doubts_color(self, trace: Trace) -> u32 {
-  stages.color_of(@stages, @drops, @scene.paper, trace)
+  stages.color_of(@stages, @charted_drops, @scene.paper, trace)
 }
 
 spec fn Painter.speck_of(self, left: Int, top: Int, spot: Spot, number: Int) -> Speck {
@@ -48,7 +48,7 @@ spec fn Painter.colors_in(self, left: Int, top: Int, spot: Spot) -> [u32] {
   claim result.size == @scene.smoothing * @scene.smoothing
 
   range_list(0, @scene.smoothing * @scene.smoothing)
-    .map(number => @color_after(traced(@strokes, :adrift(@speck_of(left, top, spot, number)))))
+    .map(number => @color_after(traced(@later_steps, :adrift(@speck_of(left, top, spot, number)))))
 }
 
 // A lane's three sums count as one number, and this is what a color adds to it.
@@ -147,19 +147,19 @@ spec fn Painter.has_right_color(self, panel: Panel, spot: Spot) -> Bool {
 
 proof fn point_is_right(painter: Painter, start: Speck) {
   spec (scene, color) =
-    (painter.scene, painter.color_after(traced(painter.strokes, :adrift(start))))
+    (painter.scene, painter.color_after(traced(painter.later_steps, :adrift(start))))
   claim is_ink_or_paper(scene.steps, scene.paper, color)
   claim if painter.is_exact() {
     color == traced(scene.steps, :adrift(start)).color(scene.paper)
   }
 
-  model.tracing_goes_on(painter.drops, painter.strokes, :adrift(start))
+  model.tracing_goes_on(painter.charted_drops, painter.later_steps, :adrift(start))
   model.tracing_finds_an_ink(scene.steps, start)
   stages.color_is_right(
     painter.stages,
-    painter.drops,
+    painter.charted_drops,
     scene.paper,
-    traced(painter.strokes, :adrift(start)),
+    traced(painter.later_steps, :adrift(start)),
   )
 }
 
