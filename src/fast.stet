@@ -13,6 +13,10 @@ import ./model {
   Trace, blend, blue_of, colors_in, green_of, is_ink_or_paper, is_right, point_in, red_of, shows,
   traced,
 }
+import ./panels {
+  Panel, Spot, column_of, divide_all, holds, list_unsettled, lists_unsettled, max_panel_columns,
+  quarter_of, quarter_with, row_of, tile_size,
+}
 import ./patches { Patch, Patches, Points, torn }
 import ./plain
 import ./recipe { Color }
@@ -183,9 +187,6 @@ fn Painter.rows(self, top: Size, count: Size) -> List<Color> {
 // A band is this many rows of pixels, right across the sheet.
 pub const band_rows = tile_size
 
-// A band is painted in panels of at most this many columns, which fit in a core's cache.
-const max_panel_columns = 3072
-
 // Paints up to `band_rows` rows, starting at row `top`.
 pub fn Painter.paint(self, top: Size, count: Size) -> Lines {
   require count <= band_rows, top + count <= @scene.height
@@ -207,7 +208,7 @@ pub fn Painter.paint(self, top: Size, count: Size) -> Lines {
       prove every x, color in colors {
         is_right(@scene, @is_exact(), left + x, top + row, color)
       } by {
-        prove @has_right_color(panel, u32(row * 0x1_0000 + x))
+        prove @has_right_color(panel, Spot.at(x, row))
       }
 
       lines.put(row, left, colors)
@@ -219,17 +220,15 @@ pub fn Painter.paint(self, top: Size, count: Size) -> Lines {
   lines
 }
 
-const tile_size = 8
-
-// A panel is a row of tiles. A part that's all one color is filled, and any other is quartered,
-// down to single pixels. Tiles at the sheet's edges are painted whole, and then cropped.
+// A tile that's all one color is filled, and any other is quartered, down to single pixels.
+// Tiles at the sheet's edges are painted whole, and then cropped.
 fn Painter.paint_panel(self, left: Size, top: Size, width: Size) -> Panel {
   proved require width % tile_size == 0 and width <= max_panel_columns
   claim result.left == left and result.top == top and result.width == width
   claim @has_painted(result, [], 1)
 
-  var panel = Panel { left, top, width, pixels: List.filled(width * tile_size, 0) }
-  var tiles = List.filled_by(width / tile_size, number => Spot(number * tile_size))
+  var panel = Panel.black(left, top, width)
+  var tiles = List.filled_by(width / tile_size, number => Spot.at(number * tile_size, 0))
   prove every spot: Spot {
     if panel.has_tile(spot, 1) { holds(tiles[column_of(spot) / tile_size], tile_size, spot) }
   }
@@ -247,19 +246,6 @@ fn Painter.paint_panel(self, left: Size, top: Size, width: Size) -> Panel {
   panel
 }
 
-simd fn divide_all(tiles: [Spot], size: u16, edit quarters: [Spot]) {
-  require quarters.size == 4 * tiles.size
-  claim every i, quarter in quarters { quarter == quarter_of(tiles[i / 4], size, i % 4) }
-
-  (right, down) = (u32(size), u32(size) << 16)
-  for k, tile in tiles {
-    quarters[4 * k] = tile
-    quarters[4 * k + 1] = tile | right
-    quarters[4 * k + 2] = tile | down
-    quarters[4 * k + 3] = tile | down | right
-  }
-}
-
 // A batch of patches takes about as long as this many points. Where patches settle fewer points
 // than that, most batches are divided without trying them.
 const batch_cost = 3 * row_lanes
@@ -271,8 +257,8 @@ simd fn Painter.quarter<size>(self, tiles: [Spot], edit panel: Panel) -> List<Sp
   claim panel.has_place_of(old panel) and @has_painted(panel, result, size)
 
   simd512.enable()
-  var unsettled = List.filled(4 * tiles.size, Spot(0)), kept: Size = 0
-  var spots = [Spot(0); row_lanes], credit = 0
+  var unsettled = List.filled(4 * tiles.size, Spot.at(0, 0)), kept: Size = 0
+  var spots = [Spot.at(0, 0); row_lanes], credit = 0
   quarter_points = (size * @scene.smoothing).pow(2)
   for number in 0..tiles.size.ceil_div(row_lanes) {
     // Each pixel is right, or is in a quarter that's been kept, or in a tile that's still to come.
@@ -286,7 +272,7 @@ simd fn Painter.quarter<size>(self, tiles: [Spot], edit panel: Panel) -> List<Sp
     batch = tiles.chunk_up_to(number, row_lanes)
     spec (done, rest) = (unsettled[..kept], tiles[number * row_lanes..])
     if credit < 0 or quarter_points == 1 {
-      divide_all(batch, u16(size), edit unsettled[kept..kept + 4 * batch.size])
+      divide_all(batch, size, edit unsettled[kept..kept + 4 * batch.size])
       kept += 4 * batch.size
       credit += batch_cost / 8
       proof dividing_loses_nothing(self, panel, done, unsettled[..kept], rest, batch.size, size)
@@ -356,8 +342,8 @@ simd fn Painter.quarter_inks(
   var patches = Patches.new(), centers = Points {}, extents = Points {}
   var columns = [i32(0); row_lanes], rows = [i32(0); row_lanes]
   for k in 0..row_lanes {
-    columns[k] = x + i32(tiles[k] & 0xffff) * side
-    rows[k] = y + i32(tiles[k] >> 16) * side
+    columns[k] = x + i32(tiles[k].column()) * side
+    rows[k] = y + i32(tiles[k].row()) * side
   }
 
   patches.start(columns, rows, count, pitch)
@@ -372,43 +358,6 @@ simd fn Painter.quarter_inks(
 
   inks
 }
-
-// It's quicker to fill every quarter than to branch. The unsettled ones get painted over.
-inline fn Panel.fill_quarters<size>(edit self, tile: Spot, inks: [u32; 4]) {
-  proved require @has_tile(tile, 2 * size) and @width <= max_panel_columns
-  claim @is_filled_from(old self, tile, inks, size, 2 * size)
-
-  at = @index_of(tile)
-  for row in 0..2 * size {
-    edit line = @pixels[at + row * @width..][..2 * size]
-    line[..size].copy_from([inks[row / size * 2]; size])
-    line[size..].copy_from([inks[row / size * 2 + 1]; size])
-  }
-}
-
-// Puts the quarters that have no color at the start of `places`, and returns how many there are.
-inline fn list_unsettled<size>(tile: Spot, inks: [u32; 4], edit places: [Spot]) -> Int {
-  claim 0 <= result <= places.size and lists_unsettled(places[..result], tile, inks, size, 4)
-
-  var count = 0
-  for quarter in 0..4 {
-    invariant 0 <= count <= places.size
-      and lists_unsettled(places[..count], tile, inks, size, quarter)
-
-    places[count] = tile | u32(((quarter / 2 * size) << 16) | (quarter % 2 * size))
-    count += Int(inks[quarter] >= torn)
-  }
-
-  count
-}
-
-type Panel { left: Size, top: Size, width: Size, pixels: List<u32> }
-  claim @pixels.size == @width * tile_size
-
-// A pixel of a panel: its row in the high half of the word, and its column in the low half.
-type Spot = u32
-
-inline fn Panel.index_of(self, spot: Spot) -> Int { Int(spot >> 16) * @width + Int(spot & 0xffff) }
 
 // The sums of some points' colors. Red and blue share a word, 16 bits apart.
 type Sums { red_blues: [u32; lanes] = [0; lanes], greens: [u32; lanes] = [0; lanes] }
@@ -448,7 +397,7 @@ simd fn Painter.trace_pixels(self, spots: [Spot], edit panel: Panel) {
 
   simd512.enable()
   (left, top) = (panel.left, panel.top)
-  var all_sums = List<Sums>(), doubts = Doubts {}, batch = [Spot(0); lanes]
+  var all_sums = List<Sums>(), doubts = Doubts {}, batch = [Spot.at(0, 0); lanes]
   all_sums.reserve(spots.size.ceil_div(lanes))
   for number in 0..spots.size.ceil_div(lanes) {
     // Each of a pixel's points has been counted once, either in its sums or among the doubts.
@@ -500,18 +449,6 @@ simd fn Painter.trace_pixels(self, spots: [Spot], edit panel: Panel) {
   }
 }
 
-inline fn Panel.put(edit self, spot: Spot, color: u32) {
-  proved require @has_tile(spot, 1)
-  claim @has_place_of(old self)
-  claim every other: Spot {
-    if @has_tile(other, 1) {
-      @color(other) == if other == spot { color } else { (old self).color(other) }
-    }
-  }
-
-  @pixels[@index_of(spot)] = color
-}
-
 // Sums the points of the pixels that are numbered from `first`, apart from those left in doubt.
 inline fn Painter.sum_pixels(
   self,
@@ -546,7 +483,7 @@ inline fn Painter.sum_pixels(
         identical(block.speck(lane), @speck_of(left, top, batch[lane], number))
       }
 
-      (column, row) = (i32(batch[k] & 0xffff), i32(batch[k] >> 16))
+      (column, row) = (i32(batch[k].column()), i32(batch[k].row()))
       block.put_speck(k, Speck.at(cell_center(x + column * i32(side), y + row * i32(side), pitch)))
     }
 

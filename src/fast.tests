@@ -109,8 +109,8 @@ test "a mean is rounded to the nearest whole number" {
 // Tries what `Painter.is_exact` supposes of the patches, on a grid of tiles that needn't be
 // aligned, and returns how many quarters got a color.
 fn check_quarters(painter: Painter, left: Size, top: Size, size: Size) -> Int {
-  var tiles = [Spot(0); row_lanes], colored = 0
-  for k in 0..row_lanes { tiles[k] = u32(k / 8 * 3 * 0x1_0000 + k % 8 * 5) }
+  var tiles = [Spot.at(0, 0); row_lanes], colored = 0
+  for k in 0..row_lanes { tiles[k] = Spot.at(k % 8 * 5, k / 8 * 3) }
   for quarter, inks in painter.quarter_inks(left, top, tiles, size) {
     for k, ink in inks {
       if ink >= torn { continue }
