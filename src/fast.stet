@@ -9,10 +9,7 @@ import ./block { Block, afloat, lanes, row_lanes }
 import ./chart { Chart, Grid }
 import ./formulas { Point, Speck, Step }
 import ./lines { Lines, color_in }
-import ./model {
-  Trace, blend, blue_of, colors_in, green_of, is_ink_or_paper, is_right, point_in, red_of, shows,
-  traced,
-}
+import ./model { Trace, blend, colors_in, is_ink_or_paper, is_right, point_in, shows, traced }
 import ./panels {
   Panel, Spot, column_of, divide_all, holds, list_unsettled, lists_unsettled, max_panel_columns,
   quarter_of, quarter_with, row_of, tile_size,
@@ -21,6 +18,7 @@ import ./patches { Patch, Patches, Points, torn }
 import ./plain
 import ./recipe { Color }
 import ./scene { Scene, cell_center }
+import ./smoothing { Sums, weight, weight_gives_blend, weight_of }
 import ./stages { Stage }
 
 // The scene's steps are cut in two. The chart stands for the drops that come first, and every point
@@ -359,18 +357,6 @@ simd fn Painter.quarter_inks(
   inks
 }
 
-// The sums of some points' colors. Red and blue share a word, 16 bits apart.
-type Sums { red_blues: [u32; lanes] = [0; lanes], greens: [u32; lanes] = [0; lanes] }
-
-inline fn Sums.add(edit self, k: Size, color: u32) {
-  claim every lane in 0..lanes {
-    @total(lane) == (old self).total(lane) + if lane == k { weight(color) } else { 0 }
-  }
-
-  @red_blues[k] += color & 0xff_00ff
-  @greens[k] += (color >> 8) & 0xff
-}
-
 // The points that the chart left in doubt, with their later steps undone, and each one's pixel.
 type Doubts { specks: List<Speck> = [], pixels: List<u32> = [] }
   claim @specks.size == @pixels.size
@@ -466,7 +452,7 @@ inline fn Painter.sum_pixels(
   claim @owes_alike_outside(doubts, old doubts, first, first + lanes)
 
   (side, pitch) = (@scene.smoothing, @scene.pitch())
-  var sums = Sums {}
+  var sums = Sums.new()
   for number in 0..side * side {
     invariant every k in 0..lanes {
       sums.total(k) + @owed(doubts, first + k)
@@ -582,32 +568,4 @@ inline fn Painter.settle_doubts(self, doubts: Doubts, edit all_sums: [Sums]) {
 
     all_sums[doubts.pixels[i] / lanes].add(doubts.pixels[i] % lanes, color)
   }
-}
-
-// Divides by multiplying, which is exact for the sum of up to 16 bytes.
-inline fn Sums.means(self, count: u32) -> [u32; lanes] {
-  require 1 <= count <= 16
-  claim every k in 0..lanes {
-    if is_total_of(@total(k), count) { result[k] == mean_of(@total(k), count) }
-  }
-
-  (half, inverse) = (count / 2, (0xffff + count) / count)
-  var colors = [u32(0); lanes]
-  for k in 0..lanes {
-    red = (((@red_blues[k] >> 16) + half) * inverse) & 0xff_0000
-    green = (((@greens[k] + half) * inverse) >> 8) & 0xff00
-    colors[k] = red | green | ((((@red_blues[k] & 0xffff) + half) * inverse) >> 16)
-    prove if is_total_of(@total(k), count) { colors[k] == mean_of(@total(k), count) } by {
-      multiplying_divides(@red_blues[k] >> 16, count)
-      multiplying_divides(@greens[k], count)
-      multiplying_divides(@red_blues[k] & 0xffff, count)
-      bytes_join(
-        (Int(@red_blues[k] >> 16) + half) * inverse,
-        (Int(@greens[k]) + half) * inverse,
-        (Int(@red_blues[k] & 0xffff) + half) * inverse,
-      )
-    }
-  }
-
-  colors
 }

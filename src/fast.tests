@@ -98,14 +98,6 @@ test "strokes of no distance change no pixel, wherever they come" {
   expect whole(scene_of(padded, 4, 1)) == whole(scene_of(recipe, 4, 1))
 }
 
-test "a mean is rounded to the nearest whole number" {
-  count = u32(each(1, 4, 9, 16))
-  for total in 0..=255 * count {
-    sums = Sums { red_blues: [total * 0x1_0001; lanes], greens: [total; lanes] }
-    expect sums.means(count)[0] == (total + count / 2) / count * 0x01_0101
-  }
-}
-
 // Tries what `Painter.is_exact` supposes of the patches, on a grid of tiles that needn't be
 // aligned, and returns how many quarters got a color.
 fn check_quarters(painter: Painter, left: Size, top: Size, size: Size) -> Int {

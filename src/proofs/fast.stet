@@ -31,50 +31,6 @@ spec fn Painter.colors_in(self, left: Int, top: Int, spot: Spot) -> [u32] {
     .map(number => @color_after(traced(@later_steps, :adrift(@speck_of(left, top, spot, number)))))
 }
 
-// A lane's three sums count as one number, and this is what a color adds to it.
-spec fn weight(color: u32) -> Int {
-  (green_of(color) << 32) + (red_of(color) << 16) + blue_of(color)
-}
-
-spec fn weight_of(colors: [u32]) -> Int { colors.sum(color => weight(color)) }
-
-spec fn Sums.total(self, k: Int) -> Int {
-  require 0 <= k < lanes
-
-  (Int(@greens[k]) << 32) + @red_blues[k]
-}
-
-spec fn is_total_of(total: Int, count: Int) -> Bool {
-  total >= 0
-    and total / (1 << 32) <= 255 * count
-    and total % (1 << 32) / 0x1_0000 <= 255 * count
-    and total % 0x1_0000 <= 255 * count
-}
-
-spec fn mean_of(total: Int, count: Int) -> Int {
-  require count >= 1
-
-  (total % (1 << 32) / 0x1_0000 + count / 2) / count * 0x1_0000
-    + (total / (1 << 32) + count / 2) / count * 0x100
-    + (total % 0x1_0000 + count / 2) / count
-}
-
-proof fn weight_gives_blend(colors: [u32]) {
-  require 1 <= colors.size <= 16
-  claim is_total_of(weight_of(colors), colors.size)
-  claim mean_of(weight_of(colors), colors.size) == blend(colors)
-
-  spec (red, green, blue) = (
-    colors.sum(color => red_of(color)),
-    colors.sum(color => green_of(color)),
-    colors.sum(color => blue_of(color)),
-  )
-  prove weight_of(colors) == (green << 32) + (red << 16) + blue
-  prove 0 <= red <= 255 * colors.size
-    and 0 <= green <= 255 * colors.size
-    and 0 <= blue <= 255 * colors.size
-}
-
 // Returns what the doubts have yet to add to a pixel's sums.
 spec fn Painter.owed(self, doubts: Doubts, pixel: Int) -> Int {
   @owed_by(doubts.specks, doubts.pixels, pixel)
@@ -97,21 +53,6 @@ spec fn Painter.owes_alike_outside(
   every pixel: Int {
     first <= pixel < end or @owed(doubts, pixel) == @owed(others, pixel)
   }
-}
-
-proof fn multiplying_divides(sum: Int, count: Int) {
-  require 1 <= count <= 16, 0 <= sum <= 255 * count
-  claim (sum + count / 2) * ((0xffff + count) / count) / 0x1_0000 == (sum + count / 2) / count by {
-    cases count
-  }
-
-  claim 0 <= (sum + count / 2) * ((0xffff + count) / count) < 1 << 24
-}
-
-proof fn bytes_join(red: Int, green: Int, blue: Int) {
-  require 0 <= red < 1 << 24, 0 <= green < 1 << 24, 0 <= blue < 1 << 24
-  claim (u32(red) & 0xff_0000) | ((u32(green) >> 8) & 0xff00) | (u32(blue) >> 16)
-    == red / 0x1_0000 * 0x1_0000 + green / 0x1_0000 * 0x100 + blue / 0x1_0000 by bits
 }
 
 // Pixels that are off the sheet get cropped.
