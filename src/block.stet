@@ -1,4 +1,4 @@
-// Carries a block of points backward through each step together, in vector lanes. Each lane does
+// Traces a block of points backward through each step together, in vector lanes. Each lane does
 // the plain version's operations in the same order, so it rounds the same way.
 import masks
 import cpu/simd512
@@ -41,6 +41,16 @@ pub inline fn Block.put_speck(edit self, k: Size, speck: Speck) {
   @put(k, speck.point)
   @carry_xs[k] = speck.carry.x
   @carry_ys[k] = speck.carry.y
+}
+
+// Puts a speck in each lane. Spare lanes repeat the last one, so that they land when it does, and
+// don't keep the block from stopping early.
+pub inline fn Block.of(specks: [Speck]) -> Block {
+  require 1 <= specks.size <= lanes
+
+  var block = Block {}
+  for k in 0..lanes { block.put_speck(k, specks[min(k, specks.size - 1)]) }
+  block
 }
 
 // Says where a lane's point is, or which ink it has landed in.
@@ -122,7 +132,7 @@ inline fn Block.untwist(edit self, twist: Twist) {
 }
 
 // Takes a drop off the bath for one group, and returns whether all of its points have now landed.
-// Points that have landed are carried along with the rest, but their positions no longer matter.
+// Points that have landed are moved along with the rest, but their positions no longer matter.
 inline fn Block.lift(edit self, spread: Spread, start: Size) -> Bool {
   proved require start + group <= lanes
   claim every k in 0..lanes {
@@ -171,12 +181,10 @@ pub simd fn colors_at(steps: [Step], paper: Color, specks: [Speck]) -> List<u32>
   claim every i in 0..specks.size { result[i] == traced(steps, :adrift(specks[i])).color(paper) }
 
   simd512.enable()
-  var colors = List<u32>(), start = Block {}
+  var colors = List<u32>()
   for number in 0..specks.size.ceil_div(lanes) {
     batch = specks.chunk_up_to(number, lanes)
-    for k in 0..lanes { start.put_speck(k, batch[min(k, batch.size - 1)]) }
-
-    var block = copy start
+    var block = Block.of(batch)
     block.undo(steps)
     prove every k in 0..batch.size { identical(block.trace(k), traced(steps, :adrift(batch[k]))) }
     for k in 0..lanes {

@@ -105,8 +105,9 @@ pub inline fn Point.moved(self, by: Point, times: F32) -> Point {
 }
 
 // A point on its way back. A distant drop moves it by less than the gap between floats, and the
-// rounding of thousands of those moves would add up to millimeters. So what's lost from each one is
-// carried on to the next drop. A stroke moves only the point.
+// rounding of thousands of those moves would add up to millimeters. So what rounding leaves over
+// from each one is kept as the `carry`, and added to the next drop's move. A stroke moves only the
+// point.
 pub data Speck { point: Point, carry: Point }
 
 pub inline fn Speck.at(point: Point) -> Speck { Speck { point, carry: Point { x: 0.0, y: 0.0 } } }
@@ -219,7 +220,7 @@ inline fn far_change(ratio: F32) -> F32 {
 // A stroke slides each line that's parallel to it, by an amount that depends only on which line it
 // is. A point stays on its line, so sliding it back by that amount undoes the stroke.
 //
-// A lone tine carries a point that's s widths to its side by distance / (1 + s).
+// A lone tine moves a point that's s widths to its side by distance / (1 + s).
 pub data Stylus { widths_aside: Ruler, back: Point }
 
 fn Stylus.of(stroke: Stroke) -> Stylus {
@@ -234,7 +235,7 @@ pub inline fn Stylus.undo(self, point: Point) -> Point {
 }
 
 // A comb pulls a sharp point at each tine, and leaves a round arch between them. If a point is g
-// gaps from the nearest midline between tines, it's carried by distance * 4g² / (1 + s), where
+// gaps from the nearest midline between tines, it's moved by distance * 4g² / (1 + s), where
 // s = (1/4 - g²) * gap / width. Close to a tine, that s is the stylus's.
 pub data Comb { gaps_aside: Ruler, widths_per_gap: Positive, back_times_4: Point }
 

@@ -10,7 +10,7 @@ fn dropped(drop: Drop, x: F64, y: F64) -> (F64, F64) {
 }
 
 // Returns the share of a stroke's distance that ink moves, this far to the side of a tine.
-fn share_carried(stroke: Stroke, aside: F64) -> F64 {
+fn share_moved(stroke: Stroke, aside: F64) -> F64 {
   gap = stroke.gap else return stroke.width / (stroke.width + aside.abs())
   (left, right) = (aside.floor_mod(gap), gap - aside.floor_mod(gap))
   ((left - right) / gap).powi(2) * stroke.width / (stroke.width + left * right / gap)
@@ -27,7 +27,7 @@ fn stroked(stroke: Stroke, x: F64, y: F64) -> (F64, F64) {
   (dx, dy) = (x - stroke.through.x, y - stroke.through.y)
   start = dx * cos + dy * sin
   off_track = dy * cos - dx * sin - track(stroke, start)
-  along = start + stroke.distance * share_carried(stroke, off_track)
+  along = start + stroke.distance * share_moved(stroke, off_track)
   aside = track(stroke, along) + off_track
   (stroke.through.x + along * cos - aside * sin, stroke.through.y + along * sin + aside * cos)
 }
@@ -180,7 +180,7 @@ test "the sine and cosine agree with the library's" {
   }
 }
 
-test "a comb carries the ink at each tine all the way, and midway between tines not at all" {
+test "a comb moves the ink at each tine all the way, and midway between tines not at all" {
   comb = Drag { x: 0, y: 3, angle: 0, distance: 20, width: 2, gap: 8 }.stroke()
   tine = F32(each(-13, -5, 3, 11, 83))
   steps = steps_of([:stroke(comb)])

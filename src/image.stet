@@ -32,7 +32,7 @@ pub fn Sheet.tops(self) -> List<Size> {
   List.filled_by(@scene.height.ceil_div(band_rows), number => number * band_rows)
 }
 
-// Vector lanes carry this many points through one step in a fraction of a second.
+// Vector lanes trace this many points through one step in a fraction of a second.
 const max_quick_work = 100_000_000
 
 // Whether every strip is sure to be painted in about that time, even if no shortcut helps.

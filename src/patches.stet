@@ -1,4 +1,4 @@
-// Carries a whole square of points back through the steps at once, as a patch that's sure to hold
+// Traces a whole square of points back through the steps at once, as a patch that's sure to hold
 // each of them wherever the plain version would put it. If all of the patch lands in one color,
 // its points needn't be traced one by one.
 //

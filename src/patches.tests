@@ -21,7 +21,7 @@ fn undone(steps: [Step], start: Point) -> Point {
 const side = 5
 const paper: u32 = 0x12_3456
 
-// Carries a square of points back, both as a patch and one by one, and returns the patch.
+// Traces a square of points back, both as a patch and one by one, and returns the patch.
 fn check_patch(actions: [Action], column: i32, row: i32, pitch: F32) -> Patch {
   steps = steps_of(actions)
   var patches = Patches.new()

@@ -29,8 +29,8 @@ pub data Wave { swing: Offset, length: Length }
 pub data Stroke {
   through: Position,  // One tine's track passes through here.
   angle: Degrees,
-  distance: Offset,  // This is how far the ink on a tine's track is carried.
-  width: Length,     // Ink this far to the side of a lone tine is carried half as far.
+  distance: Offset,  // This is how far the ink on a tine's track is moved.
+  width: Length,     // Ink this far to the side of a lone tine is moved half as far.
   gap: Length?,      // This is the distance between a comb's tines. A stylus has only one.
   wave: Wave? = none,
 }

@@ -84,7 +84,7 @@ pub fn colors_at(stages: [Stage], drops: [Step], paper: Color, specks: [Speck]) 
   }
 
   stage = stages.last() else return block.colors_at(drops, paper, specks)
-  (inks, moved) = carry_to(stage.chart, drops[stage.end..], specks)
+  (inks, moved) = trace_to_chart(stage.chart, drops[stage.end..], specks)
   doubts = List.filled_by(specks.size, i => i).filter(i => inks[i] == afloat)
   found = colors_at(stages[..stages.size - 1], drops[..stage.end], paper, doubts.map(i => moved[i]))
 
@@ -100,7 +100,7 @@ pub fn colors_at(stages: [Stage], drops: [Step], paper: Color, specks: [Speck]) 
   colors
 }
 
-spec fn are_carried(
+spec fn are_traced_to_chart(
   chart: Chart,
   steps: [Step],
   specks: [Speck],
@@ -116,31 +116,25 @@ spec fn are_carried(
 }
 
 // Undoes the steps and looks in the chart. Returns each point's color or `afloat`, and its place.
-simd fn carry_to(chart: Chart, steps: [Step], specks: [Speck]) -> (List<u32>, List<Speck>) {
-  claim are_carried(chart, steps, specks, result.0, result.1)
+simd fn trace_to_chart(chart: Chart, steps: [Step], specks: [Speck]) -> (List<u32>, List<Speck>) {
+  claim are_traced_to_chart(chart, steps, specks, result.0, result.1)
 
   simd512.enable()
   var inks = List<u32>(), moved = List<Speck>()
   for number in 0..specks.size.ceil_div(lanes) {
     batch = specks.chunk_up_to(number, lanes)
-    var carried = Block {}
-    for k in 0..lanes { carried.put_speck(k, batch[min(k, batch.size - 1)]) }
-    carried.undo(steps)
-    prove every k in 0..batch.size {
-      identical(carried.trace(k), traced(steps, :adrift(batch[k])))
-    }
+    var block = Block.of(batch)
+    block.undo(steps)
+    prove every k in 0..batch.size { identical(block.trace(k), traced(steps, :adrift(batch[k]))) }
 
-    charted = [
-      chart.inks_at(k => carried.point(k)),
-      chart.inks_at(k => carried.point(row_lanes + k)),
-    ]
+    charted = [chart.inks_at(k => block.point(k)), chart.inks_at(k => block.point(row_lanes + k))]
 
     for k in 0..batch.size {
-      invariant are_carried(chart, steps, specks[..number * lanes + k], inks, moved)
+      invariant are_traced_to_chart(chart, steps, specks[..number * lanes + k], inks, moved)
 
-      ink = carried.inks[k]
+      ink = block.inks[k]
       inks.push(if ink == afloat { charted[k / row_lanes][k % row_lanes] } else { ink })
-      moved.push(carried.speck(k))
+      moved.push(block.speck(k))
     }
   }
 

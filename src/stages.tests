@@ -41,7 +41,7 @@ const crowd = [
 test "a stage's chart settles most of the points that are on it" {
   (stage, steps) = (stages_of(crowd, 1 << 30)[0], steps_of(crowd))
   specks = List.filled_by(100, i => Speck.at(Point { x: F32(i % 10), y: F32(i / 10) }))
-  expect carry_to(stage.chart, steps[stage.end..], specks).0.count(ink => ink == afloat) < 15
+  expect trace_to_chart(stage.chart, steps[stage.end..], specks).0.count(ink => ink == afloat) < 15
 }
 
 test "a budget that runs out leaves the stages before it" {
