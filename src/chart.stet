@@ -387,6 +387,14 @@ pub inline fn Chart.inks_at(self, point_in: fn(Size) -> Point) -> [u32; row_lane
   words
 }
 
+// A box counts as this much larger, because its extent is rounded as it's turned into squares.
+const extent_growth: F32 = 1.001
+
+// From the middle of a square whose clearance is n, it's n - 1/2 squares to the edge of one with a
+// seam. The other 0.002 allows for rounding where a box's center and each of its points are on the
+// grid. That has at most 8192 squares along it, so each is rounded by up to 1/4096 of a square.
+const half_square_and_slop: F32 = 0.502
+
 // Gives each box that's still afloat its color, if it's clear of every seam. An extent is how far
 // its box goes to each side of its center.
 pub simd fn Chart.land_boxes(self, centers: Points, extents: Points, edit inks: [u32; row_lanes]) {
@@ -407,12 +415,14 @@ pub simd fn Chart.land_boxes(self, centers: Points, extents: Points, edit inks: 
 
   // These now say how far the box goes from the middle of its square.
   for k in 0..row_lanes {
-    xs[k] = extents.xs[k].mul_add(1.001 * squares_per_mm, (xs[k] - xs[k].floor() - 0.5).abs())
-    ys[k] = extents.ys[k].mul_add(1.001 * squares_per_mm, (ys[k] - ys[k].floor() - 0.5).abs())
+    xs[k] =
+      extents.xs[k].mul_add(extent_growth * squares_per_mm, (xs[k] - xs[k].floor() - 0.5).abs())
+    ys[k] =
+      extents.ys[k].mul_add(extent_growth * squares_per_mm, (ys[k] - ys[k].floor() - 0.5).abs())
   }
 
   for k in 0..row_lanes {
-    room = F32(i32(words[k] >> clearance_shift)) - 0.502
+    room = F32(i32(words[k] >> clearance_shift)) - half_square_and_slop
     ink = @inks[words[k] & 15]
     inks[k] = if (inks[k] == afloat) & (xs[k] < room) & (ys[k] < room) { ink } else { inks[k] }
   }

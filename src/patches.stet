@@ -104,6 +104,19 @@ pub simd fn Patches.quarter_extents(self, count: F32, edit extents: Points) {
   }
 }
 
+// A point and its patch each work out what share of `back` to move by, and each is rounded. These
+// are how many roundoffs the two may be off by together, with some to spare. Rounding in the
+// ruler's reading is allowed for apart from this, in `slide`.
+//
+// A stylus's share is at most 1. A point rounds it twice, and a patch up to four times.
+const stylus_roundoffs: F32 = 8.0
+
+// A comb's share takes about twice as many operations, but is at most 1/4.
+const comb_roundoffs: F32 = 4.0
+
+// A sway's share is a sine from a series, which is off by up to 5 roundoffs (see formulas.tests).
+const sway_roundoffs: F32 = 24.0
+
 // Undoes the steps, last first, and stops early if no patch is still afloat.
 pub inline fn Patches.undo(edit self, steps: [Step]) {
   claim every k, ink in @inks {
@@ -115,14 +128,14 @@ pub inline fn Patches.undo(edit self, steps: [Step]) {
   for step in reverse steps {
     match step {
       :spread(spread) => if @lift(spread) { break }
-      :stylus(stylus) => @slide(stylus.widths_aside, stylus.back, 8.0, stylus_share)
+      :stylus(stylus) => @slide(stylus.widths_aside, stylus.back, stylus_roundoffs, stylus_share)
       :comb(comb) => @slide(
         comb.gaps_aside,
         comb.back_times_4,
-        4.0,
+        comb_roundoffs,
         (reading, by) => comb_share(comb, reading, by),
       )
-      :sway(sway) => @slide(sway.waves_along, sway.back, 24.0, sway_share)
+      :sway(sway) => @slide(sway.waves_along, sway.back, sway_roundoffs, sway_share)
       :twist(twist) => for k in 0..row_lanes { @put(k, @get(k).untwisted(twist)) }
     }
   }
@@ -265,6 +278,19 @@ inline fn Patch.untwisted(self, twist: Twist) -> Patch {
   })
 }
 
+// A distance from a drop's center is rounded by a few roundoffs of its own length, for a point and
+// for its patch. So a patch counts as larger by this share of it, which is over 150 roundoffs.
+const distance_slop: F32 = 1e-5
+
+// A patch is inside or outside a drop only if its squared distance and the squared radius differ by
+// a ten-thousandth. Then no rounding in `Spread.covers` can put one of its points across the rim.
+// This also keeps `f_squared`, the difference of those squares, from being rounded too high.
+const rim_clearance: F32 = 0.9999
+
+// A curve strays from its tangent by at most half its second derivative, times the square of the
+// distance along it. This is that half, and 2% more for rounding in the bound itself.
+const half_and_slop: F32 = 0.51
+
 // Takes a drop off the bath, and returns whether no patch is still afloat. Undoing it brings a
 // point in to some distance f, and has a second derivative of at most r² / f³.
 inline fn Patches.lift(edit self, spread: Spread) -> Bool {
@@ -275,10 +301,10 @@ inline fn Patches.lift(edit self, spread: Spread) -> Bool {
     patch = @get(k)
     offset = patch.center.minus(spread.center)
     distance = offset.length_squared().sqrt()
-    size = distance.mul_add(1e-5, patch.extent().rough_length())
+    size = distance.mul_add(distance_slop, patch.extent().rough_length())
     (near, far) = (distance - size, distance + size)
-    f_squared = (0.9999 * near).mul_add(near.abs(), -spread.radius_squared)
-    fate = if far * far < 0.9999 * spread.radius_squared {
+    f_squared = (rim_clearance * near).mul_add(near.abs(), -spread.radius_squared)
+    fate = if far * far < rim_clearance * spread.radius_squared {
       spread.ink
     } else if f_squared > 0.0 {
       afloat
@@ -292,9 +318,15 @@ inline fn Patches.lift(edit self, spread: Spread) -> Bool {
     ratio = spread.radius_squared / offset.length_squared()
     scale = (1.0 - ratio).sqrt()
     pull = offset.scaled(ratio / (scale * offset.length_squared()))
-    bend = 0.51 * spread.radius_squared * size * size / f_squared
-    carry = roundoff * (patch.center.rough_length() + size)
-    stray = (16.0 * roundoff * far).mul_add(far, bend) / f_squared.sqrt() + carry
+    bend = half_and_slop * spread.radius_squared * size * size / f_squared
+
+    // A point is also moved by its carry, which the patch doesn't follow. `Speck.kept_carry` keeps
+    // that to a roundoff of the point's position.
+    largest_carry = roundoff * (patch.center.rough_length() + size)
+
+    // f² is rounded by several roundoffs of far², for a point and for the center. Near the rim that
+    // counts for more, since its effect on f is divided by f.
+    stray = (16.0 * roundoff * far).mul_add(far, bend) / f_squared.sqrt() + largest_carry
     @put(k, patch.mapped(spread.center.moved(offset, scale), stray, side => {
       side.scaled(scale).moved(pull, offset.dot(side))
     }))
