@@ -1,17 +1,5 @@
+import ./blobs { Blob, Blobs, Radius, steps_of }
 import ./plain { color_at }
-
-type Spot = Int where 0 <= it <= 12
-type Radius = Int where 1 <= it <= 5
-data Blob { x: Spot, y: Spot, radius: Radius }
-type Blobs = List<Blob> where it.size <= 5
-
-fn steps_of(blobs: [Blob], origin: F32) -> List<Step> {
-  List.filled_by(blobs.size, i => Step.spread(Spread {
-    ink: u32(i + 1),
-    center: Point { x: origin + F32(blobs[i].x), y: origin + F32(blobs[i].y) },
-    radius_squared: F32(blobs[i].radius * blobs[i].radius),
-  }))
-}
 
 fn chart_on(steps: [Step], grid: Grid) -> Chart {
   charts_of(steps, [steps.size], 0, grid, 1 << 30).first() else panic("the budget is ample")

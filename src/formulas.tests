@@ -48,7 +48,8 @@ fn done(action: Action, x: F64, y: F64) -> (F64, F64) {
   }
 }
 
-fn undone(steps: [Step], end: Point) -> Point {
+// Returns where the program's formulas say that a point began, even if a drop covers it on the way.
+pub fn undone(steps: [Step], end: Point) -> Point {
   var speck = Speck.at(end)
   for step in reverse steps {
     match step {

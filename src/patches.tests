@@ -1,22 +1,7 @@
-import ./formulas { Speck, steps_of }
+import ./formulas { steps_of, undone }
 import ./plain { color_at }
 import ./recipe { Action, Drop, Length, Offset, Position, Stroke, Swirl, Wave }
 import ./scene { cell_center }
-
-fn undone(steps: [Step], start: Point) -> Point {
-  var speck = Speck.at(start)
-  for step in reverse steps {
-    match step {
-      :spread(spread) => speck = spread.undo(speck)
-      :stylus(stylus) => speck.point = stylus.undo(speck.point)
-      :comb(comb) => speck.point = comb.undo(speck.point)
-      :sway(sway) => speck.point = sway.undo(speck.point)
-      :twist(twist) => speck.point = twist.undo(speck.point)
-    }
-  }
-
-  speck.point
-}
 
 const side = 5
 const paper: u32 = 0x12_3456

@@ -1,20 +1,6 @@
+import ./blobs { Blob, Blobs, Radius, drops_of, steps_of }
 import ./formulas { Speck, Step }
 import ./plain { color_at }
-
-// These drops crowd one another, and often share a center or have one on another's rim.
-type Spot = Int where 0 <= it <= 12
-type Radius = Int where 1 <= it <= 6
-data Blob { x: Spot, y: Spot, radius: Radius }
-type Blobs = List<Blob> where it.size <= 6
-
-// Each drop has an ink of its own. Far from the origin, rounding is what widens the seams.
-fn drops_of(blobs: [Blob], origin: F32) -> List<Spread> {
-  List.filled_by(blobs.size, i => Spread {
-    ink: u32(i + 1),
-    center: Point { x: origin + F32(blobs[i].x), y: origin + F32(blobs[i].y) },
-    radius_squared: F32(blobs[i].radius * blobs[i].radius),
-  })
-}
 
 fn find(drops: [Spread], tolerance: F32, budget: Int) -> List<Seam>? {
   var search = Search(drops, tolerance, budget)
@@ -49,9 +35,8 @@ fn change_between(steps: [Step], y: F32, from: F32, to: F32) -> (F32, F32) {
 
 test "wherever the traced color changes, there's a seam" (blobs: Blobs, row: u8, is_far: Bool) {
   origin: F32 = if is_far { 9000.0 } else { 0.0 }
-  drops = drops_of(blobs, origin)
-  steps = drops.map(drop => Step.spread(drop))
-  seams = all_seams(drops, 0.02)
+  steps = steps_of(blobs, origin)
+  seams = all_seams(drops_of(blobs, origin), 0.02)
   y = origin + F32(row) / 16.0 - 2.0
   for column in -16..28 {
     (from, to) = (origin + F32(column), origin + F32(column + 1))
