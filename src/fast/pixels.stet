@@ -97,6 +97,12 @@ inline fn Painter.sum_pixels(
   claim @owes_alike_outside(doubts, old doubts, first, first + lanes)
 
   (side, pitch) = (@scene.smoothing, @scene.pitch())
+  var columns = [i32(0); lanes], rows = [i32(0); lanes]  // These count points, and not pixels.
+  for k in 0..lanes {
+    columns[k] = i32(batch[k].column()) * i32(side)
+    rows[k] = i32(batch[k].row()) * i32(side)
+  }
+
   var sums = Sums.new()
   for number in 0..side * side {
     invariant every k in 0..lanes {
@@ -114,8 +120,7 @@ inline fn Painter.sum_pixels(
         identical(block.speck(lane), @speck_of(left, top, batch[lane], number))
       }
 
-      (column, row) = (i32(batch[k].column()), i32(batch[k].row()))
-      block.put_speck(k, Speck.at(cell_center(x + column * i32(side), y + row * i32(side), pitch)))
+      block.put_speck(k, Speck.at(cell_center(x + columns[k], y + rows[k], pitch)))
     }
 
     block.undo(@later_steps)
