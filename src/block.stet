@@ -169,7 +169,7 @@ inline fn Block.lift_far(edit self, spread: Spread, start: Size) {
   }
 
   for lane in 0..group {
-    invariant @inks == old @inks
+    invariant @inks == old @inks  // No point lands, this far from the drop.
 
     @put_speck(start + lane, spread.undo_far(@speck(start + lane)))
   }
